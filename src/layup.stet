@@ -1,0 +1,92 @@
+// A blade's layup as plain values, with no trace of how it was written.
+
+// Every length, weight and count that's read is at most this, which makes a blade of 1 km.
+pub const max_number = 1_000_000
+
+// Whole millimetres from the root.
+pub type Position = Int where 0 <= it <= max_number
+pub type Amount = Int where 1 <= it <= max_number
+
+// Degrees from the blade's axis. It leaves out -90, which is the same direction as 90.
+pub type Direction = Int where -90 < it <= 90
+
+pub type Millimetres = Decimal(3)
+pub type PlyThickness = Millimetres where 0 < it <= max_number
+
+// It includes `start` but not `end`, so a ply that ends at a position isn't counted there.
+pub data Span { start: Position, end: Position } where start < end
+
+pub Span is Shown {
+  fn text(self) -> Text { "{@start}..{@end}" }
+}
+
+pub fn Span.size(self) -> Int { @end - @start }
+pub fn Span.has(self, position: Int) -> Bool { @start <= position < @end }
+
+pub fn Span.overlap(self, other: Span) -> Int {
+  max(min(@end, other.end) - max(@start, other.start), 0)
+}
+
+// Splits the span at each of these positions that lies inside it.
+pub fn Span.split_at(self, positions: [Position]) -> List<Span> {
+  var parts = List<Span>(), start = @start
+  for position in positions.sorted() {
+    if start < position < @end {
+      parts.push(Span { start, end: position })
+      start = position
+    }
+  }
+
+  parts.push(Span { start, end: @end })
+  parts
+}
+
+pub data Fabric { name: Text, thickness: PlyThickness, grams_per_square_metre: Amount }
+
+// What a ply is made of, and how it's turned.
+pub data Kind { fabric: Fabric, direction: Direction }
+
+pub Kind is Shown {
+  fn text(self) -> Text { "{@fabric.name}/{@direction}" }
+}
+
+pub data Ply { id: Text, kind: Kind, span: Span, is_locked: Bool = false }
+
+pub data Requirement { count: Amount, direction: Direction, span: Span }
+
+// The order in which plies are laid, which repeats.
+pub type Pattern = List<Kind> where it.size > 0
+
+pub data Layup {
+  length: Amount,
+  width: Amount,
+  spacing: Position,
+  pattern: Pattern,
+  requirements: List<Requirement>,
+  plies: List<Ply>,  // The first lies against the mold.
+}
+
+pub fn Layup.whole(self) -> Span { Span { start: 0, end: @length } }
+
+// Counts the plies at a position: those in one direction, or all of them if it's none.
+pub fn count_at(plies: [Ply], position: Int, direction: Direction? = none) -> Int {
+  plies.count(
+    ply => ply.span.has(position) and (direction is none or direction == ply.kind.direction)
+  )
+}
+
+pub fn ends_of(plies: [Ply]) -> List<Position> {
+  var ends = List<Position>()
+  for ply in plies { ends.extend([ply.span.start, ply.span.end]) }
+  ends
+}
+
+test "a ply counts from its start up to its end" {
+  span = Span { start: 10, end: 20 }
+  expect [9, 10, 19, 20].map(position => span.has(position)) == [false, true, true, false]
+}
+
+test "splitting a span ignores repeats, its own edges and what's outside it" {
+  parts = Span { start: 10, end: 40 }.split_at([30, 5, 10, 20, 30, 40, 50])
+  expect "{parts}" == "[10..20, 20..30, 30..40]"
+}

@@ -1,0 +1,50 @@
+// The `plies` command. Only this module reads, writes or asks anything.
+import cli
+import io
+import system
+import ./report
+import ./schedule { Schedule, Unreadable }
+
+// Edits a turbine blade's ply schedule.
+type Command =
+  | show(file: cli.File)  // print the ply counts along the blade
+
+Command is cli.Cli
+
+table Exit     | code: u8 {
+  bad_input    | 2
+  write_failed | 3
+}
+
+type Failure { exit: Exit, message: Text }
+
+fn read_schedule(file: cli.File) -> Schedule {
+  text = io.read_text(file.path()) catch e {
+    fail Failure { exit: :bad_input, message: e.unquoted() }
+  }
+
+  schedule.parse(text) catch e {
+    fail Failure { exit: :bad_input, message: "{file.text()}: {e}" }
+  }
+}
+
+fn print(text: Str) {
+  io.write_stdout(text) catch e {
+    fail Failure { exit: :write_failed, message: "output was lost: {e}" }
+  }
+}
+
+fn run(command: Command) {
+  match command {
+    :show(file) => print(report.profile(read_schedule(file).layup))
+  }
+}
+
+fn main() -> u8 {
+  command = cli.read<Command>("plies") catch e { return cli.report(e) }
+  run(command) catch failure {
+    return io.report(failure.exit.code, "plies: {system.unquoted_line(failure.message)}")
+  }
+
+  0
+}

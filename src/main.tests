@@ -1,0 +1,36 @@
+// These tests run the real main on a simulated machine.
+import server/scenarios { CommandResult, run_command }
+import ./samples { sample_text }
+
+// Runs a test's commands on a machine where the file `blade` holds a schedule with these
+// statements.
+fn with_blade(statements: Str, scene: fn()) {
+  scenarios.run(main, autostart: false, files: [("blade", sample_text(statements))], scene)
+}
+
+test "show prints the counts between each two ply ends" with scenarios {
+  with_blade("ply A UD/0 0..8000; ply B BX/45 2000..5000", () => {
+    expect run_command("show blade") == CommandResult {
+      stdout: """
+        from     to  plies  0 deg  45 deg
+           0   2000      1      1       0
+        2000   5000      2      1       1
+        5000   8000      1      1       0
+        8000  10000      0      0       0
+
+        """,
+    }
+  })
+}
+
+test "a schedule that can't be read exits with 2" with scenarios {
+  with_blade("ply A UD/0 9..3", () => {
+    expect run_command("show blade") == CommandResult {
+      exit_code: 2,
+      stderr: "plies: blade: line 7: expected a span that starts before it ends, but found `9..3`\n",
+    }
+
+    expect run_command("show other")
+      == CommandResult { exit_code: 2, stderr: "plies: other: no such file or folder\n" }
+  })
+}
