@@ -25,3 +25,9 @@ ply P07  UD/0     0..14100      # covers the web joint
 ply P08  BX/45    0..11000
 ply P09  BX/-45   0..6000
 ply P10  Skin/90  0..30000      locked
+
+note thickness at  3000 = 6.360 mm
+note thickness at 12000 = 5.240 mm
+note thickness at 20000 = 3.480 mm
+note weight over 0..12000 = 84.948 kg
+note weight = 155.115 kg   # cured, without adhesive

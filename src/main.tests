@@ -12,11 +12,13 @@ test "show prints the counts between each two ply ends" with scenarios {
   with_blade("ply A UD/0 0..8000; ply B BX/45 2000..5000", () => {
     expect run_command("show blade") == CommandResult {
       stdout: """
-        from     to  plies  0 deg  45 deg
-           0   2000      1      1       0
-        2000   5000      2      1       1
-        5000   8000      1      1       0
-        8000  10000      0      0       0
+        from     to  plies     mm  0 deg  45 deg
+           0   2000      1  1.000      1       0
+        2000   5000      2  1.500      1       1
+        5000   8000      1  1.000      1       0
+        8000  10000      0  0.000      0       0
+
+        Weight: 9.200 kg
 
         """,
     }

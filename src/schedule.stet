@@ -1,5 +1,6 @@
 // Reads a schedule file. Its lines are kept, so that an edit can leave most of them untouched.
 import ./layup { Amount, Fabric, Kind, Layup, Pattern, Ply, Position, Requirement }
+import ./notes { Note, Subject }
 import ./words { BadWord, words_of }
 
 pub data Schedule {
@@ -7,6 +8,7 @@ pub data Schedule {
   lines: List<Text>,  // Each has its own line ending.
   layup: Layup,
   ply_lines: List<Size>,  // For each ply, its index in `lines`.
+  notes: List<Note>,
 }
 
 pub data Unreadable { line_number: Int?, message: Text }
@@ -27,6 +29,7 @@ table Keyword | form: Str {
   pattern     | "pattern FABRIC/0 FABRIC/45 ..."
   needs       | "needs 4 at 0 deg over 0..12000"
   ply         | "ply ID FABRIC/0 0..12000 [locked]"
+  note        | "note thickness at 500 = ? mm` or `note weight [over 0..500] = ? kg"
 }
 
 fn Keyword.misuse(self) -> BadWord { BadWord { message: "expected `{@form}`" } }
@@ -131,6 +134,17 @@ fn Statement.ply(self, fabrics: [Fabric], length: Amount) -> Ply {
   }
 }
 
+fn Statement.note(self, length: Amount) -> Note {
+  subject: Subject = match @operands {
+    ["thickness", "at", position, "=", _, "mm"] => :thickness(words.distance(position, length))
+    ["weight", "over", span, "=", _, "kg"] => :weight(words.span(span, length))
+    ["weight", "=", _, "kg"] => :weight(none)
+    else => fail @keyword.misuse()
+  }
+
+  Note { line: @line, subject, written: words.note_value(@operands[@operands.size - 2]) }
+}
+
 // Fails if two statements with this keyword declare the same name.
 fn check_names_differ(statements: [Statement], keyword: Keyword) {
   var names = Set<Text>()
@@ -165,5 +179,6 @@ pub fn parse(text: Str) -> Schedule {
     lines,
     layup,
     ply_lines: read_each(statements, :ply, statement => statement.line),
+    notes: read_each(statements, :note, statement => statement.note(length)),
   }
 }

@@ -25,7 +25,10 @@ test "settings may follow the plies, and Windows files are read" {
 
 test "a mistake is named with its line" {
   for (statements, message) in [
-    ("plie A", "line 7: `plie` isn't one of length, width, spacing, fabric, pattern, needs, ply"),
+    (
+      "plie A",
+      "line 7: `plie` isn't one of length, width, spacing, fabric, pattern, needs, ply, note",
+    ),
     ("ply A UD/0 0..5 lock", "line 7: expected `ply ID FABRIC/0 0..12000 [locked]`"),
     ("ply A CF/0 0..5", "line 7: no `fabric` line declares `CF`"),
     ("ply A UD 0..5", "line 7: expected FABRIC/DEGREES, but found `UD`"),
@@ -37,6 +40,11 @@ test "a mistake is named with its line" {
     ("ply A UD/0 0..5; ply A UD/0 0..6", "line 8: there's already a ply `A`"),
     ("fabric UD 2 mm 5 g/m2", "line 7: there's already a fabric `UD`"),
     ("fabric CF 2 in 5 g/m2", "line 7: expected `fabric NAME 0.9 mm 1750 g/m2`"),
+    ("note weight = heavy kg", "line 7: expected a number or `?`, but found `heavy`"),
+    (
+      "note weight = 5 lb",
+      "line 7: expected `note thickness at 500 = ? mm` or `note weight [over 0..500] = ? kg`",
+    ),
     ("spacing 5 mm", "line 7: `spacing` is given twice"),
   ] {
     expect complaint(sample_text(statements)) == message

@@ -63,6 +63,12 @@ pub fn thickness(word: Str) -> PlyThickness {
   fail expected("a thickness from 0.001 to {max_number}, with at most 3 decimals", word)
 }
 
+// An edit overwrites this word, so it can't be anything that the engineer might want to keep.
+pub fn note_value(word: Str) -> Str {
+  if word != "?" and word.to_float() is none { fail expected("a number or `?`", word) }
+  word
+}
+
 expect split_line("  ply A  # note\r\n") == ("  ply A", "  # note", "\r\n")
 expect direction("-90") == direction("90") and direction("+45") == 45
 expect thickness(each("0", "0.0005", "-1", "thick")) fails BadWord { .. }
