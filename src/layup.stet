@@ -68,6 +68,9 @@ pub data Layup {
 
 pub fn Layup.whole(self) -> Span { Span { start: 0, end: @length } }
 
+// Any number of plies may run out at the root or the tip, so the spacing doesn't apply there.
+pub fn Layup.is_edge(self, position: Int) -> Bool { position == 0 or position == @length }
+
 // Counts the plies at a position: those in one direction, or all of them if it's none.
 pub fn count_at(plies: [Ply], position: Int, direction: Direction? = none) -> Int {
   plies.count(

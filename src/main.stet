@@ -7,11 +7,13 @@ import ./schedule { Schedule, Unreadable }
 
 // Edits a turbine blade's ply schedule.
 type Command =
-  | show(file: cli.File)  // print the ply counts along the blade
+  | show(file: cli.File)   // print the ply counts along the blade
+  | check(file: cli.File)  // list broken rules and notes that are out of date
 
 Command is cli.Cli
 
 table Exit     | code: u8 {
+  refused      | 1
   bad_input    | 2
   write_failed | 3
 }
@@ -34,9 +36,17 @@ fn print(text: Str) {
   }
 }
 
+fn check(file: cli.File) {
+  problems = report.problems(read_schedule(file))
+  if problems.is_empty() { return print("No problems.\n") }
+  print(problems.join("\n") + "\n")
+  fail Failure { exit: :refused, message: "found {problems.size.with_noun("problem", "problems")}" }
+}
+
 fn run(command: Command) {
   match command {
     :show(file) => print(report.profile(read_schedule(file).layup))
+    :check(file) => check(file)
   }
 }
 

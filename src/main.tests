@@ -36,3 +36,19 @@ test "a schedule that can't be read exits with 2" with scenarios {
       == CommandResult { exit_code: 2, stderr: "plies: other: no such file or folder\n" }
   })
 }
+
+test "check lists every problem, and exits with 1" with scenarios {
+  plies = "ply A UD/0 0..8000; ply B BX/45 0..7950"
+  with_blade("needs 2 at 0 deg over 0..500; {plies}; note thickness at 0 = 2 mm", () => {
+    expect run_command("check blade") == CommandResult {
+      exit_code: 1,
+      stdout: """
+        position 0 needs 2 plies at 0 deg, but has 1
+        the ends of B at 7950 and A at 8000 are less than 100 mm apart
+        line 10: the thickness at 0 is 1.500 mm, not 2
+
+        """,
+      stderr: "plies: found 3 problems\n",
+    }
+  })
+}

@@ -1,7 +1,9 @@
 // Words what the commands print.
 import unicode
+import ./faults
 import ./layup { Direction, Layup, count_at, ends_of }
-import ./notes { thickness_at, weight_over }
+import ./notes { Correction, corrections, thickness_at, weight_over }
+import ./schedule { Schedule }
 
 // A table of the plies in each direction, with a row for each span between two ply ends.
 pub fn profile(layup: Layup) -> Text {
@@ -21,4 +23,16 @@ pub fn profile(layup: Layup) -> Text {
 
   grid = unicode.format_table(rows, List.filled(heading.size, unicode.Align.right))
   "{grid}\nWeight: {weight_over(layup, layup.whole())} kg\n"
+}
+
+fn describe_stale(correction: Correction) -> Text {
+  Correction { note, value } = correction
+  "line {note.line + 1}: the {note.subject} is {value} {note.subject.unit()}, not {note.written}"
+}
+
+// A line for each broken rule and each note that's out of date.
+pub fn problems(schedule: Schedule) -> List<Text> {
+  faults.shortfalls(schedule.layup).map(shortfall => "{shortfall}")
+    + faults.bunches(schedule.layup).map(bunch => "{bunch}")
+    + corrections(schedule.notes, schedule.layup).map(describe_stale)
 }

@@ -6,3 +6,4 @@ cp "$(dirname "$0")/../examples/spar-cap.plies" blade.plies
 
 "$PROGRAM" show blade.plies > out
 grep -Eq '^ *0 +6000 +10 ' out
+"$PROGRAM" check blade.plies

@@ -1,0 +1,65 @@
+// Finds where a layup has too few plies, or ends that bunch together.
+import ./layup { Direction, Layup, Ply, Position, Requirement, Span, count_at }
+
+pub data Shortfall { requirement: Requirement, position: Position, found: Int }
+
+pub Shortfall is Shown {
+  fn text(self) -> Text {
+    needed = @requirement.count.with_noun("ply", "plies")
+    "position {@position} needs {needed} at {@requirement.direction} deg, but has {@found}"
+  }
+}
+
+pub data End { id: Text, position: Position }
+
+// Two neighboring ends that are too close. `first` is nearer the root.
+pub data Bunch { first: End, second: End, spacing: Position }
+
+pub Bunch is Shown {
+  fn text(self) -> Text {
+    "the ends of {@first.id} at {@first.position} and {@second.id} at {@second.position} "
+      + "are less than {@spacing} mm apart"
+  }
+}
+
+// Returns the first position in the span that has fewer than `count` plies in this direction.
+// A count only falls where a ply ends, so it's enough to look there and at the span's start.
+pub fn first_thin_position(
+  plies: [Ply],
+  span: Span,
+  count: Int,
+  direction: Direction? = none,
+) -> Position? {
+  if count_at(plies, span.start, direction) < count { return span.start }
+  plies
+    .map(ply => ply.span.end)
+    .filter(end => span.has(end) and count_at(plies, end, direction) < count)
+    .min()
+}
+
+pub fn shortfalls(layup: Layup) -> List<Shortfall> {
+  layup.requirements.filter_map(requirement => {
+    Requirement { count, direction, span } = requirement
+    position = try first_thin_position(layup.plies, span, count, direction)
+    Shortfall { requirement, position, found: count_at(layup.plies, position, direction) }
+  })
+}
+
+pub fn bunches(layup: Layup) -> List<Bunch> {
+  var ends = List<End>()
+  for ply in layup.plies {
+    for position in [ply.span.start, ply.span.end] {
+      if not layup.is_edge(position) { ends.push(End { id: ply.id, position }) }
+    }
+  }
+
+  ends.sort_by(end => end.position)
+  var found = List<Bunch>()
+  for i in 1..ends.size {
+    if ends[i].position - ends[i - 1].position < layup.spacing {
+      found.push(Bunch { first: ends[i - 1], second: ends[i], spacing: layup.spacing })
+    }
+  }
+
+  found
+}
