@@ -1,0 +1,67 @@
+// Divides a stretch into sections, in each of which the same plies can run from end to end.
+import ./layup { Direction, Layup, Ply, Position, Span, ends_of }
+
+// `needs` is the fewest plies that each direction can have, given the requirements and the locks.
+pub data Section { span: Span, needs: Map<Direction, Int> }
+
+pub data CountTooLow { position: Position, fewest: Int }
+
+fn raise(edit needs: Map<Direction, Int>, direction: Direction, count: Int) {
+  edit need = needs.get_or_insert(direction, 0)
+  need = max(need, count)
+}
+
+// No locked ply or requirement may end inside the span.
+fn Section.of(span: Span, layup: Layup, locked: [Ply]) -> Section {
+  var needs = Map<Direction, Int>()
+  for ply in locked {
+    if ply.span.has(span.start) { needs.increment(ply.kind.direction) }
+  }
+
+  for requirement in layup.requirements {
+    if requirement.span.has(span.start) {
+      raise(edit needs, requirement.direction, requirement.count)
+    }
+  }
+
+  Section { span, needs }
+}
+
+fn Section.fewest_plies(self) -> Int { @needs.values().sum() }
+
+fn Section.joined(self, next: Section) -> Section {
+  var needs = copy @needs
+  for direction, count in next.needs { raise(edit needs, direction, count) }
+  Section { span: Span { start: @span.start, end: next.span.end }, needs }
+}
+
+// Each boundary may cost a splice, so there's one only where a locked ply ends, or where `count`
+// plies can't meet the requirements on both sides at once.
+pub fn divide(layup: Layup, stretch: Span, count: Int) -> List<Section> {
+  locked = layup.plies.filter(ply => ply.is_locked)
+  locked_ends = ends_of(locked)
+  var boundaries = copy locked_ends
+  for requirement in layup.requirements {
+    boundaries.extend([requirement.span.start, requirement.span.end])
+  }
+
+  parts = stretch.split_at(boundaries).map(span => Section.of(span, layup, locked))
+  if parts.max_by(part => part.fewest_plies()) is some(part) and part.fewest_plies() > count {
+    fail CountTooLow { position: part.span.start, fewest: part.fewest_plies() }
+  }
+
+  var sections = List<Section>()
+  for part in parts {
+    if sections.last() is some(last) and not locked_ends.has(part.span.start) {
+      joined = last.joined(part)
+      if joined.fewest_plies() <= count {
+        sections[sections.size - 1] = joined
+        continue
+      }
+    }
+
+    sections.push(part)
+  }
+
+  sections
+}
