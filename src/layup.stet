@@ -27,6 +27,11 @@ pub fn Span.overlap(self, other: Span) -> Int {
   max(min(@end, other.end) - max(@start, other.start), 0)
 }
 
+// The shortest span that covers both.
+pub fn Span.hull(self, other: Span) -> Span {
+  Span { start: min(@start, other.start), end: max(@end, other.end) }
+}
+
 // Splits the span at each of these positions that lies inside it.
 pub fn Span.split_at(self, positions: [Position]) -> List<Span> {
   var parts = List<Span>(), start = @start

@@ -1,4 +1,5 @@
 // Small schedules for the tests of every module.
+import ./draft { Piece }
 import ./layup { Layup }
 import ./schedule
 
@@ -22,4 +23,9 @@ pub fn sample_text(statements: Str, pattern: Str = "UD/0 UD/0 BX/45", spacing: I
 
 pub fn sample(statements: Str, pattern: Str = "UD/0 UD/0 BX/45", spacing: Int = 100) -> Layup {
   schedule.parse(sample_text(statements, pattern, spacing)).layup
+}
+
+// Names each piece by its ply, or by its kind if it's new.
+pub fn listed(pieces: [Piece]) -> Text {
+  pieces.map(piece => "{piece.original?.id else "{piece.kind}"} {piece.span}").join(", ")
 }

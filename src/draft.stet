@@ -1,0 +1,9 @@
+// The plies while an edit is being worked out, before new ones have identifiers.
+import ./layup { Kind, Ply, Span }
+
+// `original` is the ply that it's all or part of, and is none if it was inserted.
+pub data Piece { original: Ply?, kind: Kind, span: Span }
+
+pub fn Piece.of(ply: Ply) -> Piece { Piece { original: ply, kind: ply.kind, span: ply.span } }
+
+pub fn Piece.is_locked(self) -> Bool { @original is some(ply) and ply.is_locked }

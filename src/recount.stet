@@ -1,0 +1,132 @@
+// Gives a stretch exactly the count that was asked for, with no thought for the spacing of ends.
+import ./draft { Piece }
+import ./layup { Direction, Kind, Layup, Pattern, Span }
+import ./pattern { Insertion, gaps_without_each, next_insertion }
+import ./sections { Section }
+
+// A requirement calls for more plies in a direction that the pattern doesn't have.
+pub data NotInPattern { direction: Direction }
+
+// The pieces that reach into a section, from the mold upward.
+type Stack { indexes: List<Size>, kinds: List<Kind> }
+
+fn Stack.of(pieces: [Piece], span: Span) -> Stack {
+  var stack = Stack { indexes: [], kinds: [] }
+  for i, piece in pieces {
+    if piece.span.overlap(span) > 0 {
+      stack.indexes.push(i)
+      stack.kinds.push(piece.kind)
+    }
+  }
+
+  stack
+}
+
+// How many more plies each needed direction has than it needs, which is negative if it's short.
+fn Stack.spare(self, section: Section) -> Map<Direction, Int> {
+  Map.of_pairs(section.needs.map((direction, need) => {
+    (direction, @kinds.count(kind => kind.direction == direction) - need)
+  }))
+}
+
+// A ply that stops right at the section's edge is extended if it has the right kind and place in
+// the stack, since a new one there would need a splice.
+fn insert(
+  edit pieces: List<Piece>,
+  pattern: Pattern,
+  stack: Stack,
+  insertion: Insertion,
+  span: Span,
+) {
+  (lowest, highest) = match insertion.above {
+    some(i) => (stack.indexes[i] + 1, stack.indexes.get(i + 1) else pieces.size)
+    none => (0, pieces.size)
+  }
+
+  for edit piece in pieces[lowest..highest] {
+    touches = piece.span.end == span.start or piece.span.start == span.end
+    if touches and piece.kind == insertion.kind and not piece.is_locked() {
+      piece.span = piece.span.hull(span)
+      return
+    }
+  }
+
+  // With nothing in the section to follow, the ply still goes beneath any outer skin.
+  place = if insertion.above is not none {
+    lowest
+  } else {
+    pieces.find_last_where(piece => pattern.has(piece.kind)).map(i => i + 1) else pieces.size
+  }
+
+  pieces.insert(place, Piece { original: none, kind: insertion.kind, span })
+}
+
+// Inserts plies until there are at least `count`, and no direction is short.
+fn fill(edit pieces: List<Piece>, pattern: Pattern, section: Section, count: Int) {
+  loop {
+    stack = Stack.of(pieces, section.span)
+    spare = stack.spare(section)
+    short = spare.filter_map((direction, extra) => if extra < 0 { direction } else { none })
+    missing = spare.values().sum(extra => max(-extra, 0))
+    has_room = stack.kinds.size + missing < count
+    if short.is_empty() and not has_room { return }
+
+    insertion = next_insertion(pattern, stack.kinds, kind => has_room or short.has(kind.direction))
+      else fail NotInPattern { direction: short[0] }
+    insert(edit pieces, pattern, stack, insertion, section.span)
+  }
+}
+
+// Returns the index of the piece to cut next. Those that end inside the section go first, and kinds
+// that the pattern doesn't name go last. Then it's whichever leaves the fewest gaps in the pattern,
+// then the shortest, and then the highest.
+fn choose_cut(pieces: [Piece], pattern: Pattern, stack: Stack, section: Section) -> Size {
+  spare = stack.spare(section)
+  gaps = gaps_without_each(pattern, stack.kinds)
+  candidates = List.filled_by(stack.kinds.size, level => level).filter(level => {
+    piece = pieces[stack.indexes[level]]
+    is_needed = spare.get(piece.kind.direction) is some(extra) and extra <= 0
+    not is_needed and not piece.is_locked()
+  })
+
+  chosen = candidates.min_by(level => {
+    piece = pieces[stack.indexes[level]]
+    overlap = piece.span.overlap(section.span)
+    (overlap == section.span.size(), not pattern.has(piece.kind), gaps[level], overlap, -level)
+  })
+
+  stack.indexes[chosen else panic("a section's needs fit in the count, so some ply is spare")]
+}
+
+// Cuts the span out of a piece, which leaves two pieces, one or none.
+fn cut(edit pieces: List<Piece>, index: Size, span: Span) {
+  piece = pieces.remove(index)
+  if span.end < piece.span.end {
+    pieces.insert(index, Piece { ..piece, span: Span { start: span.end, end: piece.span.end } })
+  }
+
+  if piece.span.start < span.start {
+    pieces.insert(index, Piece { ..piece, span: Span { start: piece.span.start, end: span.start } })
+  }
+}
+
+fn level_section(edit pieces: List<Piece>, pattern: Pattern, section: Section, count: Int) {
+  fill(edit pieces, pattern, section, count)
+  var stack = Stack.of(pieces, section.span)
+  while stack.indexes.size > count {
+    cut(edit pieces, choose_cut(pieces, pattern, stack, section), section.span)
+    stack = Stack.of(pieces, section.span)
+  }
+
+  // This leaves locked plies as they are, since none of them ends inside a section.
+  for i in stack.indexes { pieces[i].span = pieces[i].span.hull(section.span) }
+}
+
+pub fn recount(layup: Layup, stretch: Span, count: Int) -> List<Piece> {
+  var pieces = layup.plies.map(Piece.of)
+  for section in sections.divide(layup, stretch, count) {
+    level_section(edit pieces, layup.pattern, section, count)
+  }
+
+  pieces
+}

@@ -1,0 +1,60 @@
+import ./samples { listed, sample }
+
+// Sets the count over 4000..6000.
+fn recounted(statements: Str, count: Int, pattern: Str = "UD/0 UD/0 BX/45") -> Text {
+  listed(recount(sample(statements, pattern), Span { start: 4000, end: 6000 }, count))
+}
+
+const three = "ply A UD/0 0..9000; ply B UD/0 0..8000; ply C BX/45 0..7000"
+
+test "new plies carry the pattern on" {
+  expect recounted(three, 6)
+    == "A 0..9000, B 0..8000, C 0..7000, UD/0 4000..6000, UD/0 4000..6000, BX/45 4000..6000"
+}
+
+test "a new ply goes beneath a skin, even if the stretch has nothing else" {
+  expect recounted("ply A UD/0 0..900; ply S BX/90 0..10000", 2)
+    == "A 0..900, UD/0 4000..6000, S 0..10000"
+  expect recounted("", 1) == "UD/0 4000..6000"
+}
+
+test "a ply is cut out of the stretch only" {
+  expect recounted(three, 2) == "A 0..9000, B 0..8000, C 0..4000, C 6000..7000"
+  expect recounted("ply A UD/0 4000..6000; ply B UD/0 4500..9000", 0) == "B 6000..9000"
+}
+
+test "a ply that's surplus to the pattern is cut before the top one" {
+  expect recounted("ply X UD/0 0..9500; {three}", 3)
+    == "X 0..9500, A 0..9000, B 0..4000, B 6000..8000, C 0..7000"
+}
+
+test "plies that are required, locked or not in the pattern are passed over" {
+  kept_c = "A 0..9000, B 0..4000, B 6000..8000, C 0..7000"
+  expect recounted("{three}; needs 1 at 45 deg over 5999..6000", 2) == kept_c
+  expect recounted("{three} locked", 2, pattern: "UD/0") == kept_c
+  expect recounted(three, 2, pattern: "UD/0") == kept_c
+}
+
+test "a ply that ends inside the stretch is cut back first, or else extended" {
+  plies = "ply A UD/0 0..9000; ply B UD/0 0..5000; ply C BX/45 0..7000"
+  expect recounted(plies, 2) == "A 0..9000, B 0..4000, C 0..7000"
+  expect recounted(plies, 3) == "A 0..9000, B 0..6000, C 0..7000"
+}
+
+test "a ply that stops at the edge is extended if it's next in the pattern" {
+  expect recounted("ply A UD/0 0..9000; ply B UD/0 0..4000", 2) == "A 0..9000, B 0..6000"
+  expect recounted("ply A UD/0 0..9000; ply B BX/45 0..4000", 2)
+    == "A 0..9000, UD/0 4000..6000, B 0..4000"
+}
+
+test "a direction that's short is made up, even at the cost of another ply" {
+  plies = "needs 1 at 45 deg over 4000..6000; ply A UD/0 0..9000"
+  expect recounted(plies, 2) == "A 0..9000, BX/45 4000..6000"
+  expect recounted(plies, 1) == "A 0..4000, A 6000..9000, BX/45 4000..6000"
+  expect recounted(plies, 2, pattern: "UD/0") fails NotInPattern { direction: 45 }
+}
+
+test "a new ply takes over where a locked one ends, and others run on past it" {
+  expect recounted("ply A UD/0 0..5000 locked", 2, pattern: "UD/0")
+    == "A 0..5000, UD/0 4000..6000, UD/0 5000..6000"
+}
