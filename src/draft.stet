@@ -7,3 +7,11 @@ pub data Piece { original: Ply?, kind: Kind, span: Span }
 pub fn Piece.of(ply: Ply) -> Piece { Piece { original: ply, kind: ply.kind, span: ply.span } }
 
 pub fn Piece.is_locked(self) -> Bool { @original is some(ply) and ply.is_locked }
+
+// Whether both are pieces of one ply, with no gap between them.
+pub fn Piece.meets(self, other: Piece) -> Bool {
+  @original is some(ply)
+    and ply.id == other.original?.id
+    and @span.start <= other.span.end
+    and other.span.start <= @span.end
+}

@@ -1,0 +1,108 @@
+// Spreads ply ends apart. An end only ever moves outward, so no position loses a ply.
+import ./draft { Piece }
+import ./layup { Layup, Position, Span, ends_of }
+
+type Side = root | tip
+type End { piece: Size, side: Side, position: Position, is_untouched: Bool }
+
+// Which ends get the first choice of place. The others have to go past them, which is a long way
+// if they're closely spaced, so no one order suits every schedule.
+type Order = untouched_first | tip_ends_first | root_ends_first
+
+// Fabric inside the stretch spoils the count that was asked for, so it weighs this much more than
+// fabric outside when two staggers are compared.
+const inside_penalty = 10
+
+fn movable_ends(pieces: [Piece], layup: Layup) -> List<End> {
+  var ends = List<End>()
+  for i, piece in pieces {
+    if piece.is_locked() { continue }
+    Span { start, end } = piece.span
+    was = piece.original?.span
+    ends.push(End { piece: i, side: :root, position: start, is_untouched: was?.start == start })
+    ends.push(End { piece: i, side: :tip, position: end, is_untouched: was?.end == end })
+  }
+
+  ends.filter(end => not layup.is_edge(end.position))
+}
+
+// Ends that face the same way are placed from the inside out, which keeps their sequence. Where
+// several coincide, the lowest ply goes farthest, so that each ply lies on a longer one.
+fn Order.rank(self, end: End) -> (Bool, Int, Int, Bool, Int) {
+  waits = match self {
+    :untouched_first => not end.is_untouched
+    :tip_ends_first => end.side == :root
+    :root_ends_first => end.side == :tip
+  }
+
+  outward = if end.side == :tip { end.position } else { -end.position }
+  (waits, Int(end.side), outward, not end.is_untouched, -end.piece)
+}
+
+// The first place outward from the end that's clear of all in `taken`, which is sorted. If there's
+// none, the ply runs out to the root or the tip.
+fn clear_place(end: End, taken: [Position], layup: Layup) -> Position {
+  var place: Int = end.position
+  match end.side {
+    :tip => for other in taken {
+      if (other - place).abs() < layup.spacing { place = min(other + layup.spacing, layup.length) }
+    }
+    :root => for other in reverse taken {
+      if (other - place).abs() < layup.spacing { place = max(other - layup.spacing, 0) }
+    }
+  }
+
+  place
+}
+
+fn spread(take pieces: List<Piece>, layup: Layup, order: Order) -> List<Piece> {
+  locked_ends = ends_of(layup.plies.filter(ply => ply.is_locked))
+  var taken = locked_ends.filter(position => not layup.is_edge(position)).sorted()
+  for end in movable_ends(pieces, layup).sorted_by(end => order.rank(end)) {
+    place = clear_place(end, taken, layup)
+    if not layup.is_edge(place) {
+      taken.insert(taken.partition_point(other => other < place), place)
+    }
+
+    edit span = pieces[end.piece].span
+    span = if end.side == :tip {
+      Span { ..span, end: place }
+    } else {
+      Span { ..span, start: place }
+    }
+  }
+
+  pieces
+}
+
+// If two pieces of a ply have been extended until they meet, the ply needn't be cut there at all.
+fn rejoin(take pieces: List<Piece>) -> List<Piece> {
+  var joined = List<Piece>()
+  for piece in take pieces {
+    joined.push(piece)
+    var index = joined.size - 1
+    while joined[..index].find_last_where(other => other.meets(joined[index])) is some(earlier) {
+      later = joined.remove(index)
+      joined[earlier].span = joined[earlier].span.hull(later.span)
+      index = earlier
+    }
+  }
+
+  joined
+}
+
+fn has_count_somewhere(pieces: [Piece], stretch: Span, count: Int) -> Bool {
+  stretch.split_at(pieces.map(piece => piece.span.end))
+    .any(part => pieces.count(piece => piece.span.has(part.start)) == count)
+}
+
+// Returns none if, in every order, the tapers leave no part of the stretch at its count.
+pub fn stagger(pieces: List<Piece>, layup: Layup, stretch: Span, count: Int) -> List<Piece>? {
+  Order.all
+    .map(order => rejoin(spread(pieces, layup, order)))
+    .filter(staggered => has_count_somewhere(staggered, stretch, count))
+    .min_by(staggered => staggered.sum(piece => {
+      inside = piece.span.overlap(stretch)
+      inside * inside_penalty + (piece.span.size() - inside)
+    }))
+}
