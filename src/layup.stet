@@ -32,6 +32,17 @@ pub fn Span.hull(self, other: Span) -> Span {
   Span { start: min(@start, other.start), end: max(@end, other.end) }
 }
 
+// What's left when the other span is cut out: two spans, one or none, from the root outward.
+pub fn Span.without(self, other: Span) -> List<Span> {
+  var left = List<Span>()
+  if @start < other.start {
+    left.push(Span { start: @start, end: min(@end, other.start) })
+  }
+
+  if other.end < @end { left.push(Span { start: max(@start, other.end), end: @end }) }
+  left
+}
+
 // Splits the span at each of these positions that lies inside it.
 pub fn Span.split_at(self, positions: [Position]) -> List<Span> {
   var parts = List<Span>(), start = @start

@@ -98,15 +98,10 @@ fn choose_cut(pieces: [Piece], pattern: Pattern, stack: Stack, section: Section)
   stack.indexes[chosen else panic("a section's needs fit in the count, so some ply is spare")]
 }
 
-// Cuts the span out of a piece, which leaves two pieces, one or none.
 fn cut(edit pieces: List<Piece>, index: Size, span: Span) {
   piece = pieces.remove(index)
-  if span.end < piece.span.end {
-    pieces.insert(index, Piece { ..piece, span: Span { start: span.end, end: piece.span.end } })
-  }
-
-  if piece.span.start < span.start {
-    pieces.insert(index, Piece { ..piece, span: Span { start: piece.span.start, end: span.start } })
+  for i, left in piece.span.without(span) {
+    pieces.insert(index + i, Piece { ..piece, span: left })
   }
 }
 

@@ -17,8 +17,12 @@ fn expected(what: Str, word: Str) -> BadWord {
 }
 
 // Names hold no spaces or control characters, so they're safe to print and to write back.
+pub const name_characters = ascii_set_where(byte => {
+  byte.is_letter() or byte.is_digit() or byte is '_' | '-' | '.'
+})
+
 pub fn name(word: Str) -> Str {
-  if not word.bytes.all(byte => byte.is_letter() or byte.is_digit() or byte is '_' | '-' | '.') {
+  if not word.bytes.all(byte => name_characters.has(byte)) {
     fail expected("a name made of letters, digits, `_`, `-` and `.`", word)
   }
 
