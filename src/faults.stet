@@ -22,6 +22,32 @@ pub Bunch is Shown {
   }
 }
 
+// If the count at `to` is lower than at `from`, it's at least as low at some ply's end between
+// them.
+spec fn falls_at_an_end(plies: [Ply], from: Position, to: Position, direction: Direction?) -> Bool {
+  count_at(plies, to, direction) >= count_at(plies, from, direction) or any ply in plies {
+    from < ply.span.end <= to
+      and count_at(plies, ply.span.end, direction) <= count_at(plies, to, direction)
+  }
+}
+
+proof fn count_falls_only_at_ends(
+  plies: [Ply],
+  from: Position,
+  to: Position,
+  direction: Direction?,
+) {
+  require from <= to, plies.size <= 1 << 48
+  claim falls_at_an_end(plies, from, to, direction)
+
+  if from < to {
+    count_falls_only_at_ends(plies, from, to - 1, direction)
+    prove if not plies.any(ply => ply.span.end == to) {
+      count_at(plies, to, direction) >= count_at(plies, to - 1, direction)
+    }
+  }
+}
+
 // Returns the first position in the span that has fewer than `count` plies in this direction.
 // A count only falls where a ply ends, so it's enough to look there and at the span's start.
 pub fn first_thin_position(
@@ -30,6 +56,15 @@ pub fn first_thin_position(
   count: Int,
   direction: Direction? = none,
 ) -> Position? {
+  claim (result is none)
+    == every position in span.start..span.end { count_at(plies, position, direction) >= count }
+
+  prove every position in span.start..span.end {
+    falls_at_an_end(plies, span.start, position, direction)
+  } by {
+    count_falls_only_at_ends(plies, span.start, position, direction)
+  }
+
   if count_at(plies, span.start, direction) < count { return span.start }
   plies
     .map(ply => ply.span.end)

@@ -1,0 +1,159 @@
+// The rules that an edit has to keep, and a check that's proved to let no breach through. The
+// planner isn't proved, so nothing that it proposes is shown or saved until it has passed this
+// check.
+import ./faults { first_thin_position }
+import ./layup { Layup, Ply, Span }
+import ./plan { Plan, Request }
+
+pub spec fn covers(ply: Ply, position: Int) -> Bool { ply.span.start <= position < ply.span.end }
+
+pub spec fn total_at(plies: [Ply], position: Int) -> Int {
+  plies.count(ply => covers(ply, position))
+}
+
+pub spec fn along(plies: [Ply], position: Int, direction: Int) -> Int {
+  plies.count(ply => covers(ply, position) and ply.kind.direction == direction)
+}
+
+// Every position has at least its required count in each direction.
+pub spec fn requirements_hold(layup: Layup) -> Bool {
+  every requirement in layup.requirements {
+    every position in requirement.span.start..requirement.span.end {
+      along(layup.plies, position, requirement.direction) >= requirement.count
+    }
+  }
+}
+
+fn meets_requirements(layup: Layup) -> Bool {
+  claim result == requirements_hold(layup)
+
+  layup.requirements.all(requirement => {
+    first_thin_position(layup.plies, requirement.span, requirement.count, requirement.direction)
+      is none
+  })
+}
+
+spec fn apart(layup: Layup, a: Int, b: Int) -> Bool {
+  a == 0
+    or a == layup.length
+    or b == 0
+    or b == layup.length
+    or a - b >= layup.spacing
+    or b - a >= layup.spacing
+}
+
+// No two ends are closer than the spacing, unless one is on the root or the tip.
+pub spec fn spacing_holds(layup: Layup) -> Bool {
+  every i, a in layup.plies {
+    every j, b in layup.plies {
+      apart(layup, a.span.start, b.span.end)
+        and (i == j
+          or (apart(layup, a.span.start, b.span.start) and apart(layup, a.span.end, b.span.end)))
+    }
+  }
+}
+
+fn crowds(layup: Layup, a: Int, b: Int) -> Bool {
+  a - layup.spacing < b < a + layup.spacing and not layup.is_edge(a) and not layup.is_edge(b)
+}
+
+fn is_spaced(layup: Layup) -> Bool {
+  claim result == spacing_holds(layup)
+
+  every i, a in layup.plies {
+    every j, b in layup.plies {
+      not crowds(layup, a.span.start, b.span.end)
+        and (i == j
+          or not (crowds(layup, a.span.start, b.span.start)
+            or crowds(layup, a.span.end, b.span.end)))
+    }
+  }
+}
+
+// The stretch has at least the count everywhere, and exactly the count somewhere.
+pub spec fn count_holds(plies: [Ply], request: Request) -> Bool {
+  Span { start, end } = request.stretch
+  every position in start..end { total_at(plies, position) >= request.count }
+    and any position in start..end { total_at(plies, position) == request.count }
+}
+
+fn has_count(plies: [Ply], request: Request) -> Bool {
+  claim result == count_holds(plies, request)
+
+  first_thin_position(plies, request.stretch, request.count) is none
+    and first_thin_position(plies, request.stretch, request.count + 1) is not none
+}
+
+// A ply stands for an old one if it has that one's identifier, or was split from it.
+fn stands_for(plan: Plan, ply: Ply, old_ply: Ply) -> Bool {
+  (plan.split_from.get(ply.id) else ply.id) == old_ply.id and ply.kind == old_ply.kind
+}
+
+// Outside the stretch, every ply still lies wherever it did.
+pub spec fn outside_holds(old_plies: [Ply], plan: Plan, stretch: Span) -> Bool {
+  every old_ply in old_plies {
+    every position in old_ply.span.start..old_ply.span.end {
+      stretch.start <= position < stretch.end
+        or any ply in plan.plies { stands_for(plan, ply, old_ply) and covers(ply, position) }
+    }
+  }
+}
+
+fn keeps_outside(old_plies: [Ply], plan: Plan, stretch: Span) -> Bool {
+  claim if result { outside_holds(old_plies, plan, stretch) }
+
+  old_plies.all(old_ply => {
+    old_ply.span.without(stretch).all(part => {
+      plan.plies.any(ply => {
+        stands_for(plan, ply, old_ply) and ply.span.start <= part.start and part.end <= ply.span.end
+      })
+    })
+  })
+}
+
+// The rest are checked just as they're stated.
+
+pub fn locks_hold(old_plies: [Ply], plies: [Ply]) -> Bool {
+  old_plies.all(ply => not ply.is_locked or plies.has(ply))
+}
+
+fn has_id(plies: [Ply], id: Str) -> Bool { plies.any(ply => ply.id == id) }
+
+// An identifier is used once, and only disappears with a ply that lay wholly inside the stretch.
+// The plies that were there before are in the same order, and only their spans may differ.
+pub fn identities_hold(old_plies: [Ply], plies: [Ply], stretch: Span) -> Bool {
+  survivors = old_plies.filter(ply => has_id(plies, ply.id))
+  successors = plies.filter(ply => has_id(old_plies, ply.id))
+  survivors.size == successors.size
+    and every i, ply in survivors { successors[i] == Ply { ..ply, span: successors[i].span } }
+    and every i, ply in plies { not has_id(plies[..i], ply.id) }
+    and old_plies.all(ply => {
+      has_id(plies, ply.id) or (stretch.start <= ply.span.start and ply.span.end <= stretch.end)
+    })
+}
+
+// The requirements and the spacing are those from before the edit.
+pub spec fn all_hold(before: Layup, plan: Plan, request: Request) -> Bool {
+  after = Layup { ..before, plies: plan.plies }
+  requirements_hold(after)
+    and spacing_holds(after)
+    and count_holds(plan.plies, request)
+    and outside_holds(before.plies, plan, request.stretch)
+    and locks_hold(before.plies, plan.plies)
+    and identities_hold(before.plies, plan.plies, request.stretch)
+}
+
+pub type Rule = requirements | spacing | count | outside | locks | identities
+
+pub fn broken_rule(before: Layup, plan: Plan, request: Request) -> Rule? {
+  claim if result is none { all_hold(before, plan, request) }
+
+  after = Layup { ..before, plies: plan.plies }
+  if not locks_hold(before.plies, plan.plies) { return :locks }
+  if not identities_hold(before.plies, plan.plies, request.stretch) { return :identities }
+  if not meets_requirements(after) { return :requirements }
+  if not is_spaced(after) { return :spacing }
+  if not has_count(plan.plies, request) { return :count }
+  if not keeps_outside(before.plies, plan, request.stretch) { return :outside }
+  none
+}

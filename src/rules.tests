@@ -1,0 +1,41 @@
+import ./samples { sample }
+
+const needs = "needs 1 at 45 deg over 0..5000"
+const skin = "ply S BX/90 0..10000 locked"
+
+// Judges these plies as the result of asking for 3 over 4000..6000.
+fn verdict(plies: Str, split_from: Map<Text, Text> = Map.of_pairs([("N", "B")])) -> Rule? {
+  before = sample("{needs}; {skin}; ply A UD/0 0..9000; ply B UD/0 0..8000; ply C BX/45 0..7000")
+  request = Request { stretch: Span { start: 4000, end: 6000 }, count: 3 }
+  broken_rule(before, Plan { plies: sample(plies).plies, split_from }, request)
+}
+
+const fair =
+  "{skin}; ply A UD/0 0..9000; ply B UD/0 0..4000; ply N UD/0 6000..8000; ply C BX/45 0..7000"
+
+test "a fair edit passes" { expect verdict(fair) is none }
+
+test "each kind of breach is caught" {
+  cases: List<(Str, Str, Rule)> = [
+    ("0..10000 locked", "0..9900 locked", :locks),
+    (" locked", "", :locks),
+    ("ply A", "ply Z", :identities),
+    ("A UD/0", "A BX/0", :identities),
+    (
+      "ply A UD/0 0..9000; ply B UD/0 0..4000",
+      "ply B UD/0 0..4000; ply A UD/0 0..9000",
+      :identities,
+    ),
+    ("45 0..7000", "45 0..4999", :requirements),
+    ("0..9000", "0..8099", :spacing),
+    ("0..4000", "0..5901", :spacing),
+    ("45 0..7000", "45 0..5500", :count),
+    ("0..4000", "0..6100", :count),
+    ("0..4000", "0..3999", :outside),
+    ("6000..8000", "6001..8000", :outside),
+    ("N UD/0", "N BX/0", :outside),
+  ]
+
+  for (right, wrong, rule) in cases { expect verdict(fair.replace(right, wrong)) == rule }
+  expect verdict(fair, split_from: Map()) == :outside
+}
