@@ -15,3 +15,7 @@ pub fn Piece.meets(self, other: Piece) -> Bool {
     and @span.start <= other.span.end
     and other.span.start <= @span.end
 }
+
+pub fn length_within(pieces: [Piece], span: Span) -> Int {
+  pieces.sum(piece => piece.span.overlap(span))
+}

@@ -1,5 +1,5 @@
 // Works out the plies after an edit, or why there can't be one.
-import ./draft { Piece }
+import ./draft { Piece, length_within }
 import ./faults { Bunch, Shortfall }
 import ./ids { Namer }
 import ./layup { Layup, Ply, Requirement, Span }
@@ -71,17 +71,55 @@ fn name_pieces(pieces: [Piece], take namer: Namer) -> Plan {
   plan
 }
 
-pub fn make(schedule: Schedule, request: Request) -> Plan {
+// Whether the layup is sound, and is already an answer to the request.
+fn already_answers(layup: Layup, request: Request) -> Bool {
   Request { stretch, count } = request
-  if standing_fault(schedule.layup, stretch) is some(refusal) { fail refusal }
+  faults.first_thin_position(layup.plies, stretch, count) is none
+    and faults.first_thin_position(layup.plies, stretch, count + 1) is not none
+    and faults.bunches(layup).is_empty()
+    and faults.shortfalls(layup).is_empty()
+}
 
-  pieces = recount(schedule.layup, stretch, count) catch e {
+// Returns none if there's no room for the tapers.
+fn lay_out(layup: Layup, request: Request) -> List<Piece>? {
+  pieces = recount(layup, request.stretch, request.count) catch e {
     match e {
       CountTooLow(low) => fail Refusal.count_too_low(low)
       NotInPattern(missing) => fail Refusal.not_in_pattern(missing)
     }
   }
 
-  staggered = stagger(pieces, schedule.layup, stretch, count) else fail Refusal.no_room
-  name_pieces(staggered, Namer(schedule))
+  stagger(pieces, layup, request.stretch, request.count)
+}
+
+// Lays the stretch out again, as if the pieces were the schedule's plies. Returns none unless that
+// leaves less surplus in it, as when one ply's taper has made another ply needless.
+fn improve(pieces: [Piece], layup: Layup, request: Request) -> List<Piece>? {
+  var plies = List<Ply>(), originals = Map<Text, Ply>()
+  for i, piece in pieces {
+    plies.push(Ply { id: "{i}", kind: piece.kind, span: piece.span, is_locked: piece.is_locked() })
+    if piece.original is some(ply) { originals["{i}"] = ply }
+  }
+
+  again = try lay_out(Layup { ..layup, plies }, request)
+  if length_within(again, request.stretch) >= length_within(pieces, request.stretch) { return none }
+  again.map(piece => Piece {
+    ..piece,
+    original: if piece.original is some(ply) { originals.get(ply.id) } else { none },
+  })
+}
+
+// It goes on until nothing improves, so a request that's repeated changes nothing more.
+pub fn make(schedule: Schedule, request: Request) -> Plan {
+  layup = schedule.layup
+  if standing_fault(layup, request.stretch) is some(refusal) { fail refusal }
+
+  var pieces = if already_answers(layup, request) {
+    layup.plies.map(Piece.of)
+  } else {
+    lay_out(layup, request) else fail Refusal.no_room
+  }
+
+  while improve(pieces, layup, request) is some(better) { pieces = better }
+  name_pieces(pieces, Namer(schedule))
 }

@@ -35,3 +35,12 @@ test "a count that can't be laid is refused" {
   expect planned(List.filled_by(11, i => "ply P{i} UD/0 0..10000").join("; "), 0)
     == "spacing the ply ends would leave no part of the stretch at that count; try a longer stretch"
 }
+
+test "a stretch that's already at its count, apart from its tapers, is left alone" {
+  plies = "ply A UD/0 0..4100; ply B UD/0 0..4000; ply C UD/0 6000..9000"
+  expect planned(plies, 0) == "A 0..4100, B 0..4000, C 6000..9000"
+}
+
+test "a sliver beside the stretch grows away from it" {
+  expect planned("ply P1 UD/0 3990..6010", 0) == "P1 3900..4000, P2 6000..6100"
+}

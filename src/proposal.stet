@@ -1,0 +1,31 @@
+// Turns a request into the schedule's new text, and checks that text against the rules.
+import ./layup { Layup }
+import ./notes { corrections }
+import ./plan { Plan, Request }
+import ./rewrite
+import ./rules
+import ./schedule { Schedule }
+
+pub data Proposal { plan: Plan, text: Text }
+
+// The text is read back before it's checked, so that a mistake in writing it is caught too.
+pub fn propose(before: Schedule, request: Request) -> Proposal {
+  claim if succeeds { rules.all_hold(before.layup, result.plan, request) }
+  claim if succeeds {
+    schedule.parse(result.text).layup == Layup { ..before.layup, plies: result.plan.plies }
+  }
+
+  planned = plan.make(before, request)
+  text = rewrite.apply(before, planned)
+  after = schedule.parse(text) catch e { panic("the edited schedule can't be read: {e}") }
+  if after.layup != (Layup { ..before.layup, plies: planned.plies }) {
+    panic("the edited schedule isn't the one that was planned")
+  }
+
+  if rules.broken_rule(before.layup, planned, request) is some(rule) {
+    panic("the planned edit breaks the rule about {rule.name}")
+  }
+
+  if not corrections(after.notes, after.layup).is_empty() { panic("a note wasn't refreshed") }
+  Proposal { plan: planned, text }
+}

@@ -1,0 +1,186 @@
+// Edits generated schedules, and compares each result with a count of every millimetre.
+import random
+import ./layup { Direction, Ply, Span }
+import ./plan { Refusal }
+
+const length = 120
+const kinds: List<Text> = ["UD/0", "BX/45", "BX/-45", "BX/0"]
+const directions: List<Direction> = [0, 45, -45]
+
+fn random_span(edit rng: random.Rng) -> Span {
+  start = if rng.below(3) == 0 { 0 } else { rng.below(length) }
+  end = if rng.below(4) == 0 { length } else { start + 1 + rng.below(length - start) }
+  Span { start, end }
+}
+
+fn plies_at(layup: Layup, position: Int) -> List<Ply> {
+  layup.plies.filter(ply => ply.span.start <= position and position < ply.span.end)
+}
+
+fn count_along(layup: Layup, position: Int, direction: Direction) -> Int {
+  plies_at(layup, position).count(ply => ply.kind.direction == direction)
+}
+
+fn is_sound(layup: Layup) -> Bool {
+  for requirement in layup.requirements {
+    for position in requirement.span.start..requirement.span.end {
+      if count_along(layup, position, requirement.direction) < requirement.count { return false }
+    }
+  }
+
+  var ends = List<Int>()
+  for ply in layup.plies { ends.extend([ply.span.start, ply.span.end]) }
+  ends.retain(end => 0 < end < length)
+  ends.sort()
+  every i in 1..ends.size { ends[i] - ends[i - 1] >= layup.spacing }
+}
+
+// If `is_kept_sound`, it leaves out each line that would break a rule.
+fn random_schedule(edit rng: random.Rng, is_kept_sound: Bool) -> Text {
+  pattern = List.filled_by(1 + rng.below(4), _ => copy kinds[rng.below(3)]).join(" ")
+  var text = """
+    length {length} mm
+    width 1000 mm  # comment
+    spacing {rng.below(7)} mm
+    fabric UD 1 mm 2000 g/m2
+    fabric BX 0.5 mm 1000 g/m2
+    pattern {pattern}
+    note thickness at 60 = ? mm  # comment
+    note weight = ? kg
+
+    """
+  var lines = List<Text>()
+  for i in 0..rng.below(14) {
+    lock = if rng.below(6) == 0 { "locked" } else { "" }
+    lines.push("ply P{i} {kinds[rng.below(4)]} {random_span(edit rng)} {lock} # about P{i}.\n")
+  }
+
+  for _ in 0..rng.below(4) {
+    direction = directions[rng.below(3)]
+    lines.push("needs {1 + rng.below(2)} at {direction} deg over {random_span(edit rng)}\n")
+  }
+
+  for line in lines {
+    if not is_kept_sound or is_sound(schedule.parse(text + line).layup) { text.add(line) }
+  }
+
+  text
+}
+
+fn expect_rules_kept(before: Layup, after: Layup, request: Request) {
+  expect is_sound(after)
+  var counts = List<Int>()
+  for position in 0..length {
+    if request.stretch.start <= position < request.stretch.end {
+      counts.push(plies_at(after, position).size)
+    } else {
+      for direction in directions {
+        expect count_along(after, position, direction) >= count_along(before, position, direction)
+      }
+    }
+  }
+
+  expect counts.min() == request.count
+  if before.spacing == 0 { expect counts.max() == request.count }
+
+  var previous = -1
+  for ply in before.plies {
+    if ply.is_locked { expect after.plies.has(ply) }
+    index = after.plies.find_where(other => other.id == ply.id) else continue
+    expect index > previous and after.plies[index].kind == ply.kind
+    previous = index
+  }
+}
+
+fn expect_notes_right(after: Schedule) {
+  var micrometres = 0, grams = 0
+  for ply in plies_at(after.layup, 60) {
+    micrometres += if ply.kind.fabric.name == "UD" { 1000 } else { 500 }
+  }
+
+  for position in 0..length {
+    for ply in plies_at(after.layup, position) {
+      grams += if ply.kind.fabric.name == "UD" { 2 } else { 1 }
+    }
+  }
+
+  expect after.notes.map(note => copy note.written)
+    == [micrometres, grams].map(n => "{n / 1000}.{(n % 1000).zero_pad(3)}")
+}
+
+// The fewest plies that this position could have.
+fn fewest_at(layup: Layup, position: Int) -> Int {
+  directions.sum(direction => {
+    var fewest =
+      plies_at(layup, position).count(ply => ply.is_locked and ply.kind.direction == direction)
+    for requirement in layup.requirements {
+      if requirement.direction == direction
+          and requirement.span.start <= position < requirement.span.end {
+        fewest = max(fewest, requirement.count)
+      }
+    }
+
+    fewest
+  })
+}
+
+fn expect_fair_refusal(layup: Layup, request: Request, refusal: Refusal) {
+  Span { start, end } = request.stretch
+  match refusal {
+    :count_too_low(_) => expect any position in start..end {
+      fewest_at(layup, position) > request.count
+    }
+    :no_room => expect layup.spacing > 0
+    else => expect not is_sound(layup)
+  }
+}
+
+// Returns the edited text, or none if the edit was refused.
+fn checked_edit(text: Str, request: Request) -> Text? {
+  before = schedule.parse(text)
+  proposal = propose(before, request) catch refusal {
+    expect_fair_refusal(before.layup, request, refusal)
+    return none
+  }
+
+  after = schedule.parse(proposal.text)
+  expect_rules_kept(before.layup, after.layup, request)
+  expect_notes_right(after)
+  for line in text.lines() {
+    if line.cut('#').1 is some(comment) { expect proposal.text.contains("#{comment}\n") }
+  }
+
+  proposal.text
+}
+
+fn random_request(edit rng: random.Rng) -> Request {
+  Request { stretch: random_span(edit rng), count: rng.below(9) }
+}
+
+test "a run of edits keeps every rule" (seed: u64, is_kept_sound: Bool) {
+  var rng = random.new(seed)
+  var text = random_schedule(edit rng, is_kept_sound)
+  for _ in 0..4 {
+    if checked_edit(text, random_request(edit rng)) is some(edited) { text = edited }
+  }
+}
+
+test "asking twice changes nothing more" (seed: u64) {
+  var rng = random.new(seed)
+  text = random_schedule(edit rng, true)
+  request = random_request(edit rng)
+  if checked_edit(text, request) is some(edited) { expect checked_edit(edited, request) == edited }
+}
+
+test "plies can always be added to a sound schedule, where none ends inside the stretch" (
+  seed: u64,
+) {
+  var rng = random.new(seed)
+  text = random_schedule(edit rng, true)
+  layup = schedule.parse(text).layup
+  start = rng.below(length)
+  var end = start + 1
+  while end < length and plies_at(layup, end) == plies_at(layup, start) { end += 1 }
+  count = plies_at(layup, start).size + 1 + rng.below(4)
+  expect checked_edit(text, Request { stretch: Span { start, end }, count }) is not none
+}
