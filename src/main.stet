@@ -1,16 +1,45 @@
 // The `plies` command. Only this module reads, writes or asks anything.
 import cli
+import file_changes { Snapshot }
 import io
 import system
+import unix { Stderr }
+import ./changes
+import ./layup { Position, Span }
+import ./plan { Request }
+import ./proposal { propose }
 import ./report
-import ./schedule { Schedule, Unreadable }
+import ./schedule { Schedule }
+
+// All that's ever written to a file is a proposal's text, once it has been approved.
+claim never uses files except [files.read, io.sync, io.sync_parent, Snapshot.replace_if_unchanged]
+
+claim before Snapshot.replace_if_unchanged(_, _, bytes) {
+  last propose returned proposal and bytes == proposal.text.bytes and is_approved returned true
+}
 
 // Edits a turbine blade's ply schedule.
 type Command =
-  | show(file: cli.File)   // print the ply counts along the blade
-  | check(file: cli.File)  // list broken rules and notes that are out of date
+  | set(file: cli.File, SetOptions)  // change the ply count over a stretch
+  | show(file: cli.File)             // print the ply counts along the blade
+  | check(file: cli.File)            // list broken rules and notes that are out of date
+
+// This is far more than any blade has, and stops a mistyped count from running for hours.
+type Count = Int where 0 <= it <= 5000
+
+data SetOptions {
+  from: Position,  // where the stretch starts, in mm from the root
+  to: Position,    // where it ends
+  count: Count,    // how many plies it should have, in all directions together
+  yes: Bool,       // save without asking
+  dry_run: Bool,   // list the changes, and save nothing
+} where from < to, "--from has to be less than --to"
 
 Command is cli.Cli
+
+SetOptions is cli.Cli {
+  from as "--from MM", to as "--to MM", yes as "-y --yes", dry_run as "-n --dry-run"
+}
 
 table Exit     | code: u8 {
   refused      | 1
@@ -20,14 +49,20 @@ table Exit     | code: u8 {
 
 type Failure { exit: Exit, message: Text }
 
-fn read_schedule(file: cli.File) -> Schedule {
-  text = io.read_text(file.path()) catch e {
+fn bad_file(file: cli.File, reason: Str) -> Failure {
+  Failure { exit: :bad_input, message: "{file.text()}: {reason}" }
+}
+
+// The snapshot lets a save notice that somebody else has changed the file since.
+fn load(file: cli.File) -> (Snapshot, Schedule) {
+  snapshot = file_changes.snapshot(file.path()) catch e {
     fail Failure { exit: :bad_input, message: e.unquoted() }
   }
 
-  schedule.parse(text) catch e {
-    fail Failure { exit: :bad_input, message: "{file.text()}: {e}" }
-  }
+  bytes = snapshot.bytes else fail bad_file(file, "no such file or folder")
+  text = bytes.utf8() else fail bad_file(file, "it isn't UTF-8 text")
+  parsed = schedule.parse(text) catch e { fail bad_file(file, "{e}") }
+  (snapshot, parsed)
 }
 
 fn print(text: Str) {
@@ -37,15 +72,82 @@ fn print(text: Str) {
 }
 
 fn check(file: cli.File) {
-  problems = report.problems(read_schedule(file))
+  problems = report.problems(load(file).1)
   if problems.is_empty() { return print("No problems.\n") }
   print(problems.join("\n") + "\n")
   fail Failure { exit: :refused, message: "found {problems.size.with_noun("problem", "problems")}" }
 }
 
+fn is_yes(answer: [u8]) -> Bool {
+  answer.trim().equals_no_case_ascii("y") or answer.trim().equals_no_case_ascii("yes")
+}
+
+fn is_approved(options: SetOptions) -> Bool {
+  claim if succeeds and result and not options.yes {
+    last io.read_stdin_line returned some(answer) and is_yes(answer)
+  }
+
+  if options.yes { return true }
+  _ = Stderr.write("Save these changes? [y/N] ")
+  line = io.read_stdin_line(system.no_limit) catch e {
+    fail Failure { exit: :bad_input, message: "the answer can't be read: {e}" }
+  }
+
+  line is some(answer) and is_yes(answer)
+}
+
+// A run that was cut short may have saved its edit without getting it onto the disk.
+fn sync(file: cli.File) {
+  {
+    io.sync(file.path())
+    io.sync_parent(file.path())
+  } catch e {
+    fail Failure { exit: :write_failed, message: "couldn't sync {e.unquoted()}" }
+  }
+}
+
+fn set(file: cli.File, options: SetOptions) {
+  claim if options.dry_run { Snapshot.replace_if_unchanged never called }
+  claim before Snapshot.replace_if_unchanged(_, _, _) { print returned _ }
+
+  (snapshot, before) = load(file)
+  if options.to > before.layup.length {
+    fail bad_file(file, "--to is past the tip, which is at {before.layup.length}")
+  }
+
+  stretch = Span { start: options.from, end: options.to }
+  proposal = propose(before, Request { stretch, count: options.count }) catch refusal {
+    fail Failure { exit: :refused, message: "refused: {refusal}" }
+  }
+
+  print(changes.list(before, proposal.plan, stretch))
+  if options.dry_run { return io.print_error("Dry run, so nothing was saved.") }
+  if snapshot.bytes == proposal.text.bytes {
+    sync(file)
+    return io.print_error("Nothing to change.")
+  }
+
+  if not is_approved(options) {
+    fail Failure { exit: :refused, message: "not approved, so nothing was saved" }
+  }
+
+  snapshot.replace_if_unchanged(file.path(), proposal.text) catch e {
+    message = if e.reason is :changed {
+      "{file.text()} changed after it was read, so nothing was saved"
+    } else {
+      "couldn't save {e.unquoted()}"
+    }
+
+    fail Failure { exit: :write_failed, message }
+  }
+
+  io.print_error("Saved.")
+}
+
 fn run(command: Command) {
   match command {
-    :show(file) => print(report.profile(read_schedule(file).layup))
+    :set(file, options) => set(file, options)
+    :show(file) => print(report.profile(load(file).1.layup))
     :check(file) => check(file)
   }
 }
