@@ -184,3 +184,15 @@ test "plies can always be added to a sound schedule, where none ends inside the 
   count = plies_at(layup, start).size + 1 + rng.below(4)
   expect checked_edit(text, Request { stretch: Span { start, end }, count }) is not none
 }
+
+const example: [u8] = embed "../examples/spar-cap.plies"
+
+// Changes one byte of the example, or cuts the file off there. `propose` checks its own result.
+test "a damaged schedule is edited or refused, and never crashes" (position: u16, new_byte: u8?) {
+  var input = copy example
+  index = Int(position) % input.size
+  if new_byte is some(byte) { input[index] = byte } else { input.truncate(index) }
+  text = input.utf8() else return
+  before = schedule.parse(text) catch _ { return }
+  _ = propose(before, Request { stretch: before.layup.whole(), count: 12 }) catch _ { return }
+}

@@ -1,0 +1,36 @@
+#!/bin/sh
+# Edits a schedule that's larger than any real blade's, and then asks for the largest count.
+set -eu
+
+# A blade of 200 m with this many plies, tapering toward the tip, and a note every 500 mm.
+write_blade() {
+  awk -v plies="$1" 'BEGIN {
+    print "length 200000 mm\nwidth 900 mm\nspacing 10 mm"
+    print "fabric UD 0.88 mm 1750 g/m2\nfabric BX 0.56 mm 1100 g/m2"
+    print "pattern UD/0 UD/0 BX/45 BX/-45"
+    split("UD/0 UD/0 BX/45 BX/-45", kinds, " ")
+    for (i = 0; i < plies; i++) {
+      lock = i % 50 == 7 ? " locked" : ""
+      print "ply P" i, kinds[i % 4 + 1], "0.." 199000 - i * int(190000 / plies) lock
+    }
+    for (at = 0; at < 100000; at += 5000) print "needs 20 at 0 deg over " at ".." at + 5000
+    for (at = 0; at < 200000; at += 500) print "note thickness at " at " = ? mm"
+  }' > blade.plies
+}
+
+# Sets a count, and checks that the schedule is sound and has that count somewhere in the stretch.
+set_count() {
+  "$PROGRAM" set blade.plies --from "$1" --to "$2" --count "$3" --yes > changes
+  "$PROGRAM" check blade.plies
+  "$PROGRAM" show blade.plies > counts
+  awk -v from="$1" -v to="$2" -v count="$3" '
+    $1 < to && $2 > from && $3 == count { found = 1 }
+    END { exit !found }' counts
+}
+
+write_blade 1000
+set_count 40000 90000 900
+set_count 20000 150000 300
+
+write_blade 100
+set_count 60000 70000 5000
