@@ -40,12 +40,7 @@ proof fn count_falls_only_at_ends(
   require from <= to, plies.size <= 1 << 48
   claim falls_at_an_end(plies, from, to, direction)
 
-  if from < to {
-    count_falls_only_at_ends(plies, from, to - 1, direction)
-    prove if not plies.any(ply => ply.span.end == to) {
-      count_at(plies, to, direction) >= count_at(plies, to - 1, direction)
-    }
-  }
+  if from < to { count_falls_only_at_ends(plies, from, to - 1, direction) }
 }
 
 // Returns the first position in the span that has fewer than `count` plies in this direction.
