@@ -15,3 +15,21 @@
 5. I get at least the count that I asked for all along the stretch, and exactly that count beyond the tapers. Nothing is cut away outside the stretch.
 6. After an edit, my thickness and weight notes are right, and everything else that I wrote is still there.
 7. My file changes only after I've approved the list of changes, and then completely or not at all.
+
+## Other rules that a user would notice
+- The count includes every ply: all directions, locked ones and skins.
+- Overlapping `needs` lines don't add up. The largest applies. -90 and 90 degrees are one direction.
+- A ply that ends inside the stretch is extended across it before any ply is inserted, and is cut back before any ply that runs right through.
+- A new ply fills the lowest slot of the pattern that the stack skips, or else carries the pattern on above its top ply. The stack may begin at any slot.
+- Plies that the pattern doesn't name, such as skins, are ignored by it, so a cover stays on top. Locking a ply doesn't keep new ones from going above it.
+- If the pattern's next ply already stops right at the edge of the stretch, it's extended in place of a new one.
+- Otherwise the ply to cut is one that the pattern names, if possible, and whose loss leaves the fewest skipped slots. A tie goes to the one with the least length in the stretch, and then the highest.
+- A direction that's short inside the stretch is made up from the pattern, even if another ply has to go. If the pattern lacks that direction, the edit is refused.
+- Where a locked ply ends inside the stretch, or the count can't meet two requirements at once, other plies take over with an overlap.
+- A moved end may push the next one along, and one that finds no room runs out to the root or the tip. Of several new or cut ends at one position, the lowest ply's goes farthest.
+- Ends that already bunch are spread if one of them is in the stretch or within the spacing of it. Two locked ends that bunch refuse every edit.
+- Three ways of staggering are tried, and the one that adds the least fabric wins, with fabric inside the stretch counting ten times. If all three leave no part of the stretch at its count, the edit is refused, though some other stagger might exist.
+- Repeating a request changes nothing more.
+- New identifiers count on from the highest numbered ply, and skip any word that's in the file. A removed ply's line stays as a `# removed:` comment.
+- Notes are written to the micrometre and the gram. One whose value is already right keeps its spelling. Thickness at the tip is that just inside it.
+- If the file changes between being read and being approved, nothing is saved.

@@ -1,7 +1,75 @@
 # plies
 
-Edits a turbine blade's ply schedule, such as examples/spar-cap.plies.
+Changes the number of fabric layers (plies) over one stretch of a turbine blade, by editing its
+layup schedule in place. It inserts or cuts plies by your stacking pattern, extends nearby ends so
+that they don't bunch, and refreshes your thickness and weight notes. It lists each change, and
+saves only if you approve.
 
-    plies show FILE    # prints the ply counts along the blade
-    plies check FILE   # lists broken rules and notes that are out of date
-    plies set FILE --from MM --to MM --count N    # changes the ply count over a stretch
+Build it with `stet release -o out/plies`, and try it on a copy of the example:
+
+    $ cp examples/spar-cap.plies /tmp/blade.plies
+    $ out/plies set /tmp/blade.plies --from 13000 --to 17000 --count 6
+    Plies
+      shorten  P06  UD/0  0..13150      was 0..18000
+      split    P11  UD/0  17000..18000  from P06
+      shorten  P07  UD/0  0..13000      was 0..14100
+    Ply count
+      13000..13150  8 -> 7
+      13150..14100  8 -> 6
+      14100..17000  7 -> 6
+    Notes
+      weight  155.115 -> 149.918 kg
+    Weight: 155.115 -> 149.918 kg
+    Save these changes? [y/N]
+
+| Command | What it does |
+|-|-|
+| `plies set FILE --from MM --to MM --count N` | Gives the stretch N plies in all, from 0 to 5,000. `--yes` saves without asking, and `--dry-run` only lists the changes. |
+| `plies show FILE` | Prints the counts and the thickness along the blade, and its weight. |
+| `plies check FILE` | Lists missing plies, bunched ends and notes that are out of date. |
+
+It exits with 1 if an edit is refused or not approved, or `check` finds a problem. It exits with 2
+for a bad command line or schedule, and with 3 if it couldn't save or print.
+
+## The schedule
+
+    length 30000 mm                   # from root to tip
+    width 600 mm                      # of every ply, for weights
+    spacing 150 mm                    # least distance between any two ply ends
+    fabric UD 0.88 mm 1750 g/m2       # cured thickness and weight
+    fabric BX 0.56 mm 1100 g/m2
+    pattern UD/0 UD/0 BX/45 BX/-45    # FABRIC/DEGREES, repeated from the mold upward
+    needs 2 at 0 deg over 0..12000    # a required count in one fiber direction
+
+    ply P1 UD/0 0..30000 locked       # the first ply lies against the mold
+    ply P2 UD/0 0..18000
+
+    note thickness at 3000 = 1.760 mm
+    note weight over 0..12000 = 25.200 kg
+    note weight = ? kg                # the next edit fills this in
+
+`length`, `width`, `spacing` and `pattern` each appear once, and anything after `#` is a comment.
+Positions are whole millimetres from the root, and a span includes its start but not its end. Sizes,
+fabric weights and counts go up to 1,000,000. NOTES.md says how plies are chosen and ends are moved.
+
+## What's proved, and what's tested
+
+**Checked on every edit.** The planner itself isn't proved. Its new text is read back and checked,
+and the program stops without saving if the check fails. It's proved that no edit is saved
+without passing that check, and that passing it means that:
+
+- every position has its required count in each direction
+- no two ply ends are closer than the spacing, apart from those on the root or the tip
+- locked plies are unchanged
+- plies keep their identifiers, fabrics, directions and order, and an identifier disappears only
+  with a ply that lay wholly inside the stretch
+- the stretch has at least the count everywhere, and exactly the count somewhere
+- outside the stretch, each ply or a piece split from it still lies wherever it did
+
+**Proved about saving.** Only the checked text is ever written, and only after `--yes` or an answer
+that's taken as yes. A dry run never writes it.
+
+**Only tested.** Reading the schedule and the request, following the pattern, finding an edit and
+keeping its tapers short, the notes' values, keeping comments, the list of changes, and which
+answers mean yes. Generated schedules are edited and compared with a count of every millimetre.
+Simulations try two edits at once, and crashes and power cuts during a save.
