@@ -75,20 +75,37 @@ fn spread(take pieces: List<Piece>, layup: Layup, order: Order) -> List<Piece> {
   pieces
 }
 
-// If two pieces of a ply have been extended until they meet, the ply needn't be cut there at all.
-fn rejoin(take pieces: List<Piece>) -> List<Piece> {
-  var joined = List<Piece>()
-  for piece in take pieces {
+fn join(edit pieces: List<Piece>, earlier: Size, later: Size) {
+  removed = pieces.remove(later)
+  pieces[earlier].span = pieces[earlier].span.hull(removed.span)
+}
+
+// If two pieces of a ply meet once they're extended, the ply needn't be cut there at all.
+// `extended` has an item for each of `pieces`.
+fn rejoin(pieces: [Piece], extended: [Piece]) -> List<Piece> {
+  var joined = List<Piece>(), grown = List<Piece>()
+  for i, piece in pieces {
     joined.push(piece)
-    var index = joined.size - 1
-    while joined[..index].find_last_where(other => other.meets(joined[index])) is some(earlier) {
-      later = joined.remove(index)
-      joined[earlier].span = joined[earlier].span.hull(later.span)
+    grown.push(extended[i])
+    var index = grown.size - 1
+    while grown[..index].find_last_where(other => other.meets(grown[index])) is some(earlier) {
+      join(edit joined, earlier, index)
+      join(edit grown, earlier, index)
       index = earlier
     }
   }
 
   joined
+}
+
+// The ends of a cut that's closed may have pushed others along, so those are spread again.
+fn settle(take pieces: List<Piece>, layup: Layup, order: Order) -> List<Piece> {
+  loop {
+    extended = spread(pieces, layup, order)
+    joined = rejoin(pieces, extended)
+    if joined.size == pieces.size { return extended }
+    pieces = joined
+  }
 }
 
 fn has_count_somewhere(pieces: [Piece], stretch: Span, count: Int) -> Bool {
@@ -99,7 +116,7 @@ fn has_count_somewhere(pieces: [Piece], stretch: Span, count: Int) -> Bool {
 // Returns none if, in every order, the tapers leave no part of the stretch at its count.
 pub fn stagger(pieces: List<Piece>, layup: Layup, stretch: Span, count: Int) -> List<Piece>? {
   Order.all
-    .map(order => rejoin(spread(pieces, layup, order)))
+    .map(order => settle(pieces, layup, order))
     .filter(staggered => has_count_somewhere(staggered, stretch, count))
     .min_by(staggered => staggered.sum(piece => {
       inside = piece.span.overlap(stretch)

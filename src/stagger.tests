@@ -51,3 +51,9 @@ test "a cut that staggering closes again isn't made" {
   plies = "ply L UD/0 5000..5100 locked; ply A UD/0 0..10000"
   expect staggered(plies, 1) == "L 5000..5100, A 0..10000"
 }
+
+test "a cut that isn't made pushes no other end along" {
+  plies = "ply L UD/0 4000..4200 locked; ply A UD/0 0..10000; ply B UD/45 0..10000"
+  expect staggered("needs 1 at 45 deg over 4200..6000; {plies}", 1)
+    == "L 4000..4200, A 0..4100, A 6000..10000, B 0..10000"
+}
