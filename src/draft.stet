@@ -16,6 +16,15 @@ pub fn Piece.meets(self, other: Piece) -> Bool {
     and other.span.start <= @span.end
 }
 
+// The piece without the ends that stick out of both the stretch and its original ply. It's none if
+// that leaves nothing.
+pub fn Piece.core(self, stretch: Span) -> Piece? {
+  in_stretch = @span.shared(stretch)
+  in_original = @span.shared(@original?.span else stretch)
+  span = try (in_stretch else in_original)
+  Piece { ..self, span: span.hull(in_original else span) }
+}
+
 pub fn length_within(pieces: [Piece], span: Span) -> Int {
   pieces.sum(piece => piece.span.overlap(span))
 }

@@ -27,6 +27,11 @@ pub fn Span.overlap(self, other: Span) -> Int {
   max(min(@end, other.end) - max(@start, other.start), 0)
 }
 
+pub fn Span.shared(self, other: Span) -> Span? {
+  if @overlap(other) == 0 { return none }
+  Span { start: max(@start, other.start), end: min(@end, other.end) }
+}
+
 // The shortest span that covers both.
 pub fn Span.hull(self, other: Span) -> Span {
   Span { start: min(@start, other.start), end: max(@end, other.end) }

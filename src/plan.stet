@@ -6,7 +6,7 @@ import ./layup { Layup, Ply, Requirement, Span }
 import ./recount { NotInPattern, recount }
 import ./schedule { Schedule }
 import ./sections { CountTooLow }
-import ./stagger { stagger }
+import ./stagger { stagger, tidy }
 
 // The stretch has to lie on the blade.
 pub data Request { stretch: Span, count: Size }
@@ -120,6 +120,9 @@ pub fn make(schedule: Schedule, request: Request) -> Plan {
     lay_out(layup, request) else fail Refusal.no_room
   }
 
-  while improve(pieces, layup, request) is some(better) { pieces = better }
+  while improve(pieces, layup, request) is some(better) {
+    pieces = tidy(better, layup, request.stretch)
+  }
+
   name_pieces(pieces, Namer(schedule))
 }

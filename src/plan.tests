@@ -1,8 +1,9 @@
+import ./layup { Position }
 import ./samples { sample_text }
 
-// Sets the count over 4000..6000, and returns the plies or the reason for refusing.
-fn planned(statements: Str, count: Size) -> Text {
-  request = Request { stretch: Span { start: 4000, end: 6000 }, count }
+// Sets the count over a stretch, and returns the plies or the reason for refusing.
+fn planned(statements: Str, count: Size, start: Position = 4000, end: Position = 6000) -> Text {
+  request = Request { stretch: Span { start, end }, count }
   plan = make(schedule.parse(sample_text(statements)), request) catch e { return "{e}" }
   plan.plies.map(ply => "{ply.id} {ply.span}").join(", ")
 }
@@ -43,4 +44,17 @@ test "a stretch that's already at its count, apart from its tapers, is left alon
 
 test "a sliver beside the stretch grows away from it" {
   expect planned("ply P1 UD/0 3990..6010", 0) == "P1 3900..4000, P2 6000..6100"
+}
+
+test "a new ply that turns out to be needless leaves nothing behind" {
+  plies = "ply A BX/0 9175..9475; ply L UD/0 9675..9825 locked"
+  expect planned(plies, 1, start: 9075, end: 9925) == "A 9075..9925, L 9675..9825"
+}
+
+test "two pieces of one ply never overlap" {
+  plies = "ply P0 BX/0 7440..8610; ply P2 BX/45 3090..6390; ply P3 BX/45 7890..8430; "
+    + "ply P5 UD/0 6030..10000; ply P6 BX/-45 0..7740; ply P7 BX/45 0..8790; "
+    + "ply P8 BX/-45 0..5850 locked"
+  expect planned(plies, 2, start: 5640, end: 7980)
+    == "P0 7780..8610, P2 3090..5640, P3 7880..8430, P5 7980..10000, P6 0..8080, P7 0..8790, P8 0..5850"
 }

@@ -92,6 +92,26 @@ fn expect_rules_kept(before: Layup, after: Layup, request: Request) {
   }
 }
 
+// An end that was moved out past the stretch had no clear place on its way.
+fn expect_no_needless_length(before: Layup, plan: Plan, stretch: Span) {
+  var ends = List<Int>()
+  for ply in plan.plies { ends.extend([ply.span.start, ply.span.end]) }
+  ends.retain(end => 0 < end < length)
+  for ply in plan.plies {
+    id = plan.split_from.get(ply.id) else ply.id
+    was = before.plies.first_where(other => other.id == id)?.span else stretch
+    Span { start, end } = ply.span
+    expect ply.span.overlap(stretch) > 0 or ply.span.overlap(was) > 0
+    for place in max(was.end, stretch.end)..end {
+      expect ends.any(other => other != end and (other - place).abs() < before.spacing)
+    }
+
+    for place in start + 1..=min(was.start, stretch.start) {
+      expect ends.any(other => other != start and (other - place).abs() < before.spacing)
+    }
+  }
+}
+
 fn expect_notes_right(after: Schedule) {
   var micrometres = 0, grams = 0
   for ply in plies_at(after.layup, 60) {
@@ -145,6 +165,7 @@ fn checked_edit(text: Str, request: Request) -> Text? {
 
   after = schedule.parse(proposal.text)
   expect_rules_kept(before.layup, after.layup, request)
+  expect_no_needless_length(before.layup, proposal.plan, request.stretch)
   expect_notes_right(after)
   for line in text.lines() {
     if line.cut('#').1 is some(comment) { expect proposal.text.contains("#{comment}\n") }

@@ -1,4 +1,5 @@
-// Spreads ply ends apart. An end only ever moves outward, so no position loses a ply.
+// Spreads ply ends apart. An end only ever lies outward of where it's needed, so no position loses
+// a ply.
 import ./draft { Piece }
 import ./layup { Layup, Position, Span, ends_of }
 
@@ -12,6 +13,10 @@ type Order = untouched_first | tip_ends_first | root_ends_first
 // Fabric inside the stretch spoils the count that was asked for, so it weighs this much more than
 // fabric outside when two staggers are compared.
 const inside_penalty = 10
+
+fn End.position_in(self, pieces: [Piece]) -> Position {
+  if @side == :tip { pieces[@piece].span.end } else { pieces[@piece].span.start }
+}
 
 fn movable_ends(pieces: [Piece], layup: Layup) -> List<End> {
   var ends = List<End>()
@@ -55,21 +60,22 @@ fn clear_place(end: End, taken: [Position], layup: Layup) -> Position {
   place
 }
 
+// Moves the end to its clear place, and adds that to `taken`.
+fn place_end(edit pieces: List<Piece>, end: End, edit taken: List<Position>, layup: Layup) {
+  place = clear_place(end, taken, layup)
+  if not layup.is_edge(place) {
+    taken.insert(taken.partition_point(other => other < place), place)
+  }
+
+  edit span = pieces[end.piece].span
+  span = if end.side == :tip { Span { ..span, end: place } } else { Span { ..span, start: place } }
+}
+
 fn spread(take pieces: List<Piece>, layup: Layup, order: Order) -> List<Piece> {
   locked_ends = ends_of(layup.plies.filter(ply => ply.is_locked))
   var taken = locked_ends.filter(position => not layup.is_edge(position)).sorted()
   for end in movable_ends(pieces, layup).sorted_by(end => order.rank(end)) {
-    place = clear_place(end, taken, layup)
-    if not layup.is_edge(place) {
-      taken.insert(taken.partition_point(other => other < place), place)
-    }
-
-    edit span = pieces[end.piece].span
-    span = if end.side == :tip {
-      Span { ..span, end: place }
-    } else {
-      Span { ..span, start: place }
-    }
+    place_end(edit pieces, end, edit taken, layup)
   }
 
   pieces
@@ -122,4 +128,33 @@ pub fn stagger(pieces: List<Piece>, layup: Layup, stretch: Span, count: Int) -> 
       inside = piece.span.overlap(stretch)
       inside * inside_penalty + (piece.span.size() - inside)
     }))
+}
+
+// When staggered pieces are laid out again, what the first stagger added outside the stretch stays
+// there, even if the reason for it has gone. This takes back as much of it as the spacing allows.
+pub fn tidy(staggered: [Piece], layup: Layup, stretch: Span) -> List<Piece> {
+  var pieces = rejoin(staggered, staggered).filter(piece => piece.core(stretch) is not none)
+  cores = pieces.filter_map(piece => piece.core(stretch))
+  var taken = pieces
+    .flat_map(piece => [piece.span.start, piece.span.end])
+    .filter(position => not layup.is_edge(position))
+    .sorted()
+
+  // The ends go from the inside out, which keeps their sequence.
+  ends = movable_ends(cores, layup).sorted_by(end => {
+    if end.side == :tip { end.position_in(pieces) } else { -end.position_in(pieces) }
+  })
+
+  loop {
+    var has_moved = false
+    for end in ends {
+      was = end.position_in(pieces)
+      if was == end.position { continue }
+      if taken.find(was) is some(index) { _ = taken.remove(index) }
+      place_end(edit pieces, end, edit taken, layup)
+      if end.position_in(pieces) != was { has_moved = true }
+    }
+
+    if not has_moved { return pieces }
+  }
 }
