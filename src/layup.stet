@@ -22,6 +22,7 @@ pub Span is Shown {
 
 pub fn Span.size(self) -> Int { @end - @start }
 pub fn Span.has(self, position: Int) -> Bool { @start <= position < @end }
+pub fn Span.holds(self, other: Span) -> Bool { @start <= other.start and other.end <= @end }
 
 pub fn Span.overlap(self, other: Span) -> Int {
   max(min(@end, other.end) - max(@start, other.start), 0)
@@ -99,7 +100,13 @@ pub fn count_at(plies: [Ply], position: Int, direction: Direction? = none) -> In
   )
 }
 
+pub spec fn has_end(plies: [Ply], position: Int) -> Bool {
+  any ply in plies { ply.span.start == position or ply.span.end == position }
+}
+
 pub fn ends_of(plies: [Ply]) -> List<Position> {
+  claim every end in result { has_end(plies, end) }
+
   var ends = List<Position>()
   for ply in plies { ends.extend([ply.span.start, ply.span.end]) }
   ends

@@ -4,6 +4,7 @@
 import ./faults { first_thin_position }
 import ./layup { Layup, Ply, Span }
 import ./plan { Plan, Request }
+import ./tapers { is_near }
 
 pub spec fn covers(ply: Ply, position: Int) -> Bool { ply.span.start <= position < ply.span.end }
 
@@ -104,9 +105,29 @@ fn keeps_outside(old_plies: [Ply], plan: Plan, stretch: Span) -> Bool {
 
   old_plies.all(old_ply => {
     old_ply.span.without(stretch).all(part => {
-      plan.plies.any(ply => {
-        stands_for(plan, ply, old_ply) and ply.span.start <= part.start and part.end <= ply.span.end
-      })
+      plan.plies.any(ply => stands_for(plan, ply, old_ply) and ply.span.holds(part))
+    })
+  })
+}
+
+// Away from the stretch, no ply lies anywhere that it didn't before.
+pub spec fn distance_holds(before: Layup, plan: Plan, stretch: Span) -> Bool {
+  every ply in plan.plies {
+    every position in ply.span.start..ply.span.end {
+      is_near(before, plan.plies, stretch, position) or any old_ply in before.plies {
+        stands_for(plan, ply, old_ply) and covers(old_ply, position)
+      }
+    }
+  }
+}
+
+pub fn stays_near(before: Layup, plan: Plan, stretch: Span) -> Bool {
+  claim if result { distance_holds(before, plan, stretch) }
+
+  reach = tapers.reach(before, plan.plies, stretch)
+  plan.plies.all(ply => {
+    ply.span.without(reach).all(part => {
+      before.plies.any(old_ply => stands_for(plan, ply, old_ply) and old_ply.span.holds(part))
     })
   })
 }
@@ -139,11 +160,12 @@ pub spec fn all_hold(before: Layup, plan: Plan, request: Request) -> Bool {
     and spacing_holds(after)
     and count_holds(plan.plies, request)
     and outside_holds(before.plies, plan, request.stretch)
+    and distance_holds(before, plan, request.stretch)
     and locks_hold(before.plies, plan.plies)
     and identities_hold(before.plies, plan.plies, request.stretch)
 }
 
-pub type Rule = requirements | spacing | count | outside | locks | identities
+pub type Rule = requirements | spacing | count | outside | distance | locks | identities
 
 pub fn broken_rule(before: Layup, plan: Plan, request: Request) -> Rule? {
   claim if result is none { all_hold(before, plan, request) }
@@ -155,5 +177,6 @@ pub fn broken_rule(before: Layup, plan: Plan, request: Request) -> Rule? {
   if not is_spaced(after) { return :spacing }
   if not has_count(plan.plies, request) { return :count }
   if not keeps_outside(before.plies, plan, request.stretch) { return :outside }
+  if not stays_near(before, plan, request.stretch) { return :distance }
   none
 }

@@ -34,8 +34,36 @@ test "each kind of breach is caught" {
     ("0..4000", "0..3999", :outside),
     ("6000..8000", "6001..8000", :outside),
     ("N UD/0", "N BX/0", :outside),
+    ("0..9000", "0..10000", :distance),
+    ("0..9000", "0..9001", :distance),
+    ("6000..8000", "6000..8001", :distance),
+    ("ply C", "ply X UD/0 1000..2000; ply C", :distance),
   ]
 
   for (right, wrong, rule) in cases { expect verdict(fair.replace(right, wrong)) == rule }
   expect verdict(fair, split_from: Map()) == :outside
+}
+
+// Judges these plies as the result of asking for 2 over 4000..6000.
+fn verdict_on_growth(old_plies: Str, plies: Str) -> Rule? {
+  request = Request { stretch: Span { start: 4000, end: 6000 }, count: 2 }
+  base = "ply A UD/0 0..10000"
+  plan = Plan { plies: sample("{base}; {plies}").plies }
+  broken_rule(sample("{base}; {old_plies}"), plan, request)
+}
+
+test "a taper may go only as far as crowded ends could have pushed it" {
+  expect verdict_on_growth("", "ply N UD/0 3900..6100") is none
+  expect verdict_on_growth("", each("ply N UD/0 3899..6000", "ply N UD/0 4000..6101")) == :distance
+
+  near = "ply B UD/0 0..3750; ply C UD/0 6250..10000"
+  expect verdict_on_growth(near, "ply N UD/0 4000..6100; {near.replace("6250", "6200")}") is none
+  expect verdict_on_growth(near, "ply N UD/0 3900..6000; {near.replace("3750", "3800")}") is none
+  for moved in [near.replace("6250", "6249"), near.replace("3750", "3751")] {
+    expect verdict_on_growth(near, "ply N UD/0 4000..6000; {moved}") == :distance
+  }
+}
+
+test "a distant ply can't be run across the stretch in place of a new one" {
+  expect verdict_on_growth("ply B UD/0 0..1000", "ply B UD/0 0..6000") == :distance
 }
