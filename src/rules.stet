@@ -153,6 +153,35 @@ pub fn identities_hold(old_plies: [Ply], plies: [Ply], stretch: Span) -> Bool {
     })
 }
 
+fn is_inserted(old_plies: [Ply], plan: Plan, ply: Ply) -> Bool {
+  not has_id(old_plies, ply.id) and not plan.split_from.has(ply.id)
+}
+
+// An inserted ply is unlocked, is of a kind that the pattern names, and reaches into the stretch.
+pub fn insertions_hold(before: Layup, plan: Plan, stretch: Span) -> Bool {
+  plan.plies.filter(ply => is_inserted(before.plies, plan, ply)).all(ply => {
+    not ply.is_locked and before.pattern.has(ply.kind) and ply.span.overlap(stretch) > 0
+  })
+}
+
+// A piece that's split from a ply keeps that ply's place in the stack: apart from inserted plies,
+// the one just beneath it is the same ply's previous piece, which ends before it starts.
+pub fn splits_hold(old_plies: [Ply], plan: Plan) -> Bool {
+  stack = plan.plies.filter(ply => not is_inserted(old_plies, plan, ply))
+  every i, ply in stack {
+    not plan.split_from.has(ply.id)
+      or (not has_id(old_plies, ply.id)
+        and not ply.is_locked
+        and i > 0
+        and stack[i - 1].span.end < ply.span.start
+        and old_plies.any(old_ply => {
+          stands_for(plan, ply, old_ply)
+            and stands_for(plan, stack[i - 1], old_ply)
+            and not old_ply.is_locked
+        }))
+  }
+}
+
 // The requirements and the spacing are those from before the edit.
 pub spec fn all_hold(before: Layup, plan: Plan, request: Request) -> Bool {
   after = Layup { ..before, plies: plan.plies }
@@ -163,9 +192,20 @@ pub spec fn all_hold(before: Layup, plan: Plan, request: Request) -> Bool {
     and distance_holds(before, plan, request.stretch)
     and locks_hold(before.plies, plan.plies)
     and identities_hold(before.plies, plan.plies, request.stretch)
+    and insertions_hold(before, plan, request.stretch)
+    and splits_hold(before.plies, plan)
 }
 
-pub type Rule = requirements | spacing | count | outside | distance | locks | identities
+pub type Rule =
+  | requirements
+  | spacing
+  | count
+  | outside
+  | distance
+  | locks
+  | identities
+  | insertions
+  | splits
 
 pub fn broken_rule(before: Layup, plan: Plan, request: Request) -> Rule? {
   claim if result is none { all_hold(before, plan, request) }
@@ -178,5 +218,7 @@ pub fn broken_rule(before: Layup, plan: Plan, request: Request) -> Rule? {
   if not has_count(plan.plies, request) { return :count }
   if not keeps_outside(before.plies, plan, request.stretch) { return :outside }
   if not stays_near(before, plan, request.stretch) { return :distance }
+  if not insertions_hold(before, plan, request.stretch) { return :insertions }
+  if not splits_hold(before.plies, plan) { return :splits }
   none
 }

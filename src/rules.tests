@@ -38,6 +38,18 @@ test "each kind of breach is caught" {
     ("0..9000", "0..9001", :distance),
     ("6000..8000", "6000..8001", :distance),
     ("ply C", "ply X UD/0 1000..2000; ply C", :distance),
+    ("6000..8000", "6000..8000 locked", :splits),
+    (
+      "ply N UD/0 6000..8000; ply C BX/45 0..7000",
+      "ply C BX/45 0..7000; ply N UD/0 6000..8000",
+      :splits,
+    ),
+    (
+      "ply B UD/0 0..4000; ply N UD/0 6000..8000",
+      "ply N UD/0 6000..8000; ply B UD/0 0..4000",
+      :splits,
+    ),
+    ("B UD/0 0..4000; ply N UD/0 6000..8000", "B UD/0 6000..8000; ply N UD/0 0..4000", :splits),
   ]
 
   for (right, wrong, rule) in cases { expect verdict(fair.replace(right, wrong)) == rule }
@@ -45,10 +57,10 @@ test "each kind of breach is caught" {
 }
 
 // Judges these plies as the result of asking for 2 over 4000..6000.
-fn verdict_on_growth(old_plies: Str, plies: Str) -> Rule? {
+fn verdict_on_growth(old_plies: Str, plies: Str, split_from: Map<Text, Text> = Map()) -> Rule? {
   request = Request { stretch: Span { start: 4000, end: 6000 }, count: 2 }
   base = "ply A UD/0 0..10000"
-  plan = Plan { plies: sample("{base}; {plies}").plies }
+  plan = Plan { plies: sample("{base}; {plies}").plies, split_from }
   broken_rule(sample("{base}; {old_plies}"), plan, request)
 }
 
@@ -66,4 +78,31 @@ test "a taper may go only as far as crowded ends could have pushed it" {
 
 test "a distant ply can't be run across the stretch in place of a new one" {
   expect verdict_on_growth("ply B UD/0 0..1000", "ply B UD/0 0..6000") == :distance
+}
+
+test "an inserted ply is unlocked, named by the pattern, and in the stretch" {
+  expect verdict_on_growth("", "ply N BX/45 4000..6000") is none
+  expect verdict_on_growth(
+    "",
+    each(
+      "ply N UD/0 4000..6000 locked",
+      "ply N BX/0 4000..6000",
+      "ply N UD/45 4000..6000",
+      "ply N UD/0 4000..6000; ply X UD/0 6100..6200",
+    ),
+  ) == :insertions
+}
+
+test "an inserted ply can't pass for a piece of another" {
+  split_from: Map<Text, Text> = Map.of_pairs([("N", each("A", "nothing"))])
+  expect verdict_on_growth("", "ply N {each("UD", "BX")}/0 4000..6000", split_from) == :splits
+
+  locked = "ply L BX/0 0..1000 locked"
+  expect verdict_on_growth(locked, "{locked}; ply N BX/0 4000..6000", Map.of_pairs([("N", "L")]))
+    == :splits
+}
+
+test "a ply may be inserted between two pieces of another" {
+  pieces = "ply B BX/0 0..4100; ply X UD/0 4000..6000; ply N BX/0 5900..9000"
+  expect verdict_on_growth("ply B BX/0 0..9000", pieces, Map.of_pairs([("N", "B")])) is none
 }
