@@ -7,6 +7,7 @@ import ./recount { NotInPattern, recount }
 import ./schedule { Schedule }
 import ./sections { CountTooLow }
 import ./stagger { stagger, tidy }
+import ./tapers
 
 // The stretch has to lie on the blade.
 pub data Request { stretch: Span, count: Size }
@@ -21,6 +22,7 @@ pub type Refusal =
   | count_too_low(CountTooLow)
   | not_in_pattern(NotInPattern)
   | no_room
+  | long_tapers
 
 pub Refusal is Shown {
   fn text(self) -> Text {
@@ -33,6 +35,8 @@ pub Refusal is Shown {
       :not_in_pattern(missing) =>
         "more plies are needed at {missing.direction} deg, but the pattern has none"
       :no_room => "spacing the ply ends would leave no part of the stretch at that count; try a longer stretch"
+      :long_tapers =>
+        "spacing the ply ends would leave extra plies well beyond the tapers; try another stretch"
     }
   }
 }
@@ -76,6 +80,7 @@ fn already_answers(layup: Layup, request: Request) -> Bool {
   Request { stretch, count } = request
   faults.first_thin_position(layup.plies, stretch, count) is none
     and faults.first_thin_position(layup.plies, stretch, count + 1) is not none
+    and tapers.is_exact(layup, request)
     and faults.bunches(layup).is_empty()
     and faults.shortfalls(layup).is_empty()
 }
@@ -124,5 +129,9 @@ pub fn make(schedule: Schedule, request: Request) -> Plan {
     pieces = tidy(better, layup, request.stretch)
   }
 
-  name_pieces(pieces, Namer(schedule))
+  plan = name_pieces(pieces, Namer(schedule))
+
+  // Cuts that staggering closed again can leave more plies than a taper accounts for.
+  if not tapers.is_exact(Layup { ..layup, plies: plan.plies }, request) { fail Refusal.long_tapers }
+  plan
 }

@@ -58,3 +58,16 @@ test "two pieces of one ply never overlap" {
   expect planned(plies, 2, start: 5640, end: 7980)
     == "P0 7780..8610, P2 3090..5640, P3 7880..8430, P5 7980..10000, P6 0..8080, P7 0..8790, P8 0..5850"
 }
+
+test "an overlap in the middle of the stretch isn't taken for a taper" {
+  plies = "ply A UD/0 0..5100; ply B UD/0 5000..10000"
+  expect planned(plies, 1) == "A 0..6100, B 6000..10000"
+}
+
+test "an edit that would leave extra plies beyond its tapers is refused" {
+  plies = "ply A BX/45 0..10000; ply B UD/0 0..9730; ply C BX/45 0..9640; "
+    + "ply L BX/45 9550..9940 locked; ply D BX/-45 9370..10000; ply E BX/-45 9460..10000"
+  before = schedule.parse(sample_text(plies, pattern: "BX/-45 BX/-45 BX/45", spacing: 90))
+  request = Request { stretch: Span { start: 9400, end: 10000 }, count: 2 }
+  expect make(before, request) fails :long_tapers
+}

@@ -92,6 +92,28 @@ fn expect_rules_kept(before: Layup, after: Layup, request: Request) {
   }
 }
 
+fn is_handover(layup: Layup, stretch: Span, position: Int) -> Bool {
+  var spans: List<Span> = layup.plies.filter(ply => ply.is_locked).map(ply => ply.span) + [stretch]
+  for requirement in layup.requirements { spans.push(requirement.span) }
+  spans.any(span => span.start == position or span.end == position)
+}
+
+// Extra plies touch a handover, and never keep one count for long enough to be tapered away.
+fn expect_only_tapers(after: Layup, request: Request) {
+  Span { start, end } = request.stretch
+  spare = List.filled_by(length, position => plies_at(after, position).size - request.count)
+  positions = List.filled_by(end - start, i => start + i)
+  for step in positions.chunks_by(position => spare[position]) {
+    expect spare[step[0]] == 0 or step.size < (2 * spare[step[0]] + 1) * after.spacing
+  }
+
+  for run in positions.chunks_by(position => spare[position] > 0) {
+    expect spare[run[0]] == 0 or any position in run[0]..=run[0] + run.size {
+      is_handover(after, request.stretch, position)
+    }
+  }
+}
+
 // An end that was moved out past the stretch had no clear place on its way.
 fn expect_no_needless_length(before: Layup, plan: Plan, stretch: Span) {
   var ends = List<Int>()
@@ -150,7 +172,7 @@ fn expect_fair_refusal(layup: Layup, request: Request, refusal: Refusal) {
     :count_too_low(_) => expect any position in start..end {
       fewest_at(layup, position) > request.count
     }
-    :no_room => expect layup.spacing > 0
+    :no_room | :long_tapers => expect layup.spacing > 0
     else => expect not is_sound(layup)
   }
 }
@@ -165,6 +187,7 @@ fn checked_edit(text: Str, request: Request) -> Text? {
 
   after = schedule.parse(proposal.text)
   expect_rules_kept(before.layup, after.layup, request)
+  expect_only_tapers(after.layup, request)
   expect_no_needless_length(before.layup, proposal.plan, request.stretch)
   expect_notes_right(after)
   for line in text.lines() {

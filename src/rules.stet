@@ -4,7 +4,7 @@
 import ./faults { first_thin_position }
 import ./layup { Layup, Ply, Span }
 import ./plan { Plan, Request }
-import ./tapers { is_near }
+import ./tapers { exactness_holds, is_near }
 
 pub spec fn covers(ply: Ply, position: Int) -> Bool { ply.span.start <= position < ply.span.end }
 
@@ -188,6 +188,7 @@ pub spec fn all_hold(before: Layup, plan: Plan, request: Request) -> Bool {
   requirements_hold(after)
     and spacing_holds(after)
     and count_holds(plan.plies, request)
+    and exactness_holds(after, request)
     and outside_holds(before.plies, plan, request.stretch)
     and distance_holds(before, plan, request.stretch)
     and locks_hold(before.plies, plan.plies)
@@ -206,6 +207,7 @@ pub type Rule =
   | identities
   | insertions
   | splits
+  | tapers
 
 pub fn broken_rule(before: Layup, plan: Plan, request: Request) -> Rule? {
   claim if result is none { all_hold(before, plan, request) }
@@ -220,5 +222,6 @@ pub fn broken_rule(before: Layup, plan: Plan, request: Request) -> Rule? {
   if not stays_near(before, plan, request.stretch) { return :distance }
   if not insertions_hold(before, plan, request.stretch) { return :insertions }
   if not splits_hold(before.plies, plan) { return :splits }
+  if not tapers.is_exact(after, request) { return :tapers }
   none
 }

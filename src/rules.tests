@@ -106,3 +106,27 @@ test "a ply may be inserted between two pieces of another" {
   pieces = "ply B BX/0 0..4100; ply X UD/0 4000..6000; ply N BX/0 5900..9000"
   expect verdict_on_growth("ply B BX/0 0..9000", pieces, Map.of_pairs([("N", "B")])) is none
 }
+
+// Judges plies that are left as they are, as the result of asking for 1 over 4000..6000.
+fn verdict_on_leaving(statements: Str) -> Rule? {
+  layup = sample("ply A UD/0 0..10000; {statements}")
+  request = Request { stretch: Span { start: 4000, end: 6000 }, count: 1 }
+  broken_rule(layup, Plan { plies: layup.plies }, request)
+}
+
+test "a step of a taper has no room to drop its extra plies and take them up again" {
+  expect verdict_on_leaving("ply B UD/0 0..4299; ply C UD/0 5701..10000") is none
+  expect verdict_on_leaving(each("ply B UD/0 0..4300", "ply C UD/0 5700..10000")) == :tapers
+  expect verdict_on_leaving("ply B UD/0 0..4798; ply C UD/0 0..4499") is none
+  expect verdict_on_leaving("ply B UD/0 0..4600; ply C UD/0 0..4500") == :tapers
+  expect verdict_on_leaving("ply B UD/0 0..4400; ply C UD/0 0..4100") == :tapers
+}
+
+test "a taper touches an edge of the stretch, a locked end or a requirement's end" {
+  patch = "ply B UD/0 5000..5200"
+  expect verdict_on_leaving(patch) == :tapers
+  expect verdict_on_leaving("{patch} locked") is none
+  expect verdict_on_leaving("{patch}; needs 1 at 0 deg over {each("0..5000", "5200..7000")}")
+    is none
+  expect verdict_on_leaving("{patch}; needs 1 at 0 deg over 4999..5201") == :tapers
+}
