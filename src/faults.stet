@@ -1,5 +1,6 @@
 // Finds where a layup has too few plies, or ends that bunch together.
 import ./layup { Direction, Layup, Ply, Position, Requirement, Span, count_at }
+import ./rules { along, apart, requirements_hold, spacing_holds }
 
 pub data Shortfall { requirement: Requirement, position: Position, found: Int }
 
@@ -53,6 +54,7 @@ pub fn first_thin_position(
 ) -> Position? {
   claim (result is none)
     == every position in span.start..span.end { count_at(plies, position, direction) >= count }
+  claim if result is some(thin) { span.has(thin) and count_at(plies, thin, direction) < count }
 
   prove every position in span.start..span.end {
     falls_at_an_end(plies, span.start, position, direction)
@@ -68,6 +70,14 @@ pub fn first_thin_position(
 }
 
 pub fn shortfalls(layup: Layup) -> List<Shortfall> {
+  claim result.is_empty() == requirements_hold(layup)
+  claim every shortfall in result {
+    layup.requirements.has(shortfall.requirement)
+      and shortfall.requirement.span.has(shortfall.position)
+      and shortfall.found == along(layup.plies, shortfall.position, shortfall.requirement.direction)
+      and shortfall.found < shortfall.requirement.count
+  }
+
   layup.requirements.filter_map(requirement => {
     Requirement { count, direction, span } = requirement
     position = try first_thin_position(layup.plies, span, count, direction)
@@ -75,17 +85,42 @@ pub fn shortfalls(layup: Layup) -> List<Shortfall> {
   })
 }
 
-pub fn bunches(layup: Layup) -> List<Bunch> {
-  var ends = List<End>()
-  for ply in layup.plies {
-    for position in [ply.span.start, ply.span.end] {
-      if not layup.is_edge(position) { ends.push(End { id: ply.id, position }) }
-    }
+// Each ply's start and then its end.
+fn named_ends(plies: [Ply]) -> List<End> {
+  claim result.size == 2 * plies.size
+  claim every i, ply in plies {
+    result[2 * i].position == ply.span.start and result[2 * i + 1].position == ply.span.end
   }
 
+  List.filled_by(2 * plies.size, i => {
+    ply = plies[i / 2]
+    End { id: ply.id, position: if i % 2 == 0 { ply.span.start } else { ply.span.end } }
+  })
+}
+
+spec fn all_apart(layup: Layup, ends: [End]) -> Bool {
+  every i in 0..ends.size {
+    every j in 0..i { apart(layup, ends[j].position, ends[i].position) }
+  }
+}
+
+pub fn bunches(layup: Layup) -> List<Bunch> {
+  claim result.is_empty() == spacing_holds(layup)
+  claim every bunch in result {
+    not apart(layup, bunch.first.position, bunch.second.position)
+  }
+
+  var ends = named_ends(layup.plies)
+  prove all_apart(layup, ends) == spacing_holds(layup)
+  ends.retain(end => not layup.is_edge(end.position))
+  prove all_apart(layup, ends) == spacing_holds(layup)
   ends.sort_by(end => end.position)
+  prove all_apart(layup, ends) == spacing_holds(layup)
   var found = List<Bunch>()
   for i in 1..ends.size {
+    invariant found.is_empty()
+      == every k in 1..i { ends[k].position - ends[k - 1].position >= layup.spacing }
+
     if ends[i].position - ends[i - 1].position < layup.spacing {
       found.push(Bunch { first: ends[i - 1], second: ends[i], spacing: layup.spacing })
     }

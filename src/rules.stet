@@ -25,16 +25,7 @@ pub spec fn requirements_hold(layup: Layup) -> Bool {
   }
 }
 
-fn meets_requirements(layup: Layup) -> Bool {
-  claim result == requirements_hold(layup)
-
-  layup.requirements.all(requirement => {
-    first_thin_position(layup.plies, requirement.span, requirement.count, requirement.direction)
-      is none
-  })
-}
-
-spec fn apart(layup: Layup, a: Int, b: Int) -> Bool {
+pub spec fn apart(layup: Layup, a: Int, b: Int) -> Bool {
   a == 0
     or a == layup.length
     or b == 0
@@ -50,23 +41,6 @@ pub spec fn spacing_holds(layup: Layup) -> Bool {
       apart(layup, a.span.start, b.span.end)
         and (i == j
           or (apart(layup, a.span.start, b.span.start) and apart(layup, a.span.end, b.span.end)))
-    }
-  }
-}
-
-fn crowds(layup: Layup, a: Int, b: Int) -> Bool {
-  a - layup.spacing < b < a + layup.spacing and not layup.is_edge(a) and not layup.is_edge(b)
-}
-
-fn is_spaced(layup: Layup) -> Bool {
-  claim result == spacing_holds(layup)
-
-  every i, a in layup.plies {
-    every j, b in layup.plies {
-      not crowds(layup, a.span.start, b.span.end)
-        and (i == j
-          or not (crowds(layup, a.span.start, b.span.start)
-            or crowds(layup, a.span.end, b.span.end)))
     }
   }
 }
@@ -121,7 +95,7 @@ pub spec fn distance_holds(before: Layup, plan: Plan, stretch: Span) -> Bool {
   }
 }
 
-pub fn stays_near(before: Layup, plan: Plan, stretch: Span) -> Bool {
+fn stays_near(before: Layup, plan: Plan, stretch: Span) -> Bool {
   claim if result { distance_holds(before, plan, stretch) }
 
   reach = tapers.reach(before, plan.plies, stretch)
@@ -215,8 +189,8 @@ pub fn broken_rule(before: Layup, plan: Plan, request: Request) -> Rule? {
   after = Layup { ..before, plies: plan.plies }
   if not locks_hold(before.plies, plan.plies) { return :locks }
   if not identities_hold(before.plies, plan.plies, request.stretch) { return :identities }
-  if not meets_requirements(after) { return :requirements }
-  if not is_spaced(after) { return :spacing }
+  if not faults.shortfalls(after).is_empty() { return :requirements }
+  if not faults.bunches(after).is_empty() { return :spacing }
   if not has_count(plan.plies, request) { return :count }
   if not keeps_outside(before.plies, plan, request.stretch) { return :outside }
   if not stays_near(before, plan, request.stretch) { return :distance }
