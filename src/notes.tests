@@ -20,6 +20,12 @@ test "weight is rounded once, and not for each ply" {
   expect weight_over(layup, layup.whole()) == 0.001
 }
 
+test "half a gram rounds up" {
+  layup = sample("fabric X 1 mm 1000 g/m2; fabric Y 1 mm 999 g/m2; ply A X/0 0..1; ply B Y/0 1..2")
+  expect weight_over(layup, Span { start: 0, end: 1 }) == 0.001
+  expect weight_over(layup, Span { start: 1, end: 2 }) == 0
+}
+
 test "the heaviest plies don't overflow" {
   var layup = sample("fabric X 1000000 mm 1000000 g/m2; ply A X/0 0..1")
   layup.length = 1_000_000

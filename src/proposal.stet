@@ -1,6 +1,6 @@
 // Turns a request into the schedule's new text, and checks that text against the rules.
 import ./layup { Layup }
-import ./notes { corrections }
+import ./notes { corrections, notes_hold }
 import ./plan { Plan, Request }
 import ./rewrite
 import ./rules
@@ -8,11 +8,20 @@ import ./schedule { Schedule }
 
 pub data Proposal { plan: Plan, text: Text }
 
+fn has_same_notes(before: Schedule, after: Schedule) -> Bool {
+  before.notes.map(note => note.subject) == after.notes.map(note => note.subject)
+}
+
 // The text is read back before it's checked, so that a mistake in writing it is caught too.
 pub fn propose(before: Schedule, request: Request) -> Proposal {
   claim if succeeds { rules.all_hold(before.layup, result.plan, request) }
   claim if succeeds {
     schedule.parse(result.text).layup == Layup { ..before.layup, plies: result.plan.plies }
+  }
+
+  claim if succeeds {
+    after = schedule.parse(result.text)
+    notes_hold(after.notes, after.layup) and has_same_notes(before, after)
   }
 
   planned = plan.make(before, request)
@@ -26,6 +35,7 @@ pub fn propose(before: Schedule, request: Request) -> Proposal {
     panic("the planned edit breaks the rule about {rule.name}")
   }
 
+  if not has_same_notes(before, after) { panic("a note was lost or added") }
   if not corrections(after.notes, after.layup).is_empty() { panic("a note wasn't refreshed") }
   Proposal { plan: planned, text }
 }

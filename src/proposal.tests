@@ -40,12 +40,14 @@ fn random_schedule(edit rng: random.Rng, is_kept_sound: Bool) -> Text {
   pattern = List.filled_by(1 + rng.below(4), _ => copy kinds[rng.below(3)]).join(" ")
   var text = """
     length {length} mm
-    width 1000 mm  # comment
+    width {[1000, 500, 333][rng.below(3)]} mm  # comment
     spacing {rng.below(7)} mm
-    fabric UD 1 mm 2000 g/m2
+    fabric UD 0.885 mm 1750 g/m2
     fabric BX 0.5 mm 1000 g/m2
     pattern {pattern}
-    note thickness at 60 = ? mm  # comment
+    note thickness at {rng.below(length)} = ? mm  # comment
+    note thickness at {length * rng.below(2)} = 0.5 mm
+    note weight over {random_span(edit rng)} =  0  kg
     note weight = ? kg
 
     """
@@ -134,20 +136,32 @@ fn expect_no_needless_length(before: Layup, plan: Plan, stretch: Span) {
   }
 }
 
-fn expect_notes_right(after: Schedule) {
-  var micrometres = 0, grams = 0
-  for ply in plies_at(after.layup, 60) {
-    micrometres += if ply.kind.fabric.name == "UD" { 1000 } else { 500 }
-  }
-
-  for position in 0..length {
-    for ply in plies_at(after.layup, position) {
-      grams += if ply.kind.fabric.name == "UD" { 2 } else { 1 }
+fn grams_over(layup: Layup, start: Int, end: Int) -> Int {
+  var micrograms = 0
+  for position in start..end {
+    for ply in plies_at(layup, position) {
+      micrograms += layup.width * if ply.kind.fabric.name == "UD" { 1750 } else { 1000 }
     }
   }
 
-  expect after.notes.map(note => copy note.written)
-    == [micrometres, grams].map(n => "{n / 1000}.{(n % 1000).zero_pad(3)}")
+  micrograms / 1_000_000 + if micrograms % 1_000_000 >= 500_000 { 1 } else { 0 }
+}
+
+fn expect_notes_right(before: Schedule, after: Schedule) {
+  expect after.notes.size == before.notes.size
+  for i, note in before.notes {
+    thousandths = match note.subject {
+      :thickness(position) => plies_at(after.layup, min(position, length - 1))
+        .sum(ply => if ply.kind.fabric.name == "UD" { 885 } else { 500 })
+      :weight(some(span)) => grams_over(after.layup, span.start, span.end)
+      :weight(none) => grams_over(after.layup, 0, length)
+    }
+
+    value = "{thousandths / 1000}.{(thousandths % 1000).zero_pad(3)}"
+    was_right = note.written.to_float() == value.to_float()
+    expect after.notes[i].subject == note.subject
+    expect after.notes[i].written == if was_right { note.written } else { value }
+  }
 }
 
 // The fewest plies that this position could have.
@@ -189,7 +203,7 @@ fn checked_edit(text: Str, request: Request) -> Text? {
   expect_rules_kept(before.layup, after.layup, request)
   expect_only_tapers(after.layup, request)
   expect_no_needless_length(before.layup, proposal.plan, request.stretch)
-  expect_notes_right(after)
+  expect_notes_right(before, after)
   for line in text.lines() {
     if line.cut('#').1 is some(comment) { expect proposal.text.contains("#{comment}\n") }
   }
