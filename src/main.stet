@@ -72,6 +72,13 @@ fn print(text: Str) {
 }
 
 fn check(file: cli.File) {
+  claim if succeeds { last load returned loaded and report.is_faultless(loaded.1) }
+  claim if fails and load never failed and print never failed {
+    fails Failure { exit: :refused, .. }
+      and last load returned loaded
+      and not report.is_faultless(loaded.1)
+  }
+
   problems = report.problems(load(file).1)
   if problems.is_empty() { return print("No problems.\n") }
   print(problems.join("\n") + "\n")

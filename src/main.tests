@@ -56,6 +56,13 @@ test "check lists every problem, and exits with 1" with scenarios {
   })
 }
 
+test "check passes a schedule that only just keeps its rules" with scenarios {
+  plies = "ply A UD/0 0..8000; ply B BX/45 0..7900"
+  with_blade("needs 1 at 0 deg over 0..8000; {plies}; note thickness at 0 = 1.5 mm", () => {
+    expect run_command("check blade") == CommandResult { stdout: "No problems.\n" }
+  })
+}
+
 const one_ply = "needs 1 at 0 deg over 0..9000; ply P1 UD/0 0..9000; note weight = 9.000 kg"
 const two_plies = "needs 1 at 0 deg over 0..9000; ply P1 UD/0 0..9000; ply P2 UD/0 4000..6000; note weight = 11.000 kg"
 const add_ply = "set blade --from 4000 --to 6000 --count 2"

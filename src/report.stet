@@ -2,7 +2,8 @@
 import unicode
 import ./faults
 import ./layup { Direction, Layup, count_at, ends_of }
-import ./notes { Correction, corrections, thickness_at, weight_over }
+import ./notes { Correction, corrections, notes_hold, thickness_at, weight_over }
+import ./rules { requirements_hold, spacing_holds }
 import ./schedule { Schedule }
 
 // A table of the plies in each direction, with a row for each span between two ply ends.
@@ -30,8 +31,16 @@ fn describe_stale(correction: Correction) -> Text {
   "line {note.line + 1}: the {note.subject} is {value} {note.subject.unit()}, not {note.written}"
 }
 
+pub spec fn is_faultless(schedule: Schedule) -> Bool {
+  requirements_hold(schedule.layup)
+    and spacing_holds(schedule.layup)
+    and notes_hold(schedule.notes, schedule.layup)
+}
+
 // A line for each broken rule and each note that's out of date.
 pub fn problems(schedule: Schedule) -> List<Text> {
+  claim result.is_empty() == is_faultless(schedule)
+
   faults.shortfalls(schedule.layup).map(shortfall => "{shortfall}")
     + faults.bunches(schedule.layup).map(bunch => "{bunch}")
     + corrections(schedule.notes, schedule.layup).map(describe_stale)
