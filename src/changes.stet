@@ -13,7 +13,22 @@ fn ply_row(action: Str, ply: Ply, detail: Str) -> List<Text> {
   [action, ply.id, "{ply.kind}", "{ply.span}", detail]
 }
 
+spec fn names(row: [Text], ply: Ply) -> Bool {
+  row.size == 5 and row[1] == ply.id and row[3] == "{ply.span}"
+}
+
 fn ply_rows(old_plies: [Ply], plan: Plan) -> List<List<Text>> {
+  // Each ply that's new, has moved or has gone has a row.
+  claim every ply in plan.plies {
+    old_plies.any(old_ply => old_ply.id == ply.id and old_ply.span == ply.span)
+      or any row in result { names(row, ply) }
+  }
+
+  claim every old_ply in old_plies {
+    plan.plies.any(ply => ply.id == old_ply.id)
+      or any row in result { names(row, old_ply) and row[0] == "remove" }
+  }
+
   old_spans = Map.of(old_plies, ply => (ply.id, ply.span))
   var rows = List<List<Text>>()
   for i, ply in plan.plies {

@@ -66,6 +66,8 @@ fn load(file: cli.File) -> (Snapshot, Schedule) {
 }
 
 fn print(text: Str) {
+  claim if succeeds { io.printed() == text.bytes }
+
   io.write_stdout(text) catch e {
     fail Failure { exit: :write_failed, message: "output was lost: {e}" }
   }
@@ -115,7 +117,25 @@ fn sync(file: cli.File) {
 
 fn set(file: cli.File, options: SetOptions) {
   claim if options.dry_run { Snapshot.replace_if_unchanged never called }
-  claim before Snapshot.replace_if_unchanged(_, _, _) { print returned _ }
+
+  // What's proposed is the edit that was asked for, of the schedule that was read.
+  claim before propose(before, request) {
+    last load returned loaded
+      and before == loaded.1
+      and (request.stretch.start, request.stretch.end) == (options.from, options.to)
+      and request.count == options.count
+  }
+
+  // Its list of changes, and nothing else, has been printed before it's approved or saved.
+  claim before is_approved(_) {
+    last propose(before, request) returned proposal
+      and io.printed() == changes.list(before, proposal.plan, request.stretch).bytes
+  }
+
+  claim before Snapshot.replace_if_unchanged(_, _, _) {
+    last propose(before, request) returned proposal
+      and io.printed() == changes.list(before, proposal.plan, request.stretch).bytes
+  }
 
   (snapshot, before) = load(file)
   if options.to > before.layup.length {
