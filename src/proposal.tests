@@ -1,73 +1,10 @@
 // Edits generated schedules, and compares each result with a count of every millimetre.
 import random
-import ./layup { Direction, Ply, Span }
+import ./generated {
+  count_along, directions, grams_over, is_sound, length, plies_at, random_request, random_schedule,
+}
+import ./layup { Span }
 import ./plan { Refusal }
-
-const length = 120
-const kinds: List<Text> = ["UD/0", "BX/45", "BX/-45", "BX/0"]
-const directions: List<Direction> = [0, 45, -45]
-
-fn random_span(edit rng: random.Rng) -> Span {
-  start = if rng.below(3) == 0 { 0 } else { rng.below(length) }
-  end = if rng.below(4) == 0 { length } else { start + 1 + rng.below(length - start) }
-  Span { start, end }
-}
-
-fn plies_at(layup: Layup, position: Int) -> List<Ply> {
-  layup.plies.filter(ply => ply.span.start <= position and position < ply.span.end)
-}
-
-fn count_along(layup: Layup, position: Int, direction: Direction) -> Int {
-  plies_at(layup, position).count(ply => ply.kind.direction == direction)
-}
-
-fn is_sound(layup: Layup) -> Bool {
-  for requirement in layup.requirements {
-    for position in requirement.span.start..requirement.span.end {
-      if count_along(layup, position, requirement.direction) < requirement.count { return false }
-    }
-  }
-
-  var ends = List<Int>()
-  for ply in layup.plies { ends.extend([ply.span.start, ply.span.end]) }
-  ends.retain(end => 0 < end < length)
-  ends.sort()
-  every i in 1..ends.size { ends[i] - ends[i - 1] >= layup.spacing }
-}
-
-// If `is_kept_sound`, it leaves out each line that would break a rule.
-fn random_schedule(edit rng: random.Rng, is_kept_sound: Bool) -> Text {
-  pattern = List.filled_by(1 + rng.below(4), _ => copy kinds[rng.below(3)]).join(" ")
-  var text = """
-    length {length} mm
-    width {[1000, 500, 333][rng.below(3)]} mm  # comment
-    spacing {rng.below(7)} mm
-    fabric UD 0.885 mm 1750 g/m2
-    fabric BX 0.5 mm 1000 g/m2
-    pattern {pattern}
-    note thickness at {rng.below(length)} = ? mm  # comment
-    note thickness at {length * rng.below(2)} = 0.5 mm
-    note weight over {random_span(edit rng)} =  0  kg
-    note weight = ? kg
-
-    """
-  var lines = List<Text>()
-  for i in 0..rng.below(14) {
-    lock = if rng.below(6) == 0 { "locked" } else { "" }
-    lines.push("ply P{i} {kinds[rng.below(4)]} {random_span(edit rng)} {lock} # about P{i}.\n")
-  }
-
-  for _ in 0..rng.below(4) {
-    direction = directions[rng.below(3)]
-    lines.push("needs {1 + rng.below(2)} at {direction} deg over {random_span(edit rng)}\n")
-  }
-
-  for line in lines {
-    if not is_kept_sound or is_sound(schedule.parse(text + line).layup) { text.add(line) }
-  }
-
-  text
-}
 
 fn expect_rules_kept(before: Layup, after: Layup, request: Request) {
   expect is_sound(after)
@@ -136,17 +73,6 @@ fn expect_no_needless_length(before: Layup, plan: Plan, stretch: Span) {
   }
 }
 
-fn grams_over(layup: Layup, start: Int, end: Int) -> Int {
-  var micrograms = 0
-  for position in start..end {
-    for ply in plies_at(layup, position) {
-      micrograms += layup.width * if ply.kind.fabric.name == "UD" { 1750 } else { 1000 }
-    }
-  }
-
-  micrograms / 1_000_000 + if micrograms % 1_000_000 >= 500_000 { 1 } else { 0 }
-}
-
 fn expect_notes_right(before: Schedule, after: Schedule) {
   expect after.notes.size == before.notes.size
   for i, note in before.notes {
@@ -209,10 +135,6 @@ fn checked_edit(text: Str, request: Request) -> Text? {
   }
 
   proposal.text
-}
-
-fn random_request(edit rng: random.Rng) -> Request {
-  Request { stretch: random_span(edit rng), count: rng.below(9) }
 }
 
 test "a run of edits keeps every rule" (seed: u64, is_kept_sound: Bool) {
