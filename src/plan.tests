@@ -1,4 +1,5 @@
-import ./layup { Position }
+import random
+import ./layup { Kind, Position }
 import ./samples { sample_text }
 
 // Sets the count over a stretch, and returns the plies or the reason for refusing.
@@ -70,4 +71,84 @@ test "an edit that would leave extra plies beyond its tapers is refused" {
   before = schedule.parse(sample_text(plies, pattern: "BX/-45 BX/-45 BX/45", spacing: 90))
   request = Request { stretch: Span { start: 9400, end: 10000 }, count: 2 }
   expect make(before, request) fails :long_tapers
+}
+
+const kinds: List<Text> = ["UD/0", "BX/45", "BX/-45", "BX/90"]
+
+// A pattern, and plies that either run right through 4000..6000 or lie far from it.
+fn random_stack(edit rng: random.Rng) -> Schedule {
+  pattern = List.filled_by(1 + rng.below(5), _ => copy kinds[rng.below(3)]).join(" ")
+  plies = List.filled_by(rng.below(10), i => {
+    end = if rng.below(4) == 0 { 100 + 100 * i } else { 10000 - 100 * i }
+    "ply P{i} {kinds[rng.below(4)]} 0..{end} {if rng.below(4) == 0 { "locked" } else { "" }}"
+  })
+
+  schedule.parse(sample_text(plies.join("; "), pattern))
+}
+
+fn mid_stretch(plies: [Ply]) -> List<Ply> { plies.filter(ply => ply.span.has(5000)) }
+
+fn stack_after(before: Schedule, count: Size) -> List<Ply> {
+  mid_stretch(make(before, Request { stretch: Span { start: 4000, end: 6000 }, count }).plies)
+}
+
+// The slots of the repeating pattern, from the stack's first ply to its last. Those that the stack
+// skips are none.
+data Slots { first: Int, plies: List<Ply?> }
+
+fn Slots.skipped(self) -> Int { @plies.count(ply => ply is none) }
+
+fn slots_of(pattern: [Kind], stack: [Ply]) -> Slots {
+  choices = List.filled_by(pattern.size, first => {
+    var plies = List<Ply?>()
+    for ply in stack.filter(ply => pattern.has(ply.kind)) {
+      while pattern[(first + plies.size) % pattern.size] != ply.kind { plies.push(none) }
+      plies.push(ply)
+    }
+
+    Slots { first, plies }
+  })
+
+  choices.min_by(slots => slots.skipped()) else panic("a pattern has a slot")
+}
+
+test "new plies fill the pattern's lowest skipped slots, and then carry it on" (seed: u64) {
+  var rng = random.new(seed)
+  before = random_stack(edit rng)
+  pattern = before.layup.pattern
+  stack = mid_stretch(before.layup.plies)
+  added = 1 + rng.below(8)
+
+  slots = slots_of(pattern, stack)
+  var expected = List<Text>(), left = added
+  for i, slot in slots.plies + List.filled(added, none) {
+    if slot is some(ply) {
+      expected.push(ply.id)
+    } else if left > 0 {
+      expected.push("{pattern[(slots.first + i) % pattern.size]}")
+      left -= 1
+    }
+  }
+
+  after = stack_after(before, stack.size + added)
+  named = after.filter(ply => pattern.has(ply.kind))
+  expect named.map(ply => if stack.has(ply) { copy ply.id } else { "{ply.kind}" }) == expected
+
+  // Nothing new goes on top of a cover.
+  if stack.last() is some(top) and not pattern.has(top.kind) and not slots.plies.is_empty() {
+    expect after.last() == top
+  }
+}
+
+test "the ply that's cut is the highest of those that leave the fewest skipped slots" (seed: u64) {
+  var rng = random.new(seed)
+  before = random_stack(edit rng)
+  pattern = before.layup.pattern
+  stack = mid_stretch(before.layup.plies)
+  unlocked = stack.filter(ply => not ply.is_locked)
+  named = unlocked.filter(ply => pattern.has(ply.kind))
+  candidates = if named.is_empty() { unlocked } else { named }
+  stacks = candidates.reversed().map(cut => stack.filter(ply => ply != cut))
+  expected = stacks.min_by(plies => slots_of(pattern, plies).skipped()) else return
+  expect stack_after(before, stack.size - 1) == expected
 }
