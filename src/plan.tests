@@ -152,3 +152,22 @@ test "the ply that's cut is the highest of those that leave the fewest skipped s
   expected = stacks.min_by(plies => slots_of(pattern, plies).skipped()) else return
   expect stack_after(before, stack.size - 1) == expected
 }
+
+type Few = Int where 0 <= it <= 12
+type Spacing = Int where 2 <= it <= 200
+
+test "plies that run right through are cut if, and only if, their ends fit in the stretch" (
+  kept: Few,
+  more_cut: Few,
+  spacing: Spacing,
+) {
+  cut = 1 + more_cut
+  plies = List.filled_by(kept + cut, i => "ply P{i} UD/0 0..10000").join("; ")
+  before = schedule.parse(sample_text(plies, spacing: spacing))
+  end = 3000 + (2 * cut - 1) * spacing
+  expect make(before, Request { stretch: Span { start: 3000, end }, count: kept }) succeeds
+  expect make(before, Request {
+    stretch: Span { start: 3000, end: end - 1 },
+    count: kept,
+  }) fails :no_room
+}

@@ -3,7 +3,7 @@ import random
 import ./generated {
   count_along, directions, grams_over, is_sound, length, plies_at, random_request, random_schedule,
 }
-import ./layup { Span }
+import ./layup { Direction, Span }
 import ./plan { Refusal }
 
 fn expect_rules_kept(before: Layup, after: Layup, request: Request) {
@@ -106,14 +106,62 @@ fn fewest_at(layup: Layup, position: Int) -> Int {
   })
 }
 
+// The most ends that can taper into the stretch from this edge: one for each ply that's cut there.
+fn most_cut_at(layup: Layup, request: Request, edge: Int) -> Int {
+  if not is_sound(layup) { return 2 * layup.plies.size }
+  crossing = layup.plies.count(ply => not ply.is_locked and ply.span.start < edge < ply.span.end)
+  reaching = layup.plies.count(ply => ply.span.overlap(request.stretch) > 0)
+  min(crossing, max(reaching - request.count, 0))
+}
+
+// For each part of the stretch between two handovers, whether it's too long for tapers to fill.
+// Each handover inside the stretch can add an end for every ply, and each end takes one spacing.
+fn roomy_parts(layup: Layup, request: Request) -> List<Bool> {
+  Span { start, end } = request.stretch
+  handovers = List
+    .filled_by(end - start + 1, i => start + i)
+    .filter(position => is_handover(layup, request.stretch, position))
+  most_ends = most_cut_at(layup, request, start)
+    + most_cut_at(layup, request, end)
+    + request.count * (handovers.size - 2)
+  List.filled_by(handovers.size - 1, i => {
+    handovers[i + 1] - handovers[i] >= (most_ends + 1) * layup.spacing
+  })
+}
+
+fn is_short(layup: Layup, position: Int, direction: Direction) -> Bool {
+  layup.requirements.any(requirement => {
+    requirement.direction == direction
+      and requirement.span.start <= position < requirement.span.end
+      and count_along(layup, position, direction) < requirement.count
+  })
+}
+
 fn expect_fair_refusal(layup: Layup, request: Request, refusal: Refusal) {
   Span { start, end } = request.stretch
   match refusal {
     :count_too_low(_) => expect any position in start..end {
       fewest_at(layup, position) > request.count
     }
-    :no_room | :long_tapers => expect layup.spacing > 0
-    else => expect not is_sound(layup)
+    :no_room => expect not roomy_parts(layup, request).has(true)
+    :long_tapers => expect roomy_parts(layup, request).has(false)
+    :locked_bunch(_) => {
+      locked = layup.plies.filter(ply => ply.is_locked)
+      expect not is_sound(Layup { ..layup, plies: locked, requirements: [] })
+    }
+    :distant_bunch(bunch) => {
+      expect not is_sound(Layup { ..layup, requirements: [] })
+      expect bunch.second.position <= start - layup.spacing
+        or bunch.first.position >= end + layup.spacing
+    }
+    :distant_shortfall(shortfall) => {
+      expect not (start <= shortfall.position < end)
+      expect is_short(layup, shortfall.position, shortfall.requirement.direction)
+    }
+    :not_in_pattern(missing) => {
+      expect layup.pattern.all(kind => kind.direction != missing.direction)
+      expect any position in start..end { is_short(layup, position, missing.direction) }
+    }
   }
 }
 
@@ -163,6 +211,24 @@ test "plies can always be added to a sound schedule, where none ends inside the 
   while end < length and plies_at(layup, end) == plies_at(layup, start) { end += 1 }
   count = plies_at(layup, start).size + 1 + rng.below(4)
   expect checked_edit(text, Request { stretch: Span { start, end }, count }) is not none
+}
+
+// The bound in `roomy_parts` allows for the worst case, and this watches the usual one. The seeds
+// are fixed, so a worse number means that edits which used to be made are now refused.
+test "few edits are refused for lack of room" {
+  var made = 0, refused = 0
+  for seed in 0..1000 {
+    var rng = random.new(u64(seed))
+    before = schedule.parse(random_schedule(edit rng, true))
+    _ = propose(before, random_request(edit rng)) catch refusal {
+      if refusal is :no_room | :long_tapers { refused += 1 }
+      continue
+    }
+
+    made += 1
+  }
+
+  expect made >= 898 and refused <= 19
 }
 
 const example: [u8] = embed "../examples/spar-cap.plies"
