@@ -55,6 +55,12 @@ fn bad_file(file: cli.File, reason: Str) -> Failure {
 
 // The snapshot lets a save notice that somebody else has changed the file since.
 fn load(file: cli.File) -> (Snapshot, Schedule) {
+  claim if succeeds {
+    result.0.bytes is some(bytes)
+      and bytes.utf8() is some(text)
+      and identical(schedule.parse(text), result.1)
+  }
+
   snapshot = file_changes.snapshot(file.path()) catch e {
     fail Failure { exit: :bad_input, message: e.unquoted() }
   }
@@ -124,6 +130,11 @@ fn set(file: cli.File, options: SetOptions) {
       and before == loaded.1
       and (request.stretch.start, request.stretch.end) == (options.from, options.to)
       and request.count == options.count
+  }
+
+  // A save looks for changes since that very reading.
+  claim before Snapshot.replace_if_unchanged(seen, _, _) {
+    last load returned loaded and identical(seen, loaded.0)
   }
 
   // Its list of changes, and nothing else, has been printed before it's approved or saved.
