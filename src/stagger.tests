@@ -57,3 +57,11 @@ test "a cut that isn't made pushes no other end along" {
   expect staggered("needs 1 at 45 deg over 4200..6000; {plies}", 1)
     == "L 4000..4200, A 0..4100, A 6000..10000, B 0..10000"
 }
+
+test "tidying goes on until no end can move back" {
+  layup = sample("ply A UD/0 0..3500")
+  needless = Piece { ..Piece.of(layup.plies[0]), span: Span { start: 0, end: 3950 } }
+  blocked = Piece { ..needless, original: none, span: Span { start: 3850, end: 6000 } }
+  expect listed(tidy([needless, blocked], layup, Span { start: 4000, end: 6000 }))
+    == "A 0..3500, UD/0 4000..6000"
+}
