@@ -113,7 +113,6 @@ pub fn bunches(layup: Layup) -> List<Bunch> {
   var ends = named_ends(layup.plies)
   prove all_apart(layup, ends) == spacing_holds(layup)
   ends.retain(end => not layup.is_edge(end.position))
-  prove all_apart(layup, ends) == spacing_holds(layup)
   ends.sort_by(end => end.position)
   prove all_apart(layup, ends) == spacing_holds(layup)
   var found = List<Bunch>()

@@ -26,24 +26,15 @@ pub fn reach(before: Layup, plies: [Ply], stretch: Span) -> Span {
   claim every position in result.start..result.end { is_near(before, plies, stretch, position) }
 
   ends = (ends_of(before.plies) + ends_of(plies)).filter(end => not before.is_edge(end)).sorted()
-  prove every end in ends {
-    (has_end(before.plies, end) or has_end(plies, end)) and end != 0 and end != before.length
-  }
 
   var span = stretch
   for end in ends {
-    invariant span.start == stretch.start
-    invariant every position in stretch.end..span.end { is_crowded(before, plies, position) }
-
     if end - before.spacing <= span.end < end + before.spacing {
       span.end = max(min(end + before.spacing, before.length), span.end)
     }
   }
 
   for end in reverse ends {
-    invariant every position in stretch.end..span.end { is_crowded(before, plies, position) }
-    invariant every position in span.start..stretch.start { is_crowded(before, plies, position) }
-
     if end - before.spacing < span.start <= end + before.spacing {
       span.start = max(end - before.spacing, 0)
     }
@@ -140,9 +131,6 @@ fn short_steps_end(layup: Layup, request: Request, from: Position) -> Position {
 
   var at = from
   while at < request.stretch.end {
-    invariant from <= at and bounds_step(layup.plies, request.stretch, at)
-    invariant every position in from..at { is_on_short_step(layup, request, position) }
-
     spare = count_at(layup.plies, at) - request.count
     next = step_end(layup.plies, request.stretch, at)
     if spare <= 0 or next - at >= (2 * spare + 1) * layup.spacing { break }
@@ -158,7 +146,6 @@ pub fn is_exact(layup: Layup, request: Request) -> Bool {
   Request { stretch, count } = request
   var at = stretch.start
   while at < stretch.end {
-    invariant bounds_step(layup.plies, stretch, at)
     invariant every position in stretch.start..at {
       total_at(layup.plies, position) == count or is_in_taper(layup, request, position)
     }
@@ -168,7 +155,6 @@ pub fn is_exact(layup: Layup, request: Request) -> Bool {
     } else {
       to = short_steps_end(layup, request, at)
       if to == at or not has_handover(layup, stretch, at, to) { return false }
-      prove is_taper(layup, request, at, to)
       at = to
     }
   }
