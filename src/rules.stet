@@ -139,15 +139,15 @@ pub fn insertions_hold(before: Layup, plan: Plan, stretch: Span) -> Bool {
 }
 
 // A piece that's split from a ply keeps that ply's place in the stack: apart from inserted plies,
-// the one just beneath it is the same ply's previous piece, which ends before it starts.
-pub fn splits_hold(old_plies: [Ply], plan: Plan) -> Bool {
+// the one just beneath it is the same ply's previous piece. The gap between them is in the stretch.
+pub fn splits_hold(old_plies: [Ply], plan: Plan, stretch: Span) -> Bool {
   stack = plan.plies.filter(ply => not is_inserted(old_plies, plan, ply))
   every i, ply in stack {
     not plan.split_from.has(ply.id)
       or (not has_id(old_plies, ply.id)
         and not ply.is_locked
         and i > 0
-        and stack[i - 1].span.end < ply.span.start
+        and stretch.start <= stack[i - 1].span.end < ply.span.start <= stretch.end
         and old_plies.any(old_ply => {
           stands_for(plan, ply, old_ply)
             and stands_for(plan, stack[i - 1], old_ply)
@@ -168,7 +168,7 @@ pub spec fn all_hold(before: Layup, plan: Plan, request: Request) -> Bool {
     and locks_hold(before.plies, plan.plies)
     and identities_hold(before.plies, plan.plies, request.stretch)
     and insertions_hold(before, plan, request.stretch)
-    and splits_hold(before.plies, plan)
+    and splits_hold(before.plies, plan, request.stretch)
 }
 
 pub type Rule =
@@ -195,7 +195,7 @@ pub fn broken_rule(before: Layup, plan: Plan, request: Request) -> Rule? {
   if not keeps_outside(before.plies, plan, request.stretch) { return :outside }
   if not stays_near(before, plan, request.stretch) { return :distance }
   if not insertions_hold(before, plan, request.stretch) { return :insertions }
-  if not splits_hold(before.plies, plan) { return :splits }
+  if not splits_hold(before.plies, plan, request.stretch) { return :splits }
   if not tapers.is_exact(after, request) { return :tapers }
   none
 }

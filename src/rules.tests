@@ -97,9 +97,12 @@ test "an inserted ply can't pass for a piece of another" {
   split_from: Map<Text, Text> = Map.of_pairs([("N", each("A", "nothing"))])
   expect verdict_on_growth("", "ply N {each("UD", "BX")}/0 4000..6000", split_from) == :splits
 
-  locked = "ply L BX/0 0..1000 locked"
-  expect verdict_on_growth(locked, "{locked}; ply N BX/0 4000..6000", Map.of_pairs([("N", "L")]))
-    == :splits
+  other = each("ply L BX/0 0..4000 locked", "ply L BX/0 0..1000")
+  expect verdict_on_growth(
+    other,
+    "{other}; ply N BX/0 4100..6000; ply X UD/0 3900..4200",
+    Map.of_pairs([("N", "L")]),
+  ) == :splits
 }
 
 test "a ply may be inserted between two pieces of another" {
