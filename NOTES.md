@@ -2,6 +2,8 @@
 
 ## Open questions about the spec
 - **Where does the taper go?** Staggered ends need room, so the count can't jump at the edge of a stretch. Ends are only ever extended, which puts the taper on the thinner side: outside a stretch that gains plies, and inside one that loses them.
+- **How long may a taper be?** Extra plies in the stretch have to run unbroken from one of its edges, a locked end or a requirement's end. Each step with k extra plies is shorter than 2k + 1 spacings, which is what it would take to drop them and take them up again.
+- **Which ends are nearby?** A position is near the stretch if every millimetre on the way there is within the spacing of a ply end, from before the edit or after it. So a close run of ends carries the edit as far as it goes.
 - **Does removing a ply remove all of it?** It's cut out of the stretch only. A ply that runs on past both edges becomes two: the root piece keeps the identifier, and the tip piece gets a new one.
 - **Which ends does the spacing cover?** Any two, whichever way they face and wherever they are in the stack, even the two ends of one ply. Ends on the root or the tip itself are exempt.
 - **What if the schedule already breaks a rule far from the stretch?** The edit is refused, and names the fault. Only nearby ends may be moved, and a schedule that breaks a rule is never saved.
@@ -11,10 +13,11 @@
 1. Every position keeps at least its required count of plies in each fiber direction.
 2. No two ply ends are closer than my spacing, or the edit is refused.
 3. My locked plies never change.
-4. My plies keep their identifiers, fabrics, directions and order.
-5. I get at least the count that I asked for all along the stretch, and exactly that count beyond the tapers. Nothing is cut away outside the stretch.
+4. My plies keep their identifiers, fabrics, directions and order. A piece that's split from one keeps its place in the stack.
+5. I get at least the count that I asked for all along the stretch, and exactly that count beyond the tapers. Nothing is cut away outside the stretch, and nothing is added except near it.
 6. After an edit, my thickness and weight notes are right, and everything else that I wrote is still there.
-7. My file changes only after I've approved the list of changes, and then completely or not at all.
+7. My file changes only after I've approved the list of changes, and then completely or not at all. The list names every change.
+8. An inserted ply follows my pattern, reaches into the stretch, and isn't locked.
 
 ## Other rules that a user would notice
 - The count includes every ply: all directions, locked ones and skins.
@@ -29,6 +32,7 @@
 - A moved end may push the next one along, and one that finds no room runs out to the root or the tip. Of several new or cut ends at one position, the lowest ply's goes farthest.
 - Ends that already bunch are spread if one of them is in the stretch or within the spacing of it. Two locked ends that bunch refuse every edit.
 - Three ways of staggering are tried, and the one that adds the least fabric wins, with fabric inside the stretch counting ten times. If all three leave no part of the stretch at its count, the edit is refused, though some other stagger might exist.
+- A cut isn't made if its two ends would meet once they're staggered. If that leaves extra plies beyond the tapers, the edit is refused.
 - Repeating a request changes nothing more.
 - New identifiers count on from the highest numbered ply, and skip any word that's in the file. A removed ply's line stays as a `# removed:` comment.
 - Notes are written to the micrometre and the gram. One whose value is already right keeps its spelling. Thickness at the tip is that just inside it.

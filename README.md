@@ -63,13 +63,41 @@ without passing that check, and that passing it means that:
 - locked plies are unchanged
 - plies keep their identifiers, fabrics, directions and order, and an identifier disappears only
   with a ply that lay wholly inside the stretch
-- the stretch has at least the count everywhere, and exactly the count somewhere
+- the stretch has at least the count everywhere, exactly the count somewhere, and extra plies only
+  in tapers
 - outside the stretch, each ply or a piece split from it still lies wherever it did
+- no ply gains any length except in the stretch or near it
+- an inserted ply is unlocked, is of a kind that the pattern names, and reaches into the stretch
+- a piece that's split from a ply keeps that ply's place in the stack, and the gap before it is in
+  the stretch
+- the notes are about the same things as before, and each has the right value
 
-**Proved about saving.** Only the checked text is ever written, and only after `--yes` or an answer
-that's taken as yes. A dry run never writes it.
+NOTES.md says what counts as a taper, and as near. Both are upper limits, so a taper can pass that's
+longer than it needs to be. A planner that refused every edit would pass too.
 
-**Only tested.** Reading the schedule and the request, following the pattern, finding an edit and
-keeping its tapers short, the notes' values, keeping comments, the list of changes, and which
-answers mean yes. Generated schedules are edited and compared with a count of every millimetre.
+**Proved about thickness and weight.** Thickness is the sum of the plies at a position. Weight is
+the sum over every millimetre of every ply, to the nearest gram.
+
+**Proved about `check`.** If it can read the schedule and print, it fails exactly when a required
+count isn't met, two ends are closer than the spacing, or a note is wrong.
+
+**Proved about saving.** The edit is the one that the command line asks for, of the schedule that
+was read from the file. Only its checked text is ever written, and only after `--yes` or an answer
+that's taken as yes. A dry run never writes it. That edit's list of changes has been printed in full
+before you're asked, and before it's saved. Each ply that's new, moved or removed gets a row in the
+list's table, with its identifier and span. Laying that table out is only tested.
+
+**Only tested.** The proofs start from the parsed schedule and options, so reading those is only
+tested, and so are the wording of messages, the table that `show` prints and which answers mean yes.
+These are tested on generated schedules:
+
+- **The rest of the list.** Making just the changes that it names has to give the new file, with
+  every other line untouched. Its counts and weights are compared with a count of every millimetre.
+- **Following the pattern.** The plies that are inserted and cut are compared with a plain model's,
+  for plies that run right through the stretch.
+- **Finding an edit.** A refusal has to name a real fault, or come from a stretch with parts too
+  short for the worst tapers. A fixed set of 1,000 requests may not be refused more often than today.
+- **Short tapers.** An end outside the stretch goes no farther than its first clear place, and
+  repeating a request changes nothing.
+
 Simulations try two edits at once, and crashes and power cuts during a save.
