@@ -116,6 +116,8 @@ fn improve(pieces: [Piece], layup: Layup, request: Request) -> List<Piece>? {
 
 // It goes on until nothing improves, so a request that's repeated changes nothing more.
 pub fn make(schedule: Schedule, request: Request) -> Plan {
+  require request.stretch.end <= schedule.layup.length
+
   layup = schedule.layup
   if standing_fault(layup, request.stretch) is some(refusal) { fail refusal }
 
