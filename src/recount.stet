@@ -7,19 +7,27 @@ import ./sections { Section }
 // A requirement calls for more plies in a direction that the pattern doesn't have.
 pub data NotInPattern { direction: Direction }
 
-// The pieces that reach into a section, from the mold upward.
+// The pieces that are to run across a section, from the mold upward.
 type Stack { indexes: List<Size>, kinds: List<Kind> }
 
 fn Stack.of(pieces: [Piece], span: Span) -> Stack {
   var stack = Stack { indexes: [], kinds: [] }
   for i, piece in pieces {
-    if piece.span.overlap(span) > 0 {
-      stack.indexes.push(i)
-      stack.kinds.push(piece.kind)
-    }
+    if piece.span.overlap(span) > 0 { stack.add(i, piece.kind) }
   }
 
   stack
+}
+
+fn Stack.add(edit self, index: Size, kind: Kind) {
+  level = @indexes.partition_point(other => other < index)
+  @indexes.insert(level, index)
+  @kinds.insert(level, kind)
+}
+
+fn Stack.remove(edit self, level: Size) {
+  _ = @indexes.remove(level)
+  _ = @kinds.remove(level)
 }
 
 // How many more plies each needed direction has than it needs, which is negative if it's short.
@@ -33,8 +41,8 @@ fn Stack.spare(self, section: Section) -> Map<Direction, Int> {
 // the stack, since a new one there would need a splice.
 fn insert(
   edit pieces: List<Piece>,
+  edit stack: Stack,
   pattern: Pattern,
-  stack: Stack,
   insertion: Insertion,
   span: Span,
 ) {
@@ -43,11 +51,12 @@ fn insert(
     none => (0, pieces.size)
   }
 
-  for edit piece in pieces[lowest..highest] {
+  for i in lowest..highest {
+    edit piece = pieces[i]
     touches = piece.span.end == span.start or piece.span.start == span.end
     if touches and piece.kind == insertion.kind and not piece.is_locked() {
       piece.span = piece.span.hull(span)
-      return
+      return stack.add(i, insertion.kind)
     }
   }
 
@@ -59,12 +68,22 @@ fn insert(
   }
 
   pieces.insert(place, Piece { original: none, kind: insertion.kind, span })
+  for edit index in stack.indexes {
+    if index >= place { index += 1 }
+  }
+
+  stack.add(place, insertion.kind)
 }
 
 // Inserts plies until there are at least `count`, and no direction is short.
-fn fill(edit pieces: List<Piece>, pattern: Pattern, section: Section, count: Int) {
+fn fill(
+  edit pieces: List<Piece>,
+  edit stack: Stack,
+  pattern: Pattern,
+  section: Section,
+  count: Int,
+) {
   loop {
-    stack = Stack.of(pieces, section.span)
     spare = stack.spare(section)
     short = spare.filter_map((direction, extra) => if extra < 0 { direction } else { none })
     missing = spare.values().sum(extra => max(-extra, 0))
@@ -73,11 +92,11 @@ fn fill(edit pieces: List<Piece>, pattern: Pattern, section: Section, count: Int
 
     insertion = next_insertion(pattern, stack.kinds, kind => has_room or short.has(kind.direction))
       else fail NotInPattern { direction: short[0] }
-    insert(edit pieces, pattern, stack, insertion, section.span)
+    insert(edit pieces, edit stack, pattern, insertion, section.span)
   }
 }
 
-// Returns the index of the piece to cut next. Those that end inside the section go first, and kinds
+// Returns the level of the piece to cut next. Those that end inside the section go first, and kinds
 // that the pattern doesn't name go last. Then it's whichever leaves the fewest gaps in the pattern,
 // then the shortest, and then the highest.
 fn choose_cut(pieces: [Piece], pattern: Pattern, stack: Stack, section: Section) -> Size {
@@ -95,26 +114,30 @@ fn choose_cut(pieces: [Piece], pattern: Pattern, stack: Stack, section: Section)
     (overlap == section.span.size(), not pattern.has(piece.kind), gaps[level], overlap, -level)
   })
 
-  stack.indexes[chosen else panic("a section's needs fit in the count, so some ply is spare")]
+  chosen else panic("a section's needs fit in the count, so some ply is spare")
 }
 
-fn cut(edit pieces: List<Piece>, index: Size, span: Span) {
-  piece = pieces.remove(index)
-  for i, left in piece.span.without(span) {
-    pieces.insert(index + i, Piece { ..piece, span: left })
+// Runs the stack's pieces across the span, and cuts all others out of it. This leaves locked plies
+// as they are, since none of them ends inside a section.
+fn lay(pieces: [Piece], stack: Stack, span: Span) -> List<Piece> {
+  kept = Set.of(stack.indexes)
+  var laid = List<Piece>()
+  for i, piece in pieces {
+    if kept.has(i) {
+      laid.push(Piece { ..piece, span: piece.span.hull(span) })
+    } else {
+      for left in piece.span.without(span) { laid.push(Piece { ..piece, span: left }) }
+    }
   }
+
+  laid
 }
 
 fn level_section(edit pieces: List<Piece>, pattern: Pattern, section: Section, count: Int) {
-  fill(edit pieces, pattern, section, count)
   var stack = Stack.of(pieces, section.span)
-  while stack.indexes.size > count {
-    cut(edit pieces, choose_cut(pieces, pattern, stack, section), section.span)
-    stack = Stack.of(pieces, section.span)
-  }
-
-  // This leaves locked plies as they are, since none of them ends inside a section.
-  for i in stack.indexes { pieces[i].span = pieces[i].span.hull(section.span) }
+  fill(edit pieces, edit stack, pattern, section, count)
+  while stack.indexes.size > count { stack.remove(choose_cut(pieces, pattern, stack, section)) }
+  pieces = lay(pieces, stack, section.span)
 }
 
 pub fn recount(layup: Layup, stretch: Span, count: Int) -> List<Piece> {
