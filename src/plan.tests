@@ -171,3 +171,29 @@ test "plies that run right through are cut if, and only if, their ends fit in th
     count: kept,
   }) fails :no_room
 }
+
+// Makes each edit in turn, and names the kinds of ply that then lie at 5000.
+fn kinds_after(statements: Str, edits: [(Position, Position, Size)]) -> Text {
+  var parsed = schedule.parse(sample_text(statements, pattern: "UD/0 BX/45 BX/-45"))
+  for (start, end, count) in edits {
+    parsed.layup.plies = make(parsed, Request { stretch: Span { start, end }, count }).plies
+  }
+
+  mid_stretch(parsed.layup.plies).map(ply => "{ply.kind}").join(" ")
+}
+
+test "plies that are cut out and then put back have the directions that they had" {
+  plies = "ply P1 UD/0 0..10000; ply P2 BX/45 0..10000; ply P3 BX/-45 0..10000"
+  expect kinds_after(plies, [(4000, 6000, 1), (4000, 6000, 3)]) == "UD/0 BX/45 BX/-45"
+}
+
+test "two patches side by side aren't laid over each other" {
+  edits: List<(Position, Position, Size)> = [(2000, 3000, 2), (7000, 8000, 2), (1000, 9000, 3)]
+  expect kinds_after("ply P1 UD/0 0..10000", edits) == "UD/0 BX/45 BX/-45"
+}
+
+test "a spliced cover isn't doubled, or cut away before the plies beneath it" {
+  plies = "ply P1 UD/0 0..10000; ply S1 BX/90 0..4600; ply S2 BX/90 4500..10000"
+  expect kinds_after(plies, [(4000, 6000, 3)]) == "UD/0 BX/45 BX/90"
+  expect kinds_after(plies, [(4000, 6000, 1)]) == "BX/90"
+}
