@@ -197,3 +197,58 @@ test "a spliced cover isn't doubled, or cut away before the plies beneath it" {
   expect kinds_after(plies, [(4000, 6000, 3)]) == "UD/0 BX/45 BX/90"
   expect kinds_after(plies, [(4000, 6000, 1)]) == "BX/90"
 }
+
+fn kinds_at(plies: [Ply], position: Int) -> List<Kind> {
+  plies.filter(ply => ply.span.has(position)).map(ply => copy ply.kind)
+}
+
+// Divides a ply at one or two places in 4000..6000. A joint overlaps, is butted or may be left
+// open.
+fn in_pieces(edit rng: random.Rng, ply: Ply, may_be_open: Bool) -> List<Ply> {
+  joints: List<Position> = [4200 + rng.below(500), 5300 + rng.below(500)]
+  ply.span.split_at(joints.filter(_ => rng.below(2) == 0)).map(span => {
+    shift = if span.start == 0 {
+      0
+    } else {
+      100 * (rng.below(if may_be_open { 3 } else { 2 }) - 1)
+    }
+
+    Ply { ..ply, id: "{ply.id}-{span.start}", span: Span { ..span, start: span.start + shift } }
+  })
+}
+
+test "a layer that's in several pieces gives the same stack as a whole one" (seed: u64) {
+  var rng = random.new(seed)
+  var whole = random_stack(edit rng)
+  whole.layup.spacing = 0
+  stack = mid_stretch(whole.layup.plies)
+  count = stack.count(ply => ply.is_locked) + rng.below(12)
+
+  var pieced = copy whole
+  pieced.layup.plies = whole.layup.plies.flat_map(ply => {
+    if ply.is_locked { [copy ply] } else { in_pieces(edit rng, ply, count >= stack.size) }
+  })
+
+  expect stack_after(pieced, count).map(ply => copy ply.kind)
+    == stack_after(whole, count).map(ply => copy ply.kind)
+}
+
+test "a blade that's only ever been built up has the start of the pattern everywhere" (seed: u64) {
+  var rng = random.new(seed)
+  var blade = random_stack(edit rng)
+  blade.layup = Layup { ..blade.layup, spacing: 0, plies: [] }
+  pattern = copy blade.layup.pattern
+  positions = List.filled_by(20, i => 500 * i)
+  blade.layup.plies = [Ply { id: "base", kind: pattern[0], span: blade.layup.whole() }]
+  for _ in 0..6 {
+    first = rng.below(20)
+    stretch = Span { start: 500 * first, end: 500 * (first + 1 + rng.below(20 - first)) }
+    counts = positions.filter(at => stretch.has(at)).map(at => kinds_at(blade.layup.plies, at).size)
+    count = (counts.max() else panic("a stretch has a position")) + rng.below(4)
+    blade.layup.plies = make(blade, Request { stretch, count }).plies
+    for position in positions {
+      stack = kinds_at(blade.layup.plies, position)
+      expect stack == List.filled_by(stack.size, level => copy pattern[level % pattern.size])
+    }
+  }
+}
