@@ -5,6 +5,7 @@
 - **How long may a taper be?** Extra plies in the stretch have to run unbroken from one of its edges, a locked end or a requirement's end. Each step with k extra plies is shorter than 2k + 1 spacings, which is what it would take to drop them and take them up again.
 - **Which ends are nearby?** A position is near the stretch if every millimetre on the way there is within the spacing of a ply end, from before the edit or after it. So a close run of ends carries the edit as far as it goes.
 - **Does removing a ply remove all of it?** It's cut out of the stretch only. A ply that runs on past both edges becomes two: the root piece keeps the identifier, and the tip piece gets a new one.
+- **When are two plies one layer?** When they're of one kind, lie end to end, and have no ply between them in the stack that overlaps both. They may overlap by under a tenth of the shorter one, or by under half if the overlap has a ply end every three spacings, as a stagger does. A longer splice is taken for two layers.
 - **Which ends does the spacing cover?** Any two, whichever way they face and wherever they are in the stack, even the two ends of one ply. Ends on the root or the tip itself are exempt.
 - **What if the schedule already breaks a rule far from the stretch?** The edit is refused, and names the fault. Only nearby ends may be moved, and a schedule that breaks a rule is never saved.
 - **Can a ply have several fiber directions?** No. A stitched biaxial fabric counts toward the one direction that its line gives.
@@ -23,6 +24,8 @@
 - The count includes every ply: all directions, locked ones and skins.
 - Overlapping `needs` lines don't add up. The largest applies. -90 and 90 degrees are one direction.
 - A ply that ends inside the stretch is extended across it before any ply is inserted, and is cut back before any ply that runs right through.
+- Plies that make up one layer count once, and a spliced layer counts as running right through. The lowest is extended, and the others are cut back unless the pattern or a requirement calls for them. So putting cut plies back leaves a splice at an edge of the stretch.
+- The stack at the stretch's thickest place is the starting point if no other place has more of any kind, and extending every ply would skip more slots, or as many and pass the count. The other plies are then cut back, unless the pattern calls for them.
 - A new ply fills the lowest slot of the pattern that the stack skips, or else carries the pattern on above its top ply. The stack may begin at any slot.
 - Plies that the pattern doesn't name, such as skins, are ignored by it, so a cover stays on top. Locking a ply doesn't keep new ones from going above it.
 - If the pattern's next ply already stops right at the edge of the stretch, it's extended in place of a new one.

@@ -35,6 +35,10 @@ fn gap_table(pattern: Pattern, stack: [Kind]) -> List<List<Int>> {
   gaps
 }
 
+pub fn gaps_in(pattern: Pattern, stack: [Kind]) -> Int {
+  gap_table(pattern, stack)[0].min() else panic("a pattern has a slot")
+}
+
 // Chooses the lowest gap that an allowed kind can fill, or else carries the pattern on at the top.
 // Returns none if the pattern has no allowed kind.
 pub fn next_insertion(pattern: Pattern, stack: [Kind], is_allowed: fn(Kind) -> Bool) -> Insertion? {

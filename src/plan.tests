@@ -198,6 +198,11 @@ test "a spliced cover isn't doubled, or cut away before the plies beneath it" {
   expect kinds_after(plies, [(4000, 6000, 1)]) == "BX/90"
 }
 
+test "plies that overlap for long are two layers, and neither is cut" {
+  plies = "ply A UD/0 0..10000; ply B UD/0 500..5000; ply C UD/0 3500..10000"
+  expect planned(plies, 3, start: 4500) == "A 0..10000, B 500..6000, C 3500..10000"
+}
+
 fn kinds_at(plies: [Ply], position: Int) -> List<Kind> {
   plies.filter(ply => ply.span.has(position)).map(ply => copy ply.kind)
 }
@@ -210,7 +215,7 @@ fn in_pieces(edit rng: random.Rng, ply: Ply, may_be_open: Bool) -> List<Ply> {
     shift = if span.start == 0 {
       0
     } else {
-      100 * (rng.below(if may_be_open { 3 } else { 2 }) - 1)
+      50 * (rng.below(if may_be_open { 3 } else { 2 }) - 1)
     }
 
     Ply { ..ply, id: "{ply.id}-{span.start}", span: Span { ..span, start: span.start + shift } }

@@ -1,5 +1,6 @@
 // Gives a stretch exactly the count that was asked for, with no thought for the spacing of ends.
 import ./draft { Piece }
+import ./layers { Layer, starting_layers }
 import ./layup { Direction, Kind, Layup, Pattern, Span }
 import ./pattern { Insertion, gaps_without_each, next_insertion }
 import ./sections { Section }
@@ -10,10 +11,14 @@ pub data NotInPattern { direction: Direction }
 // The pieces that are to run across a section, from the mold upward.
 type Stack { indexes: List<Size>, kinds: List<Kind> }
 
-fn Stack.of(pieces: [Piece], span: Span) -> Stack {
+// Takes one piece from each layer. If splices carry a layer right through the section, that piece
+// is extended, so that it isn't taken for a ply that ends there.
+fn start_stack(edit pieces: List<Piece>, layers: [Layer], span: Span) -> Stack {
   var stack = Stack { indexes: [], kinds: [] }
-  for i, piece in pieces {
-    if piece.span.overlap(span) > 0 { stack.add(i, piece.kind) }
+  for layer in layers {
+    index = layer.main_piece(span)
+    if layer.covers(span) { pieces[index].span = pieces[index].span.hull(span) }
+    stack.add(index, layer.kind)
   }
 
   stack
@@ -30,15 +35,8 @@ fn Stack.remove(edit self, level: Size) {
   _ = @kinds.remove(level)
 }
 
-// How many more plies each needed direction has than it needs, which is negative if it's short.
-fn Stack.spare(self, section: Section) -> Map<Direction, Int> {
-  Map.of_pairs(section.needs.map((direction, need) => {
-    (direction, @kinds.count(kind => kind.direction == direction) - need)
-  }))
-}
-
-// A ply that stops right at the section's edge is extended if it has the right kind and place in
-// the stack, since a new one there would need a splice.
+// A ply that isn't in the stack, but touches the section or lies in it, is extended if it has the
+// right kind and place, since a new one there would need a splice.
 fn insert(
   edit pieces: List<Piece>,
   edit stack: Stack,
@@ -53,7 +51,7 @@ fn insert(
 
   for i in lowest..highest {
     edit piece = pieces[i]
-    touches = piece.span.end == span.start or piece.span.start == span.end
+    touches = span.start <= piece.span.end and piece.span.start <= span.end
     if touches and piece.kind == insertion.kind and not piece.is_locked() {
       piece.span = piece.span.hull(span)
       return stack.add(i, insertion.kind)
@@ -84,7 +82,7 @@ fn fill(
   count: Int,
 ) {
   loop {
-    spare = stack.spare(section)
+    spare = section.spare(stack.kinds)
     short = spare.filter_map((direction, extra) => if extra < 0 { direction } else { none })
     missing = spare.values().sum(extra => max(-extra, 0))
     has_room = stack.kinds.size + missing < count
@@ -100,7 +98,7 @@ fn fill(
 // that the pattern doesn't name go last. Then it's whichever leaves the fewest gaps in the pattern,
 // then the shortest, and then the highest.
 fn choose_cut(pieces: [Piece], pattern: Pattern, stack: Stack, section: Section) -> Size {
-  spare = stack.spare(section)
+  spare = section.spare(stack.kinds)
   gaps = gaps_without_each(pattern, stack.kinds)
   candidates = List.filled_by(stack.kinds.size, level => level).filter(level => {
     piece = pieces[stack.indexes[level]]
@@ -133,8 +131,10 @@ fn lay(pieces: [Piece], stack: Stack, span: Span) -> List<Piece> {
   laid
 }
 
-fn level_section(edit pieces: List<Piece>, pattern: Pattern, section: Section, count: Int) {
-  var stack = Stack.of(pieces, section.span)
+fn level_section(edit pieces: List<Piece>, layup: Layup, section: Section, count: Int) {
+  pattern = layup.pattern
+  layers = starting_layers(pieces, layup, section, count)
+  var stack = start_stack(edit pieces, layers, section.span)
   fill(edit pieces, edit stack, pattern, section, count)
   while stack.indexes.size > count { stack.remove(choose_cut(pieces, pattern, stack, section)) }
   pieces = lay(pieces, stack, section.span)
@@ -143,7 +143,7 @@ fn level_section(edit pieces: List<Piece>, pattern: Pattern, section: Section, c
 pub fn recount(layup: Layup, stretch: Span, count: Int) -> List<Piece> {
   var pieces = layup.plies.map(Piece.of)
   for section in sections.divide(layup, stretch, count) {
-    level_section(edit pieces, layup.pattern, section, count)
+    level_section(edit pieces, layup, section, count)
   }
 
   pieces

@@ -58,3 +58,28 @@ test "a new ply takes over where a locked one ends, and others run on past it" {
   expect recounted("ply A UD/0 0..5000 locked", 2, pattern: "UD/0")
     == "A 0..5000, UD/0 4000..6000, UD/0 5000..6000"
 }
+
+test "a splice is a tenth of the shorter ply, or half if it's only a stagger" {
+  for (plies, is_splice) in [
+    ("ply A BX/0 0..5000; ply B BX/0 4501..10000", true),
+    ("ply A BX/0 0..5000; ply B BX/0 4500..10000", false),
+    ("ply A BX/0 0..5000; ply B BX/0 4701..5500", true),
+    ("ply A BX/0 0..5000; ply B BX/0 4700..5500", false),
+    ("ply A BX/0 0..5000; ply B BX/0 4800..5201", true),
+    ("ply A BX/0 0..5000; ply B BX/0 4800..5200", false),
+  ] {
+    expect recounted(plies, 2).contains("UD/0 4000..6000") == is_splice
+  }
+}
+
+test "plies from different places aren't brought together against the pattern" {
+  plies = "ply A UD/0 0..10000; ply B UD/0 5000..10000; ply C BX/0 0..10000; ply D UD/0 0..4500"
+  expect recounted(plies, 4) == "A 0..10000, B 6000..10000, C 0..10000, D 0..6000, BX/45 4000..6000"
+}
+
+test "the second piece of a layer is kept if the pattern or a requirement calls for it" {
+  expect recounted("ply A UD/0 4100..4500; ply B UD/0 5000..5500", 2)
+    == "A 4000..6000, B 4000..6000"
+  spliced = "ply A BX/90 0..5100; ply B BX/90 5000..10000"
+  expect recounted("needs 2 at 90 deg over 5000..5100; {spliced}", 2) == "A 0..6000, B 4000..10000"
+}

@@ -1,5 +1,5 @@
 // Divides a stretch into sections, in each of which the same plies can run from end to end.
-import ./layup { Direction, Layup, Ply, Position, Span, ends_of }
+import ./layup { Direction, Kind, Layup, Ply, Position, Span, ends_of }
 
 // `needs` is the fewest plies that each direction can have, given the requirements and the locks.
 pub data Section { span: Span, needs: Map<Direction, Int> }
@@ -28,6 +28,13 @@ fn Section.of(span: Span, layup: Layup, locked: [Ply]) -> Section {
 }
 
 fn Section.fewest_plies(self) -> Int { @needs.values().sum() }
+
+// How many more plies each needed direction has than it needs, which is negative if it's short.
+pub fn Section.spare(self, stack: [Kind]) -> Map<Direction, Int> {
+  Map.of_pairs(@needs.map((direction, need) => {
+    (direction, stack.count(kind => kind.direction == direction) - need)
+  }))
+}
 
 fn Section.joined(self, next: Section) -> Section {
   var needs = copy @needs

@@ -1,0 +1,106 @@
+// Finds the layers in a section. Plies of one kind that lie end to end are one layer, such as the
+// halves of a splice, or what's left of a ply that was cut.
+import ./draft { Piece }
+import ./layup { Kind, Layup, Pattern, Span }
+import ./pattern { gaps_in }
+import ./sections { Section }
+
+type Member { index: Size, span: Span }
+type Members = List<Member> where it.size > 0
+
+// Its members are pieces, from the mold upward.
+pub type Layer { pub readonly kind: Kind, members: Members }
+
+fn Layer.has(self, position: Int) -> Bool { @members.any(member => member.span.has(position)) }
+
+pub fn Layer.covers(self, span: Span) -> Bool {
+  span.split_at(@members.map(member => member.span.end)).all(part => @has(part.start))
+}
+
+// The index of the piece that stands for the layer. Taking the lowest keeps layers in their order.
+pub fn Layer.main_piece(self, span: Span) -> Size {
+  (@members.first_where(member => member.span.holds(span)) else @members[0]).index
+}
+
+// The parts of the blade that have no ply end, and are too long to be a step of a stagger.
+fn plateaus(pieces: [Piece], layup: Layup) -> List<Span> {
+  ends = pieces.flat_map(piece => [piece.span.start, piece.span.end])
+  layup.whole().split_at(ends).filter(part => part.size() >= 3 * layup.spacing)
+}
+
+// A splice is short beside its plies. Staggering may have drawn it out, but leaves no plateau in
+// it.
+fn is_end_to_end(a: Span, b: Span, flat: [Span]) -> Bool {
+  overlap = a.shared(b) else return true
+  shorter = min(a.size(), b.size())
+  10 * overlap.size() < shorter
+    or (2 * overlap.size() < shorter and not flat.any(plateau => overlap.holds(plateau)))
+}
+
+// The lowest layer of the piece's kind that's above everything that the piece lies on.
+fn layer_beside(layers: [Layer], piece: Piece, section: Span, flat: [Span]) -> Size? {
+  var lowest: Size? = none
+  for level, layer in reverse layers {
+    lies_on = layer.members.any(member => {
+      (member.span.holds(section) and piece.span.holds(section))
+        or not is_end_to_end(member.span, piece.span, flat)
+    })
+
+    if lies_on { break }
+    if layer.kind == piece.kind { lowest = level }
+  }
+
+  lowest
+}
+
+// Two plies stay separate layers if their direction would otherwise be short.
+fn all_layers(pieces: [Piece], layup: Layup, section: Section) -> List<Layer> {
+  flat = plateaus(pieces, layup)
+  present = List
+    .filled_by(pieces.size, index => Member { index, span: pieces[index].span })
+    .filter(member => member.span.overlap(section.span) > 0)
+  var spare = section.spare(present.map(member => copy pieces[member.index].kind))
+  var layers = List<Layer>()
+  for member in present {
+    piece = pieces[member.index]
+    is_needed = spare.get(piece.kind.direction) is some(extra) and extra <= 0
+    if not is_needed and layer_beside(layers, piece, section.span, flat) is some(level) {
+      layers[level].members.push(member)
+      if edit spare.get(piece.kind.direction) is some(extra) { extra -= 1 }
+    } else {
+      layers.push(Layer { kind: piece.kind, members: [member] })
+    }
+  }
+
+  layers
+}
+
+// The layers at the thickest place, and any that the pattern doesn't name. Returns none if another
+// place has more plies of some kind.
+fn thickest_stack(layers: [Layer], pattern: Pattern, span: Span) -> List<Layer>? {
+  starts = layers.flat_map(layer => layer.members.map(member => member.span.start))
+  places = span.split_at(starts).map(part => part.start)
+  thickest = places.max_by(
+    place => layers.count(layer => layer.has(place) and pattern.has(layer.kind))
+  ) else panic("a span has a part")
+  stack = layers.filter(layer => layer.has(thickest) or not pattern.has(layer.kind))
+  for kind in pattern {
+    alike = layers.filter(layer => layer.kind == kind)
+    most = alike.count(layer => layer.has(thickest))
+    if most < alike.size and places.any(place => alike.count(layer => layer.has(place)) > most) {
+      return none
+    }
+  }
+
+  stack
+}
+
+// Layers from different places may skip slots of the pattern once they're brought together, or be
+// too many. Then it's better to start from a stack that the blade really has.
+pub fn starting_layers(pieces: [Piece], layup: Layup, section: Section, count: Int) -> List<Layer> {
+  layers = all_layers(pieces, layup, section)
+  stack = thickest_stack(layers, layup.pattern, section.span) else return layers
+  gaps = gaps_in(layup.pattern, layers.map(layer => copy layer.kind))
+  own_gaps = gaps_in(layup.pattern, stack.map(layer => copy layer.kind))
+  if own_gaps < gaps or (own_gaps == gaps and layers.size > count) { stack } else { layers }
+}
