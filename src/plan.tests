@@ -257,3 +257,14 @@ test "a blade that's only ever been built up has the start of the pattern everyw
     }
   }
 }
+
+test "a ply that ends in the stretch is extended across it, even past a locked end" {
+  plies = "ply A UD/0 0..10000; ply X BX/0 0..4500; ply L UD/0 0..5000 locked"
+  expect planned(plies, 3) == "A 0..10000, P1 4900..6100, X 0..6000, L 0..5000"
+}
+
+test "new plies aren't spliced where a locked ply ends" {
+  before = schedule.parse(sample_text("ply L UD/0 0..5000 locked", pattern: "UD/0 BX/45 BX/-45"))
+  plan = make(before, Request { stretch: Span { start: 4000, end: 6000 }, count: 3 })
+  expect plan.plies.map(ply => "{ply.kind}").sorted() == ["BX/-45", "BX/45", "UD/0", "UD/0"]
+}

@@ -20,7 +20,7 @@ write_blade() {
 
 # Sets a count, and checks that the schedule is sound and has that count somewhere in the stretch.
 set_count() {
-  "$PROGRAM" set blade.plies --from "$1" --to "$2" --count "$3" --yes > changes
+  timeout 60 "$PROGRAM" set blade.plies --from "$1" --to "$2" --count "$3" --yes > changes
   "$PROGRAM" check blade.plies
   "$PROGRAM" show blade.plies > counts
   awk -v from="$1" -v to="$2" -v count="$3" '
@@ -34,3 +34,17 @@ set_count 20000 150000 300
 
 write_blade 100
 set_count 60000 70000 5000
+
+# Many locked plies end inside this stretch, and a long pattern can be matched in many ways.
+awk 'BEGIN {
+  print "length 100000 mm\nwidth 600 mm\nspacing 50 mm"
+  print "fabric UD 0.88 mm 1750 g/m2\nfabric BX 0.56 mm 1100 g/m2"
+  for (i = 0; i < 48; i++) pattern = pattern "UD/0 "
+  print "pattern " pattern "BX/45 BX/-45"
+  split(pattern "BX/45 BX/-45", kinds, " ")
+  for (i = 0; i < 200; i++) {
+    lock = i % 10 == 3 ? " locked" : ""
+    print "ply P" i, kinds[i % 50 + 1], 500 + 50 * i ".." 99000 - 300 * i lock
+  }
+}' > blade.plies
+set_count 30000 90000 300
