@@ -268,3 +268,17 @@ test "new plies aren't spliced where a locked ply ends" {
   plan = make(before, Request { stretch: Span { start: 4000, end: 6000 }, count: 3 })
   expect plan.plies.map(ply => "{ply.kind}").sorted() == ["BX/-45", "BX/45", "UD/0", "UD/0"]
 }
+
+test "as plies are added to a tapering blade, none but a locked one ends in the stretch" (
+  seed: u64,
+) {
+  var rng = random.new(seed)
+  var blade = random_stack(edit rng)
+  blade.layup.spacing = 0
+  for edit ply in blade.layup.plies { ply.span = Span { start: 0, end: 3500 + rng.below(3000) } }
+  stretch = Span { start: 4000, end: 6000 }
+  count = kinds_at(blade.layup.plies, stretch.start).size + rng.below(6)
+  for ply in make(blade, Request { stretch, count }).plies {
+    expect ply.is_locked or not (stretch.start < ply.span.end < stretch.end)
+  }
+}
