@@ -31,7 +31,7 @@
 - If the pattern's next ply already stops right at the edge of the stretch, it's extended in place of a new one.
 - Otherwise the ply to cut is one that the pattern names, if possible, and whose loss leaves the fewest skipped slots. A tie goes to the one with the least length in the stretch, and then the highest.
 - A direction that's short inside the stretch is made up from the pattern, even if another ply has to go. If the pattern lacks that direction, the edit is refused.
-- Where a locked ply ends inside the stretch, or the count can't meet two requirements at once, other plies take over with an overlap.
+- Where a locked ply ends inside the stretch, or the count can't meet two requirements at once, other plies take over with an overlap. The parts between are laid from the root outward, and each carries on the plies of the one before as far as the count allows.
 - A moved end may push the next one along, and one that finds no room runs out to the root or the tip. Of several new or cut ends at one position, the lowest ply's goes farthest.
 - Ends that already bunch are spread if one of them is in the stretch or within the spacing of it. Two locked ends that bunch refuse every edit.
 - Three ways of staggering are tried, and the one that adds the least fabric wins, with fabric inside the stretch counting ten times. If all three leave no part of the stretch at its count, the edit is refused, though some other stagger might exist.

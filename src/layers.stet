@@ -5,7 +5,8 @@ import ./layup { Kind, Layup, Pattern, Span }
 import ./pattern { gaps_in }
 import ./sections { Section }
 
-type Member { index: Size, span: Span }
+// A piece that's carried on from the section before counts as reaching a millimetre into this one.
+type Member { index: Size, span: Span, is_carried_on: Bool }
 type Members = List<Member> where it.size > 0
 
 // Its members are pieces, from the mold upward.
@@ -17,9 +18,23 @@ pub fn Layer.covers(self, span: Span) -> Bool {
   span.split_at(@members.map(member => member.span.end)).all(part => @has(part.start))
 }
 
-// The index of the piece that stands for the layer. Taking the lowest keeps layers in their order.
+// The index of the piece that stands for the layer: one that runs through the span, or else one
+// that's in it already. Taking the lowest keeps layers in their order.
 pub fn Layer.main_piece(self, span: Span) -> Size {
-  (@members.first_where(member => member.span.holds(span)) else @members[0]).index
+  main = @members.min_by(member => (not member.span.holds(span), member.is_carried_on))
+  (main else panic("a layer has a member")).index
+}
+
+fn members_in(pieces: [Piece], section: Section) -> List<Member> {
+  var members = List<Member>()
+  for index, piece in pieces {
+    is_carried_on =
+      not section.is_first and piece.span.end == section.span.start and not piece.is_locked()
+    span = if is_carried_on { Span { ..piece.span, end: piece.span.end + 1 } } else { piece.span }
+    if span.overlap(section.span) > 0 { members.push(Member { index, span, is_carried_on }) }
+  }
+
+  members
 }
 
 // The parts of the blade that have no ply end, and are too long to be a step of a stagger.
@@ -56,9 +71,7 @@ fn layer_beside(layers: [Layer], piece: Piece, section: Span, flat: [Span]) -> S
 // Two plies stay separate layers if their direction would otherwise be short.
 fn all_layers(pieces: [Piece], layup: Layup, section: Section) -> List<Layer> {
   flat = plateaus(pieces, layup)
-  present = List
-    .filled_by(pieces.size, index => Member { index, span: pieces[index].span })
-    .filter(member => member.span.overlap(section.span) > 0)
+  present = members_in(pieces, section)
   var spare = section.spare(present.map(member => copy pieces[member.index].kind))
   var layers = List<Layer>()
   for member in present {

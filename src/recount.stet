@@ -94,9 +94,9 @@ fn fill(
   }
 }
 
-// Returns the level of the piece to cut next. Those that end inside the section go first, and kinds
-// that the pattern doesn't name go last. Then it's whichever leaves the fewest gaps in the pattern,
-// then the shortest, and then the highest.
+// Returns the level of the piece to cut next. Those that would only be carried on into the section
+// go first, then those that end inside it, and kinds that the pattern doesn't name go last. Then
+// it's whichever leaves the fewest gaps in the pattern, then the shortest, and then the highest.
 fn choose_cut(pieces: [Piece], pattern: Pattern, stack: Stack, section: Section) -> Size {
   spare = section.spare(stack.kinds)
   gaps = gaps_without_each(pattern, stack.kinds)
@@ -109,7 +109,8 @@ fn choose_cut(pieces: [Piece], pattern: Pattern, stack: Stack, section: Section)
   chosen = candidates.min_by(level => {
     piece = pieces[stack.indexes[level]]
     overlap = piece.span.overlap(section.span)
-    (overlap == section.span.size(), not pattern.has(piece.kind), gaps[level], overlap, -level)
+    reach = (overlap > 0, overlap == section.span.size())
+    (reach, not pattern.has(piece.kind), gaps[level], overlap, -level)
   })
 
   chosen else panic("a section's needs fit in the count, so some ply is spare")

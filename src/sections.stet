@@ -2,7 +2,7 @@
 import ./layup { Direction, Kind, Layup, Ply, Position, Span, ends_of }
 
 // `needs` is the fewest plies that each direction can have, given the requirements and the locks.
-pub data Section { span: Span, needs: Map<Direction, Int> }
+pub data Section { span: Span, needs: Map<Direction, Int>, is_first: Bool }
 
 pub data CountTooLow { position: Position, fewest: Int }
 
@@ -12,7 +12,7 @@ fn raise(edit needs: Map<Direction, Int>, direction: Direction, count: Int) {
 }
 
 // No locked ply or requirement may end inside the span.
-fn Section.of(span: Span, layup: Layup, locked: [Ply]) -> Section {
+fn Section.of(span: Span, stretch: Span, layup: Layup, locked: [Ply]) -> Section {
   var needs = Map<Direction, Int>()
   for ply in locked {
     if ply.span.has(span.start) { needs.increment(ply.kind.direction) }
@@ -24,7 +24,7 @@ fn Section.of(span: Span, layup: Layup, locked: [Ply]) -> Section {
     }
   }
 
-  Section { span, needs }
+  Section { span, needs, is_first: span.start == stretch.start }
 }
 
 fn Section.fewest_plies(self) -> Int { @needs.values().sum() }
@@ -39,7 +39,7 @@ pub fn Section.spare(self, stack: [Kind]) -> Map<Direction, Int> {
 fn Section.joined(self, next: Section) -> Section {
   var needs = copy @needs
   for direction, count in next.needs { raise(edit needs, direction, count) }
-  Section { span: Span { start: @span.start, end: next.span.end }, needs }
+  Section { span: @span.hull(next.span), needs, is_first: @is_first }
 }
 
 // Each boundary may cost a splice, so there's one only where a locked ply ends, or where `count`
@@ -52,7 +52,7 @@ pub fn divide(layup: Layup, stretch: Span, count: Int) -> List<Section> {
     boundaries.extend([requirement.span.start, requirement.span.end])
   }
 
-  parts = stretch.split_at(boundaries).map(span => Section.of(span, layup, locked))
+  parts = stretch.split_at(boundaries).map(span => Section.of(span, stretch, layup, locked))
   if parts.max_by(part => part.fewest_plies()) is some(part) and part.fewest_plies() > count {
     fail CountTooLow { position: part.span.start, fewest: part.fewest_plies() }
   }
