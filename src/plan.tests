@@ -282,3 +282,15 @@ test "as plies are added to a tapering blade, none but a locked one ends in the 
     expect ply.is_locked or not (stretch.start < ply.span.end < stretch.end)
   }
 }
+
+test "filling a thin place doesn't cut a ply that runs right through" {
+  needs = "needs 1 at 45 deg over 0..4500; needs 1 at -45 deg over 5500..10000"
+  plies = "ply A UD/0 0..10000; ply B BX/45 0..4500; ply C BX/-45 5500..10000"
+  expect planned("{needs}; {plies}", 2).starts_with("A 0..10000, ")
+}
+
+test "nor is one cut to make way for the taper of a new ply" {
+  plies = "ply A UD/0 4300..4900; ply B UD/0 0..10000; ply C UD/0 4100..4800 locked; "
+    + "ply D UD/0 4700..10000 locked"
+  expect planned(plies, 6, end: 5000).contains("B 0..10000")
+}
