@@ -213,6 +213,24 @@ test "plies can always be added to a sound schedule, where none ends inside the 
   expect checked_edit(text, Request { stretch: Span { start, end }, count }) is not none
 }
 
+test "filling a stretch up cuts no ply that runs right through, whatever is required" (seed: u64) {
+  var rng = random.new(seed)
+  var text = random_schedule(edit rng, true)
+  layup = schedule.parse(text).layup
+  stretch = random_request(edit rng).stretch
+  for ply in layup.plies.filter(ply => not ply.span.holds(stretch)) {
+    text.add("needs 1 at {ply.kind.direction} deg over {ply.span}\n")
+  }
+
+  var count = 0
+  for position in stretch.start..stretch.end { count = max(count, plies_at(layup, position).size) }
+  edited = checked_edit(text, Request { stretch, count: count + rng.below(2) }) else return
+  after = schedule.parse(edited).layup
+  for ply in layup.plies.filter(ply => ply.span.holds(stretch)) {
+    expect after.plies.any(other => other.id == ply.id and other.span.holds(stretch))
+  }
+}
+
 // The bound in `roomy_parts` allows for the worst case, and this watches the usual one. The seeds
 // are fixed, so a worse number means that edits which used to be made are now refused.
 test "few edits are refused for lack of room" {

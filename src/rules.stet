@@ -2,7 +2,7 @@
 // planner isn't proved, so nothing that it proposes is shown or saved until it has passed this
 // check.
 import ./faults { first_thin_position }
-import ./layup { Layup, Ply, Span }
+import ./layup { Layup, Ply, Span, count_at }
 import ./plan { Plan, Request }
 import ./tapers { exactness_holds, is_near }
 
@@ -106,6 +106,44 @@ fn stays_near(before: Layup, plan: Plan, stretch: Span) -> Bool {
   })
 }
 
+// A request that only adds plies, to a blade that meets its requirements, cuts no ply that runs
+// right through the stretch.
+pub spec fn continuity_holds(before: Layup, plies: [Ply], request: Request) -> Bool {
+  Span { start, end } = request.stretch
+  only_adds = every position in start..end { total_at(before.plies, position) <= request.count }
+  not only_adds or not requirements_hold(before) or every old_ply in before.plies {
+    start < old_ply.span.start or old_ply.span.end < end or any ply in plies {
+      ply.id == old_ply.id and ply.span.start <= start and end <= ply.span.end
+    }
+  }
+}
+
+// A count only rises where a ply starts, so it's enough to look there and at the stretch's start.
+fn has_too_many(plies: [Ply], request: Request) -> Bool {
+  claim if result {
+    any position in request.stretch.start..request.stretch.end {
+      total_at(plies, position) > request.count
+    }
+  }
+
+  Request { stretch, count } = request
+  for position in plies.map(ply => ply.span.start) + [stretch.start] {
+    if stretch.has(position) and count_at(plies, position) > count { return true }
+  }
+
+  false
+}
+
+fn keeps_continuity(before: Layup, plies: [Ply], request: Request) -> Bool {
+  claim if result { continuity_holds(before, plies, request) }
+
+  if has_too_many(before.plies, request) or not faults.shortfalls(before).is_empty() { return true }
+  before.plies.all(old_ply => {
+    not old_ply.span.holds(request.stretch)
+      or plies.any(ply => ply.id == old_ply.id and ply.span.holds(request.stretch))
+  })
+}
+
 // The rest are checked just as they're stated.
 
 pub fn locks_hold(old_plies: [Ply], plies: [Ply]) -> Bool {
@@ -165,6 +203,7 @@ pub spec fn all_hold(before: Layup, plan: Plan, request: Request) -> Bool {
     and exactness_holds(after, request)
     and outside_holds(before.plies, plan, request.stretch)
     and distance_holds(before, plan, request.stretch)
+    and continuity_holds(before, plan.plies, request)
     and locks_hold(before.plies, plan.plies)
     and identities_hold(before.plies, plan.plies, request.stretch)
     and insertions_hold(before, plan, request.stretch)
@@ -182,6 +221,7 @@ pub type Rule =
   | insertions
   | splits
   | tapers
+  | continuity
 
 pub fn broken_rule(before: Layup, plan: Plan, request: Request) -> Rule? {
   claim if result is none { all_hold(before, plan, request) }
@@ -197,5 +237,6 @@ pub fn broken_rule(before: Layup, plan: Plan, request: Request) -> Rule? {
   if not insertions_hold(before, plan, request.stretch) { return :insertions }
   if not splits_hold(before.plies, plan, request.stretch) { return :splits }
   if not tapers.is_exact(after, request) { return :tapers }
+  if not keeps_continuity(before, plan.plies, request) { return :continuity }
   none
 }

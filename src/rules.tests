@@ -107,7 +107,8 @@ test "an inserted ply can't pass for a piece of another" {
 
 test "a ply may be inserted between two pieces of another" {
   pieces = "ply B BX/0 0..4100; ply X UD/0 4000..6000; ply N BX/0 5900..9000"
-  expect verdict_on_growth("ply B BX/0 0..9000", pieces, Map.of_pairs([("N", "B")])) is none
+  old_plies = "ply B BX/0 0..9000; ply C UD/0 5000..5100"
+  expect verdict_on_growth(old_plies, pieces, Map.of_pairs([("N", "B")])) is none
 }
 
 // Judges plies that are left as they are, as the result of asking for 1 over 4000..6000.
@@ -132,4 +133,18 @@ test "a taper touches an edge of the stretch, a locked end or a requirement's en
   expect verdict_on_leaving("{patch}; needs 1 at 0 deg over {each("0..5000", "5200..7000")}")
     is none
   expect verdict_on_leaving("{patch}; needs 1 at 0 deg over 4999..5201") == :tapers
+}
+
+test "a ply that runs right through is cut only for a lower count or a direction that's short" {
+  pieces = "ply B BX/45 0..4100; ply X UD/0 4000..6000; ply N BX/45 5900..9000"
+  cases: List<(Str, Rule?)> = [
+    ("needs 1 at 0 deg over 5000..5001", :continuity),
+    ("needs 2 at 0 deg over 5000..5001", none),
+    ("ply C UD/0 5000..5001", none),
+  ]
+
+  for (statement, rule) in cases {
+    old_plies = "ply B BX/45 0..9000; {statement}"
+    expect verdict_on_growth(old_plies, pieces, Map.of_pairs([("N", "B")])) == rule
+  }
 }
