@@ -19,6 +19,7 @@
 6. After an edit, my thickness and weight notes are right, and everything else that I wrote is still there.
 7. My file changes only after I've approved the list of changes, and then completely or not at all. The list names every change.
 8. An inserted ply follows my pattern, reaches into the stretch, and isn't locked.
+9. If I only ask for more plies, and my requirements are met, no ply that runs right through the stretch is cut.
 
 ## Other rules that a user would notice
 - The count includes every ply: all directions, locked ones and skins.

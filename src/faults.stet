@@ -1,6 +1,6 @@
 // Finds where a layup has too few plies, or ends that bunch together.
 import ./layup { Direction, Layup, Ply, Position, Requirement, Span, count_at }
-import ./rules { along, apart, requirements_hold, spacing_holds }
+import ./rules { along, apart, requirements_hold, spacing_holds, total_at }
 
 pub data Shortfall { requirement: Requirement, position: Position, found: Int }
 
@@ -83,6 +83,29 @@ pub fn shortfalls(layup: Layup) -> List<Shortfall> {
     position = try first_thin_position(layup.plies, span, count, direction)
     Shortfall { requirement, position, found: count_at(layup.plies, position, direction) }
   })
+}
+
+// A count only rises where a ply starts, so it's enough to look there and at the span's start.
+fn has_too_many(plies: [Ply], span: Span, count: Int) -> Bool {
+  claim if result {
+    any position in span.start..span.end { total_at(plies, position) > count }
+  }
+
+  for position in plies.map(ply => ply.span.start) + [span.start] {
+    if span.has(position) and count_at(plies, position) > count { return true }
+  }
+
+  false
+}
+
+// Whether adding plies is all that it takes to give the span this count, and meet every
+// requirement.
+pub fn is_only_thin(layup: Layup, span: Span, count: Int) -> Bool {
+  claim result
+    or not requirements_hold(layup)
+    or any position in span.start..span.end { total_at(layup.plies, position) > count }
+
+  not has_too_many(layup.plies, span, count) and shortfalls(layup).is_empty()
 }
 
 // Each ply's start and then its end.

@@ -29,7 +29,7 @@ fn members_in(pieces: [Piece], section: Section) -> List<Member> {
   var members = List<Member>()
   for index, piece in pieces {
     is_carried_on =
-      not section.is_first and piece.span.end == section.span.start and not piece.is_locked()
+      not section.is_first() and piece.span.end == section.span.start and not piece.is_locked()
     span = if is_carried_on { Span { ..piece.span, end: piece.span.end + 1 } } else { piece.span }
     if span.overlap(section.span) > 0 { members.push(Member { index, span, is_carried_on }) }
   }

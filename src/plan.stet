@@ -108,6 +108,12 @@ fn improve(pieces: [Piece], layup: Layup, request: Request) -> List<Piece>? {
 
   again = try lay_out(Layup { ..layup, plies }, request)
   if length_within(again, request.stretch) >= length_within(pieces, request.stretch) { return none }
+
+  // A taper that's a little long does less harm than a hole in a continuous ply.
+  continuous = again.filter(piece => piece.span.holds(request.stretch))
+  uncut_ids = Set.of(continuous.filter_map(piece => piece.original?.id))
+  if plies.any(ply => ply.span.holds(request.stretch) and not uncut_ids.has(ply.id)) { return none }
+
   again.map(piece => Piece {
     ..piece,
     original: if piece.original is some(ply) { originals.get(ply.id) } else { none },

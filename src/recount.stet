@@ -103,7 +103,7 @@ fn choose_cut(pieces: [Piece], pattern: Pattern, stack: Stack, section: Section)
   candidates = List.filled_by(stack.kinds.size, level => level).filter(level => {
     piece = pieces[stack.indexes[level]]
     is_needed = spare.get(piece.kind.direction) is some(extra) and extra <= 0
-    not is_needed and not piece.is_locked()
+    not is_needed and not (piece.original is some(ply) and section.must_keep(ply))
   })
 
   chosen = candidates.min_by(level => {

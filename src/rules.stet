@@ -2,7 +2,7 @@
 // planner isn't proved, so nothing that it proposes is shown or saved until it has passed this
 // check.
 import ./faults { first_thin_position }
-import ./layup { Layup, Ply, Span, count_at }
+import ./layup { Layup, Ply, Span }
 import ./plan { Plan, Request }
 import ./tapers { exactness_holds, is_near }
 
@@ -118,26 +118,10 @@ pub spec fn continuity_holds(before: Layup, plies: [Ply], request: Request) -> B
   }
 }
 
-// A count only rises where a ply starts, so it's enough to look there and at the stretch's start.
-fn has_too_many(plies: [Ply], request: Request) -> Bool {
-  claim if result {
-    any position in request.stretch.start..request.stretch.end {
-      total_at(plies, position) > request.count
-    }
-  }
-
-  Request { stretch, count } = request
-  for position in plies.map(ply => ply.span.start) + [stretch.start] {
-    if stretch.has(position) and count_at(plies, position) > count { return true }
-  }
-
-  false
-}
-
 fn keeps_continuity(before: Layup, plies: [Ply], request: Request) -> Bool {
   claim if result { continuity_holds(before, plies, request) }
 
-  if has_too_many(before.plies, request) or not faults.shortfalls(before).is_empty() { return true }
+  if not faults.is_only_thin(before, request.stretch, request.count) { return true }
   before.plies.all(old_ply => {
     not old_ply.span.holds(request.stretch)
       or plies.any(ply => ply.id == old_ply.id and ply.span.holds(request.stretch))

@@ -1,8 +1,10 @@
 // Divides a stretch into sections, in each of which the same plies can run from end to end.
+import ./faults { is_only_thin }
 import ./layup { Direction, Kind, Layup, Ply, Position, Span, ends_of }
 
-// `needs` is the fewest plies that each direction can have, given the requirements and the locks.
-pub data Section { span: Span, needs: Map<Direction, Int>, is_first: Bool }
+// `needs` is the fewest plies that each direction can have, given the requirements and the plies
+// that mustn't be cut. `only_adds` is true if no ply of the stretch has to go.
+pub data Section { span: Span, stretch: Span, only_adds: Bool, needs: Map<Direction, Int> = Map() }
 
 pub data CountTooLow { position: Position, fewest: Int }
 
@@ -11,11 +13,17 @@ fn raise(edit needs: Map<Direction, Int>, direction: Direction, count: Int) {
   need = max(need, count)
 }
 
+pub fn Section.is_first(self) -> Bool { @span.start == @stretch.start }
+
+pub fn Section.must_keep(self, ply: Ply) -> Bool {
+  ply.is_locked or (@only_adds and ply.span.holds(@stretch))
+}
+
 // No locked ply or requirement may end inside the span.
-fn Section.of(span: Span, stretch: Span, layup: Layup, locked: [Ply]) -> Section {
+fn Section.part(self, span: Span, layup: Layup) -> Section {
   var needs = Map<Direction, Int>()
-  for ply in locked {
-    if ply.span.has(span.start) { needs.increment(ply.kind.direction) }
+  for ply in layup.plies {
+    if @must_keep(ply) and ply.span.has(span.start) { needs.increment(ply.kind.direction) }
   }
 
   for requirement in layup.requirements {
@@ -24,7 +32,7 @@ fn Section.of(span: Span, stretch: Span, layup: Layup, locked: [Ply]) -> Section
     }
   }
 
-  Section { span, needs, is_first: span.start == stretch.start }
+  Section { ..self, span, needs }
 }
 
 fn Section.fewest_plies(self) -> Int { @needs.values().sum() }
@@ -39,20 +47,20 @@ pub fn Section.spare(self, stack: [Kind]) -> Map<Direction, Int> {
 fn Section.joined(self, next: Section) -> Section {
   var needs = copy @needs
   for direction, count in next.needs { raise(edit needs, direction, count) }
-  Section { span: @span.hull(next.span), needs, is_first: @is_first }
+  Section { ..self, span: @span.hull(next.span), needs }
 }
 
 // Each boundary may cost a splice, so there's one only where a locked ply ends, or where `count`
-// plies can't meet the requirements on both sides at once.
+// plies can't meet the needs on both sides at once.
 pub fn divide(layup: Layup, stretch: Span, count: Int) -> List<Section> {
-  locked = layup.plies.filter(ply => ply.is_locked)
-  locked_ends = ends_of(locked)
+  locked_ends = ends_of(layup.plies.filter(ply => ply.is_locked))
   var boundaries = copy locked_ends
   for requirement in layup.requirements {
     boundaries.extend([requirement.span.start, requirement.span.end])
   }
 
-  parts = stretch.split_at(boundaries).map(span => Section.of(span, stretch, layup, locked))
+  whole = Section { span: stretch, stretch, only_adds: is_only_thin(layup, stretch, count) }
+  parts = stretch.split_at(boundaries).map(span => whole.part(span, layup))
   if parts.max_by(part => part.fewest_plies()) is some(part) and part.fewest_plies() > count {
     fail CountTooLow { position: part.span.start, fewest: part.fewest_plies() }
   }
