@@ -294,3 +294,8 @@ test "nor is one cut to make way for the taper of a new ply" {
     + "ply D UD/0 4700..10000 locked"
   expect planned(plies, 6, end: 5000).contains("B 0..10000")
 }
+
+test "the first plies between two skins go beneath the outer one" {
+  skins = "ply S1 BX/90 0..10000 locked; ply S2 BX/90 0..10000 locked"
+  expect planned(skins, 4) == "S1 0..10000, S3 3900..6100, S4 4000..6000, S2 0..10000"
+}
