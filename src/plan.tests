@@ -134,8 +134,12 @@ test "new plies fill the pattern's lowest skipped slots, and then carry it on" (
   named = after.filter(ply => pattern.has(ply.kind))
   expect named.map(ply => if stack.has(ply) { copy ply.id } else { "{ply.kind}" }) == expected
 
-  // Nothing new goes on top of a cover.
-  if stack.last() is some(top) and not pattern.has(top.kind) and not slots.plies.is_empty() {
+  // Nothing new goes on top of a cover. With none of the pattern beneath it in the stretch, the top
+  // ply is a cover unless it's against the mold, or the pattern lies above it elsewhere.
+  top = stack.last() else return
+  index = before.layup.plies.find(top) else panic("the stack is the schedule's")
+  is_outermost = index > 0 and not before.layup.plies[index..].any(ply => pattern.has(ply.kind))
+  if not pattern.has(top.kind) and (is_outermost or not slots.plies.is_empty()) {
     expect after.last() == top
   }
 }
