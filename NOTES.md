@@ -6,6 +6,7 @@
 - **Which ends are nearby?** A position is near the stretch if every millimetre on the way there is within the spacing of a ply end, from before the edit or after it. So a close run of ends carries the edit as far as it goes.
 - **Does removing a ply remove all of it?** It's cut out of the stretch only. A ply that runs on past both edges becomes two: the root piece keeps the identifier, and the tip piece gets a new one.
 - **When are two plies one layer?** When they're of one kind, lie end to end, and have no ply between them in the stack that overlaps both. They may overlap by under a tenth of the shorter one, or by under half if the overlap has a ply end every three spacings, as a stagger does. A longer splice is taken for two layers.
+- **Which skin is the cover, before any ply of the pattern is laid?** The top ply in the stretch, unless it's the schedule's first. So the first new plies go beneath just one outer skin, even if there are several.
 - **Which ends does the spacing cover?** Any two, whichever way they face and wherever they are in the stack, even the two ends of one ply. Ends on the root or the tip itself are exempt.
 - **What if the schedule already breaks a rule far from the stretch?** The edit is refused, and names the fault. Only nearby ends may be moved, and a schedule that breaks a rule is never saved.
 - **Can a ply have several fiber directions?** No. A stitched biaxial fabric counts toward the one direction that its line gives.

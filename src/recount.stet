@@ -35,6 +35,13 @@ fn Stack.remove(edit self, level: Size) {
   _ = @kinds.remove(level)
 }
 
+// With nothing in the section to follow, a ply still goes beneath any outer skin: above the
+// pattern's plies elsewhere, or else beneath the top ply, unless that's the one against the mold.
+fn first_place(pieces: [Piece], stack: Stack, pattern: Pattern) -> Size {
+  if pieces.find_last_where(piece => pattern.has(piece.kind)) is some(i) { return i + 1 }
+  if stack.indexes.last() is some(top) and top > 0 { top } else { pieces.size }
+}
+
 // A ply that isn't in the stack, but touches the section or lies in it, is extended if it has the
 // right kind and place, since a new one there would need a splice.
 fn insert(
@@ -58,13 +65,7 @@ fn insert(
     }
   }
 
-  // With nothing in the section to follow, the ply still goes beneath any outer skin.
-  place = if insertion.above is not none {
-    lowest
-  } else {
-    pieces.find_last_where(piece => pattern.has(piece.kind)).map(i => i + 1) else pieces.size
-  }
-
+  place = if insertion.above is not none { lowest } else { first_place(pieces, stack, pattern) }
   pieces.insert(place, Piece { original: none, kind: insertion.kind, span })
   for edit index in stack.indexes {
     if index >= place { index += 1 }
