@@ -138,6 +138,15 @@ test "a refusal exits with 1, and a bad request with 2" with scenarios {
   })
 }
 
+test "a requirement isn't lost behind a comment that ends with a carriage return" with scenarios {
+  with_blade("# Loads\r{one_ply}", () => {
+    expect run_command("set blade --from 0 --to 500 --count 0 -y") == CommandResult {
+      exit_code: 2,
+      stderr: "plies: blade: line 7: it has a line break that isn't LF or CR LF\n",
+    }
+  })
+}
+
 test "a change made while the question is open isn't overwritten" with scenarios {
   with_blade(one_ply, () => {
     process = start_command(add_ply, has_terminal: true)
