@@ -53,3 +53,17 @@ test "a mistake is named with its line" {
   expect complaint("") == "a line such as `length 30000 mm` is missing"
   expect complaint(header(pattern: "")) == "line 6: expected `pattern FABRIC/0 FABRIC/45 ...`"
 }
+
+test "no line is dropped silently, whichever of Unicode's line breaks comes before it" {
+  lines = sample_text("needs 1 at 0 deg over 0..500; ply A UD/0 0..900; note weight = ? kg").lines()
+  line_break =
+    each("\n", "\r\n", "\r\r\n", "\r", "\u{b}", "\u{c}", "\u{85}", "\u{2028}", "\u{2029}")
+  before = each(1..lines.size)
+  text = lines[..before].join("\n") + each("", " # why") + line_break + lines[before..].join("\n")
+  schedule = parse(text) catch _ {
+    expect not line_break.ends_with("\n")
+    return
+  }
+
+  expect schedule.layup == parse(lines.join("\n")).layup and schedule.notes.size == 1
+}
