@@ -41,4 +41,5 @@
 - Repeating a request changes nothing more.
 - New identifiers count on from the highest numbered ply, and skip any word that's in the file. A removed ply's line stays as a `# removed:` comment.
 - Notes are written to the micrometre and the gram. One whose value is already right keeps its spelling. Thickness at the tip is that just inside it.
+- Lines end with LF or CR LF. A file with text after any other line break, even in a comment, isn't read.
 - If the file changes between being read and being approved, nothing is saved.

@@ -39,6 +39,13 @@ type Statement { line: Size, keyword: Keyword, operands: List<Text> }
 fn statements_of(lines: [Text]) -> List<Statement> {
   var statements = List<Statement>()
   for line, text in lines {
+    if words.looks_like_two_lines(text) {
+      fail Unreadable {
+        line_number: line + 1,
+        message: "it has a line break that isn't LF or CR LF",
+      }
+    }
+
     all_words = words_of(text)
     first = all_words.first() else continue
     keyword = Keyword.from_name(first) else {

@@ -10,6 +10,15 @@ pub fn split_line(line: Str) -> (Str, Str, Str) {
   (statement, content[statement.size..], line[content.size..])
 }
 
+const other_line_breaks: List<Text> = ["\r", "\u{b}", "\u{c}", "\u{85}", "\u{2028}", "\u{2029}"]
+
+// Whether an editor may show this as two lines, the second of which a comment would swallow.
+pub fn looks_like_two_lines(line: Str) -> Bool {
+  other_line_breaks.any(
+    line_break => line.cut_text(line_break).1 is some(rest) and not rest.is_blank()
+  )
+}
+
 pub fn words_of(line: Str) -> List<Str> { split_line(line).0.words().list() }
 
 fn expected(what: Str, word: Str) -> BadWord {
