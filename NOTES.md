@@ -1,10 +1,12 @@
 # Notes
 
 ## Open questions about the spec
-- **Where does the taper go?** Staggered ends need room, so the count can't jump at the edge of a stretch. Ends are only ever extended, which puts the taper on the thinner side: outside a stretch that gains plies, and inside one that loses them.
+- **Where does the taper go?** Staggered ends need room, so the count can't jump at the edge of a stretch. Ends are only ever extended, which puts the taper on the thinner side: outside a stretch that gains plies, and inside one that loses them. So cutting 10 plies over 2,850 mm, with a spacing of 150, leaves only 150 mm at the count. The other choice is to taper outside, which thins the blade where nobody asked.
 - **How long may a taper be?** Extra plies in the stretch have to run unbroken from one of its edges, a locked end or a requirement's end. Each step with k extra plies is shorter than 2k + 1 spacings, which is what it would take to drop them and take them up again.
-- **Which ends are nearby?** A position is near the stretch if every millimetre on the way there is within the spacing of a ply end, from before the edit or after it. So a close run of ends carries the edit as far as it goes.
+- **Which ends are nearby?** A position is near the stretch if every millimetre on the way there is within the spacing of a ply end, from before the edit or after it. So a close run of ends carries the edit as far as it goes. With ends 200 mm apart and a spacing of 150, one more ply over 500 mm extends 13 others, up to 2 m away. The other choice is a limit, past which the edit is refused.
 - **Does removing a ply remove all of it?** It's cut out of the stretch only. A ply that runs on past both edges becomes two: the root piece keeps the identifier, and the tip piece gets a new one.
+- **Which comes first, the pattern or the plies that are there?** The plies. One that ends inside the stretch is extended, or cut back first, even if that skips slots of the pattern. The other choice is to cut continuous plies to keep to it.
+- **Should a lock keep a cover on top?** It doesn't. If the cover is of a kind that the pattern names, new plies can go above it. Giving it a fabric name of its own keeps it on top.
 - **When are two plies one layer?** When they're of one kind, lie end to end, and have no ply between them in the stack that overlaps both. They may overlap by under a tenth of the shorter one, or by under half if the overlap has a ply end every three spacings, as a stagger does. A longer splice is taken for two layers.
 - **Which skin is the cover, before any ply of the pattern is laid?** The top ply in the stretch, unless it's the schedule's first. So the first new plies go beneath just one outer skin, even if there are several.
 - **Which ends does the spacing cover?** Any two, whichever way they face and wherever they are in the stack, even the two ends of one ply. Ends on the root or the tip itself are exempt.

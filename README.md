@@ -66,6 +66,8 @@ without passing that check, and that passing it means that:
 - the stretch has at least the count everywhere, exactly the count somewhere, and extra plies only
   in tapers
 - outside the stretch, each ply or a piece split from it still lies wherever it did
+- if the stretch nowhere had more than the count, and the requirements were met, no ply that ran
+  right through it is cut
 - no ply gains any length except in the stretch or near it
 - an inserted ply is unlocked, is of a kind that the pattern names, and reaches into the stretch
 - a piece that's split from a ply keeps that ply's place in the stack, and the gap before it is in
@@ -73,7 +75,8 @@ without passing that check, and that passing it means that:
 - the notes are about the same things as before, and each has the right value
 
 NOTES.md says what counts as a taper, and as near. Both are upper limits, so a taper can pass that's
-longer than it needs to be. A planner that refused every edit would pass too.
+longer than it needs to be. A planner that refused every edit would pass too, and so would one that
+took the pattern's kinds in the wrong order.
 
 **Proved about thickness and weight.** Thickness is the sum of the plies at a position. Weight is
 the sum over every millimetre of every ply, to the nearest gram.
@@ -94,7 +97,9 @@ These are tested on generated schedules:
 - **The rest of the list.** Making just the changes that it names has to give the new file, with
   every other line untouched. Its counts and weights are compared with a count of every millimetre.
 - **Following the pattern.** The plies that are inserted and cut are compared with a plain model's,
-  for plies that run right through the stretch.
+  for plies that run right through the stretch. A layer in several pieces has to give the same stack
+  as a whole one, a blade that's only built up has to keep to the pattern everywhere, and adding
+  plies to a tapering blade mustn't splice any. These tests have no requirements.
 - **Finding an edit.** A refusal has to name a real fault, or come from a stretch with parts too
   short for the worst tapers. A fixed set of 1,000 requests may not be refused more often than today.
 - **Short tapers.** An end outside the stretch goes no farther than its first clear place, and

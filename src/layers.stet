@@ -43,8 +43,7 @@ fn plateaus(pieces: [Piece], layup: Layup) -> List<Span> {
   layup.whole().split_at(ends).filter(part => part.size() >= 3 * layup.spacing)
 }
 
-// A splice is short beside its plies. Staggering may have drawn it out, but leaves no plateau in
-// it.
+// A splice is short beside its plies. Staggering may draw it out, but leaves no plateau in it.
 fn is_end_to_end(a: Span, b: Span, flat: [Span]) -> Bool {
   overlap = a.shared(b) else return true
   shorter = min(a.size(), b.size())
