@@ -168,3 +168,166 @@ test "two edits at once act as if one ran after the other" with scenarios {
 test "whatever fails, the schedule is the old one or the new one" with scenarios {
   with_blade(one_ply, () => check_all_or_nothing("{add_ply} -y"))
 }
+
+const biaxial_header = """
+  length 10000 mm
+  width 500 mm
+  spacing 100 mm
+  fabric UD 1 mm 1000 g/m2
+  fabric BX 0.5 mm 500 g/m2
+  pattern UD/0 UD/0 BX/45 BX/-45
+
+  """
+
+// Sets the count over 2000..4000, and returns the list of changes and the saved file's plies.
+fn set_on_biaxial(statements: Str, count: Int) -> (Text, Text) {
+  var outcome: (Text, Text) = ("", "")
+  text = biaxial_header + statements.replace("; ", "\n") + "\n"
+  scenarios.run(main, autostart: false, files: [("blade", text)], () => {
+    ran = run_command("set blade --from 2000 --to 4000 --count {count} --yes")
+    expect (ran.exit_code, ran.stderr) == (0, "Saved.\n")
+    saved = schedule.parse(read_file("blade") else panic("the file is still there"))
+    outcome = (ran.stdout, saved.layup.plies.map(ply => copy ply.id).join(" "))
+  })
+
+  outcome
+}
+
+test "new plies go between skins that are of the pattern's fabric" with scenarios {
+  blade = "ply S1 BX/45 0..10000 locked; ply P1 UD/0 0..8000; ply P2 UD/0 0..7000; "
+    + "ply S2 BX/45 0..10000 locked"
+  (listed, order) = set_on_biaxial(blade, 7)
+  expect order == "S1 P1 P2 P3 P4 P5 S2"
+  expect listed == """
+    Plies
+      insert  P3  BX/45   1800..4200  above P2
+      insert  P4  BX/-45  1900..4100  above P3
+      insert  P5  UD/0    2000..4000  above P4
+    Ply count
+      1800..1900  4 -> 5
+      1900..2000  4 -> 6
+      2000..4000  4 -> 7
+      4000..4100  4 -> 6
+      4100..4200  4 -> 5
+    Weight: 12.500 -> 14.650 kg
+
+    """
+}
+
+test "a skin may have several plies, and they count toward the notes" with scenarios {
+  blade = "ply S1 BX/45 0..10000 locked; ply S2 BX/-45 0..10000 locked; ply P1 UD/0 0..8000; "
+    + "ply P2 UD/0 0..7000; ply P3 BX/45 0..6000; ply S3 BX/-45 0..10000 locked; "
+    + "ply S4 BX/45 0..10000 locked; note thickness at 3000 = 4.500 mm; note weight = ? kg"
+  (listed, order) = set_on_biaxial(blade, 9)
+  expect order == "S1 S2 P1 P2 P3 S5 S6 S3 S4"
+  expect listed == """
+    Plies
+      insert  S5  BX/-45  1900..4100  above P3
+      insert  S6  UD/0    2000..4000  above S5
+    Ply count
+      1900..2000  7 -> 8
+      2000..4000  7 -> 9
+      4000..4100  7 -> 8
+    Notes
+      thickness at 3000  4.500 -> 6.000 mm
+      weight             ? -> 20.550 kg
+    Weight: 19.000 -> 20.550 kg
+
+    """
+}
+
+test "skins count toward a requirement, and don't sway which ply is cut" with scenarios {
+  blade = "needs 2 at 0 deg over 0..5000; needs 2 at -45 deg over 0..5000; "
+    + "ply S1 BX/-45 0..10000 locked; ply P1 UD/0 0..8000; ply P2 UD/0 0..7000; "
+    + "ply P3 BX/45 0..6000; ply P4 BX/-45 0..5000; ply S2 BX/-45 0..10000 locked"
+  (listed, order) = set_on_biaxial(blade, 5)
+  expect order == "S1 P1 P2 P3 P4 P5 S2"
+  expect listed == """
+    Plies
+      shorten  P4  BX/-45  0..2000     was 0..5000
+      split    P5  BX/-45  4000..5000  from P4
+    Ply count
+      2000..4000  6 -> 5
+    Weight: 15.250 -> 14.750 kg
+
+    """
+}
+
+test "the first plies between two skins start the pattern" with scenarios {
+  blade = "ply S1 BX/45 0..10000 locked; ply S2 BX/45 0..10000 locked"
+  (listed, order) = set_on_biaxial(blade, 4)
+  expect order == "S1 S3 S4 S2"
+  expect listed == """
+    Plies
+      insert  S3  UD/0  1900..4100  above S1
+      insert  S4  UD/0  2000..4000  above S3
+    Ply count
+      1900..2000  2 -> 3
+      2000..4000  2 -> 4
+      4000..4100  2 -> 3
+    Weight: 5.000 -> 7.100 kg
+
+    """
+}
+
+test "the first ply goes directly beneath the whole cover" with scenarios {
+  blade = "fabric Core 20 mm 2000 g/m2; ply S1 BX/45 0..10000 locked; "
+    + "ply C1 Core/0 1000..9000; ply S2 BX/-45 0..10000 locked; "
+    + "ply S3 BX/45 0..10000 locked"
+  (listed, order) = set_on_biaxial(blade, 5)
+  expect order == "S1 C1 S4 S2 S3"
+  expect listed == """
+    Plies
+      insert  S4  UD/0  2000..4000  above C1
+    Ply count
+      2000..4000  4 -> 5
+    Weight: 15.500 -> 16.500 kg
+
+    """
+}
+
+test "a whole ply of a fabric that the cover lacks is no inner skin" with scenarios {
+  blade = "ply P1 UD/0 0..10000 locked; ply P2 UD/0 0..7000; ply S1 BX/45 0..10000 locked"
+  (listed, order) = set_on_biaxial(blade, 5)
+  expect order == "P1 P2 P3 P4 S1"
+  expect listed == """
+    Plies
+      insert  P3  BX/45   1900..4100  above P2
+      insert  P4  BX/-45  2000..4000  above P3
+    Ply count
+      1900..2000  3 -> 4
+      2000..4000  3 -> 5
+      4000..4100  3 -> 4
+    Weight: 11.000 -> 12.050 kg
+
+    """
+}
+
+test "a short locked ply is no cover" with scenarios {
+  blade = "ply P1 UD/0 0..8000; ply P2 UD/0 0..7000; ply P3 BX/45 0..6000 locked"
+  (listed, order) = set_on_biaxial(blade, 4)
+  expect order == "P1 P2 P3 P4"
+  expect listed == """
+    Plies
+      insert  P4  BX/-45  2000..4000  above P3
+    Ply count
+      2000..4000  3 -> 4
+    Weight: 9.000 -> 9.500 kg
+
+    """
+}
+
+test "a direction that's short is made up between the skins" with scenarios {
+  blade = "needs 3 at 45 deg over 2000..4000; ply S1 BX/45 0..10000 locked; "
+    + "ply P1 UD/0 0..8000; ply P2 UD/0 0..7000; ply S2 BX/45 0..10000 locked"
+  (listed, order) = set_on_biaxial(blade, 5)
+  expect order == "S1 P1 P2 P3 S2"
+  expect listed == """
+    Plies
+      insert  P3  BX/45  2000..4000  above P2
+    Ply count
+      2000..4000  4 -> 5
+    Weight: 12.500 -> 13.000 kg
+
+    """
+}
