@@ -4,6 +4,7 @@
 import ./faults { first_thin_position }
 import ./layup { Layup, Ply, Span }
 import ./plan { Plan, Request }
+import ./skins { cover, inner_skin }
 import ./tapers { exactness_holds, is_near }
 
 pub spec fn covers(ply: Ply, position: Int) -> Bool { ply.span.start <= position < ply.span.end }
@@ -178,6 +179,25 @@ pub fn splits_hold(old_plies: [Ply], plan: Plan, stretch: Span) -> Bool {
   }
 }
 
+// No ply is beneath the inner skin, above the cover, or between two plies of either.
+pub fn skins_hold(before: Layup, plies: [Ply]) -> Bool {
+  plies.starts_with(inner_skin(before)) and plies.ends_with(cover(before))
+}
+
+spec fn is_locked_from_root_to_tip(ply: Ply, layup: Layup) -> Bool {
+  ply.is_locked and ply.span.start == 0 and ply.span.end == layup.length
+}
+
+// However the skins are found, a locked ply that was the blade's whole outer surface still is. So
+// is one of the same fabric that lay against the mold.
+pub spec fn surfaces_hold(before: Layup, plies: [Ply]) -> Bool {
+  if before.plies.size < 2 { return true }
+  (bottom, top) = (before.plies[0], before.plies[before.plies.size - 1])
+  has_twin = is_locked_from_root_to_tip(bottom, before) and bottom.kind.fabric == top.kind.fabric
+  not is_locked_from_root_to_tip(top, before)
+    or (plies.size > 0 and plies[plies.size - 1] == top and (not has_twin or plies[0] == bottom))
+}
+
 // The requirements and the spacing are those from before the edit.
 pub spec fn all_hold(before: Layup, plan: Plan, request: Request) -> Bool {
   after = Layup { ..before, plies: plan.plies }
@@ -192,6 +212,8 @@ pub spec fn all_hold(before: Layup, plan: Plan, request: Request) -> Bool {
     and identities_hold(before.plies, plan.plies, request.stretch)
     and insertions_hold(before, plan, request.stretch)
     and splits_hold(before.plies, plan, request.stretch)
+    and skins_hold(before, plan.plies)
+    and surfaces_hold(before, plan.plies)
 }
 
 pub type Rule =
@@ -206,6 +228,7 @@ pub type Rule =
   | splits
   | tapers
   | continuity
+  | skins
 
 pub fn broken_rule(before: Layup, plan: Plan, request: Request) -> Rule? {
   claim if result is none { all_hold(before, plan, request) }
@@ -222,5 +245,6 @@ pub fn broken_rule(before: Layup, plan: Plan, request: Request) -> Rule? {
   if not splits_hold(before.plies, plan, request.stretch) { return :splits }
   if not tapers.is_exact(after, request) { return :tapers }
   if not keeps_continuity(before, plan.plies, request) { return :continuity }
+  if not skins_hold(before, plan.plies) { return :skins }
   none
 }

@@ -148,3 +148,13 @@ test "a ply that runs right through is cut only for a lower count or a direction
     expect verdict_on_growth(old_plies, pieces, Map.of_pairs([("N", "B")])) == rule
   }
 }
+
+test "a new ply goes above all of the inner skin, and beneath all of the cover" {
+  whole = List.filled_by(4, i => "ply S{i} BX/45 0..10000 locked")
+  plies = whole[..2] + ["ply A UD/0 0..9000"] + whole[2..]
+  request = Request { stretch: Span { start: 4000, end: 6000 }, count: 6 }
+  place = each(0..=5)
+  after = sample((plies[..place] + ["ply N UD/0 4000..6000"] + plies[place..]).join("; "))
+  expect broken_rule(sample(plies.join("; ")), Plan { plies: after.plies }, request)
+    == if place is 2 | 3 { none } else { :skins }
+}
