@@ -70,6 +70,20 @@ pub fn random_schedule(edit rng: random.Rng, is_kept_sound: Bool) -> Text {
   text
 }
 
+// Adds up to two locked plies from root to tip at each end of the ply list.
+pub fn with_skins(edit rng: random.Rng, text: Str) -> Text {
+  var ends = List<Text>()
+  for prefix in ["I", "C"] {
+    lines = List.filled_by(rng.below(3), i => {
+      "ply {prefix}{i} {kinds[rng.below(4)]} 0..{length} locked\n"
+    })
+
+    ends.push(lines.join(""))
+  }
+
+  ends[0] + text + ends[1]
+}
+
 pub fn grams_over(layup: Layup, start: Int, end: Int) -> Int {
   var micrograms = 0
   for position in start..end {

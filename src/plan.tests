@@ -1,6 +1,6 @@
 import random
 import ./layup { Kind, Position }
-import ./samples { sample_text }
+import ./samples { sample, sample_text }
 
 // Sets the count over a stretch, and returns the plies or the reason for refusing.
 fn planned(statements: Str, count: Size, start: Position = 4000, end: Position = 6000) -> Text {
@@ -155,6 +155,46 @@ test "the ply that's cut is the highest of those that leave the fewest skipped s
   stacks = candidates.reversed().map(cut => stack.filter(ply => ply != cut))
   expected = stacks.min_by(plies => slots_of(pattern, plies).skipped()) else return
   expect stack_after(before, stack.size - 1) == expected
+}
+
+// Replaces a stack's whole plies with one or two on each side of it, and returns those skins.
+// They're of any kind, but the inner ones are of a fabric that the cover has.
+fn add_skins(edit rng: random.Rng, edit layup: Layup) -> (List<Ply>, List<Ply>) {
+  outer = List.filled_by(1 + rng.below(2), _ => copy kinds[rng.below(4)])
+  alike = kinds.filter(kind => outer.any(other => other.cut('/').0 == kind.cut('/').0))
+  inner = List.filled_by(1 + rng.below(2), _ => copy alike[rng.below(alike.size)])
+  both = inner + outer
+  lines = List.filled_by(both.size, i => "ply S{i} {both[i]} 0..10000 locked")
+  skins = sample(lines.join("; ")).plies
+
+  // The patch keeps the skins apart, even if there's no other ply.
+  patch = sample("ply patch BX/90 0..2000").plies
+  others = layup.plies.filter(ply => ply.span != layup.whole() or not ply.is_locked)
+  layup.plies = skins[..inner.size] + others + patch + skins[inner.size..]
+  (copy skins[..inner.size], copy skins[inner.size..])
+}
+
+test "skins of any kind leave the pattern to the plies between them" (seed: u64) {
+  var rng = random.new(seed)
+  var bare = random_stack(edit rng)
+  var skinned = copy bare
+  (inner, outer) = add_skins(edit rng, edit skinned.layup)
+  bare.layup.plies = copy skinned.layup.plies[inner.size..skinned.layup.plies.size - outer.size]
+  count = mid_stretch(bare.layup.plies).count(ply => ply.is_locked) + rng.below(12)
+  pattern = bare.layup.pattern
+
+  stack = stack_after(skinned, inner.size + count + outer.size)
+  expect stack.starts_with(inner) and stack.ends_with(outer)
+  between = stack[inner.size..stack.size - outer.size]
+  expect between.map(ply => copy ply.kind).filter(kind => pattern.has(kind))
+    == stack_after(bare, count).map(ply => copy ply.kind).filter(kind => pattern.has(kind))
+
+  // With nothing of the pattern to follow, the new plies lie directly beneath the cover.
+  if bare.layup.plies.any(ply => pattern.has(ply.kind)) { return }
+  request = Request { stretch: Span { start: 4000, end: 6000 }, count: stack.size }
+  plies = make(skinned, request).plies
+  added = between.filter(ply => pattern.has(ply.kind))
+  expect plies.ends_with(added + outer)
 }
 
 type Few = Int where 0 <= it <= 12

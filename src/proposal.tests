@@ -2,6 +2,7 @@
 import random
 import ./generated {
   count_along, directions, grams_over, is_sound, length, plies_at, random_request, random_schedule,
+  with_skins,
 }
 import ./layup { Direction, Span }
 import ./plan { Refusal }
@@ -185,17 +186,19 @@ fn checked_edit(text: Str, request: Request) -> Text? {
   proposal.text
 }
 
-test "a run of edits keeps every rule" (seed: u64, is_kept_sound: Bool) {
+test "a run of edits keeps every rule" (seed: u64, is_kept_sound: Bool, has_skins: Bool) {
   var rng = random.new(seed)
   var text = random_schedule(edit rng, is_kept_sound)
+  if has_skins { text = with_skins(edit rng, text) }
   for _ in 0..4 {
     if checked_edit(text, random_request(edit rng)) is some(edited) { text = edited }
   }
 }
 
-test "asking twice changes nothing more" (seed: u64) {
+test "asking twice changes nothing more" (seed: u64, has_skins: Bool) {
   var rng = random.new(seed)
-  text = random_schedule(edit rng, true)
+  var text = random_schedule(edit rng, true)
+  if has_skins { text = with_skins(edit rng, text) }
   request = random_request(edit rng)
   if checked_edit(text, request) is some(edited) { expect checked_edit(edited, request) == edited }
 }
