@@ -65,8 +65,11 @@ pub fn Span.split_at(self, positions: [Position]) -> List<Span> {
 
 pub data Fabric { name: Text, thickness: PlyThickness, grams_per_square_metre: Amount }
 
-// What a ply is made of, and how it's turned.
-pub data Kind { fabric: Fabric, direction: Direction }
+pub type Skin = inner | cover
+
+// What a ply is made of, and how it's turned. `skin` is only set while an edit is being planned,
+// where it makes a skin a kind that the pattern doesn't name.
+pub data Kind { fabric: Fabric, direction: Direction, skin: Skin? = none }
 
 pub Kind is Shown {
   fn text(self) -> Text { "{@fabric.name}/{@direction}" }

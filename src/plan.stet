@@ -6,6 +6,7 @@ import ./layup { Layup, Ply, Requirement, Span }
 import ./recount { NotInPattern, recount }
 import ./schedule { Schedule }
 import ./sections { CountTooLow }
+import ./skins
 import ./stagger { stagger, tidy }
 import ./tapers
 
@@ -64,7 +65,7 @@ fn name_pieces(pieces: [Piece], take namer: Namer) -> Plan {
   for piece in pieces {
     if piece.original is some(ply) and not kept_ids.has(ply.id) {
       kept_ids.add(ply.id)
-      plan.plies.push(Ply { ..ply, span: piece.span })
+      plan.plies.push(Ply { ..skins.unmarked(ply), span: piece.span })
     } else {
       id = namer.next()
       if piece.original is some(ply) { plan.split_from[id] = ply.id }
@@ -124,7 +125,8 @@ fn improve(pieces: [Piece], layup: Layup, request: Request) -> List<Piece>? {
 pub fn make(schedule: Schedule, request: Request) -> Plan {
   require request.stretch.end <= schedule.layup.length
 
-  layup = schedule.layup
+  // The skins are found just once, since a ply that's removed on the way could change them.
+  layup = skins.marked(schedule.layup)
   if standing_fault(layup, request.stretch) is some(refusal) { fail refusal }
 
   var pieces = if already_answers(layup, request) {

@@ -35,10 +35,12 @@ fn Stack.remove(edit self, level: Size) {
   _ = @kinds.remove(level)
 }
 
-// With nothing in the section to follow, a ply still goes beneath any outer skin: above the
-// pattern's plies elsewhere, or else beneath the top ply, unless that's the one against the mold.
+// With nothing in the section to follow, a ply goes above the pattern's plies elsewhere, or else
+// directly beneath the cover. With no cover, it goes beneath the top ply, unless that's the one
+// against the mold.
 fn first_place(pieces: [Piece], stack: Stack, pattern: Pattern) -> Size {
   if pieces.find_last_where(piece => pattern.has(piece.kind)) is some(i) { return i + 1 }
+  if pieces.find_where(piece => piece.kind.skin == :cover) is some(i) { return i }
   if stack.indexes.last() is some(top) and top > 0 { top } else { pieces.size }
 }
 

@@ -1,5 +1,5 @@
 // Finds the skins, which a schedule doesn't name: the cover on top, and the inner skin on the mold.
-import ./layup { Layup, Ply }
+import ./layup { Kind, Layup, Ply }
 
 fn is_whole(ply: Ply, layup: Layup) -> Bool { ply.is_locked and ply.span == layup.whole() }
 
@@ -38,3 +38,13 @@ pub fn inner_skin(layup: Layup) -> [Ply] {
   beneath = layup.plies[..layup.plies.size - outer.size]
   beneath[..beneath.find_where(ply => not is_like_cover(ply, layup, outer)) else beneath.size]
 }
+
+// Gives the skins kinds of their own, so that the pattern ignores them.
+pub fn marked(layup: Layup) -> Layup {
+  var plies = copy layup.plies
+  for edit ply in plies.first_items(inner_skin(layup).size) { ply.kind.skin = :inner }
+  for edit ply in plies.last_items(cover(layup).size) { ply.kind.skin = :cover }
+  Layup { ..layup, plies }
+}
+
+pub fn unmarked(ply: Ply) -> Ply { Ply { ..ply, kind: Kind { ..ply.kind, skin: none } } }
