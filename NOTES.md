@@ -40,7 +40,7 @@
 - Ends that already bunch are spread if one of them is in the stretch or within the spacing of it. Two locked ends that bunch refuse every edit.
 - Three ways of staggering are tried, and the one that adds the least fabric wins, with fabric inside the stretch counting ten times. If all three leave no part of the stretch at its count, the edit is refused, though some other stagger might exist.
 - A cut isn't made if its two ends would meet once they're staggered. If that leaves extra plies beyond the tapers, the edit is refused.
-- Repeating a request changes nothing more.
+- Repeating a request changes nothing more, unless it changed which plies are skins. Then it may shorten a taper.
 - New identifiers count on from the highest numbered ply, and skip any word that's in the file. A removed ply's line stays as a `# removed:` comment.
 - Notes are written to the micrometre and the gram. One whose value is already right keeps its spelling. Thickness at the tip is that just inside it.
 - Lines end with LF or CR LF. A file with text after any other line break, even in a comment, isn't read.

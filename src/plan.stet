@@ -121,7 +121,8 @@ fn improve(pieces: [Piece], layup: Layup, request: Request) -> List<Piece>? {
   })
 }
 
-// It goes on until nothing improves, so a request that's repeated changes nothing more.
+// It goes on until nothing improves, so a request that's repeated with the same skins changes
+// nothing more.
 pub fn make(schedule: Schedule, request: Request) -> Plan {
   require request.stretch.end <= schedule.layup.length
 

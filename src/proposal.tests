@@ -6,6 +6,8 @@ import ./generated {
 }
 import ./layup { Direction, Span }
 import ./plan { Refusal }
+import ./samples { sample_text }
+import ./skins { cover, inner_skin }
 
 fn expect_rules_kept(before: Layup, after: Layup, request: Request) {
   expect is_sound(after)
@@ -195,12 +197,38 @@ test "a run of edits keeps every rule" (seed: u64, is_kept_sound: Bool, has_skin
   }
 }
 
-test "asking twice changes nothing more" (seed: u64, has_skins: Bool) {
+fn expect_repeat_settled(text: Str, request: Request) {
+  edited = checked_edit(text, request) else return
+  again = checked_edit(edited, request) else panic("a request that was met is refused")
+  if again == edited { return }
+
+  (before, after) = (schedule.parse(text).layup, schedule.parse(edited).layup)
+  expect cover(after) != cover(before) or inner_skin(after) != inner_skin(before)
+  expect schedule.parse(again).layup.plies.sum(ply => ply.span.overlap(request.stretch))
+    < after.plies.sum(ply => ply.span.overlap(request.stretch))
+}
+
+test "asking twice changes nothing more, unless new skins let a taper be shorter" (
+  seed: u64,
+  has_skins: Bool,
+) {
   var rng = random.new(seed)
   var text = random_schedule(edit rng, true)
   if has_skins { text = with_skins(edit rng, text) }
-  request = random_request(edit rng)
-  if checked_edit(text, request) is some(edited) { expect checked_edit(edited, request) == edited }
+  expect_repeat_settled(text, random_request(edit rng))
+}
+
+test "a ply that an edit uncovers is a skin for the next edit, and not for that one" {
+  plies = "ply A BX/45 0..22; ply L BX/-45 16..93 locked; ply B UD/0 0..120; ply C BX/45 0..120; "
+    + "ply D UD/0 0..49; ply E UD/0 23..120; ply S BX/-45 0..120 locked; ply patch BX/0 43..59"
+  text = sample_text(plies, pattern: "UD/0 BX/-45 BX/-45 UD/0 BX/45", spacing: 5)
+    .replace("length 10000", "length {length}")
+  request = Request { stretch: Span { start: 6, end: 97 }, count: 3 }
+  edited = checked_edit(text, request) else panic("there's room for the edit")
+  expect edited.contains("ply C BX/45 0..26\n") and edited.contains("# removed: ply patch")
+  again = checked_edit(edited, request) else panic("there's room for the edit")
+  expect again.contains("ply C BX/45 0..21\n")
+  expect checked_edit(again, request) == again
 }
 
 test "plies can always be added to a sound schedule, where none ends inside the stretch" (
