@@ -32,6 +32,17 @@ write_blade 1000
 set_count 40000 90000 900
 set_count 20000 150000 300
 
+# Skins of the pattern's fabric stay outermost, even at the largest count.
+write_blade 100
+{
+  echo "ply inner BX/45 0..200000 locked"
+  cat blade.plies
+  echo "ply cover BX/-45 0..200000 locked"
+} > skinned.plies
+mv skinned.plies blade.plies
+set_count 60000 70000 5000
+[ "$(awk '$1 == "ply" { print $2 }' blade.plies | sed -n '1p;$p' | tr '\n' ' ')" = "inner cover " ]
+
 write_blade 100
 set_count 60000 70000 5000
 
