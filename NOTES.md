@@ -1,17 +1,7 @@
 # Notes
 
 ## Open questions about the spec
-- **Where does the taper go?** Staggered ends need room, so the count can't jump at the edge of a stretch. Ends are only ever extended, which puts the taper on the thinner side: outside a stretch that gains plies, and inside one that loses them. So cutting 10 plies over 2,850 mm, with a spacing of 150, leaves only 150 mm at the count. The other choice is to taper outside, which thins the blade where nobody asked.
-- **How long may a taper be?** Extra plies in the stretch have to run unbroken from one of its edges, a locked end or a requirement's end. Each step with k extra plies is shorter than 2k + 1 spacings, which is what it would take to drop them and take them up again.
-- **Which ends are nearby?** A position is near the stretch if every millimetre on the way there is within the spacing of a ply end, from before the edit or after it. So a close run of ends carries the edit as far as it goes. With ends 200 mm apart and a spacing of 150, one more ply over 500 mm extends 13 others, up to 2 m away. The other choice is a limit, past which the edit is refused.
-- **Does removing a ply remove all of it?** It's cut out of the stretch only. A ply that runs on past both edges becomes two: the root piece keeps the identifier, and the tip piece gets a new one.
-- **Which comes first, the pattern or the plies that are there?** The plies. One that ends inside the stretch is extended, or cut back first, even if that skips slots of the pattern. The other choice is to cut continuous plies to keep to it.
-- **Should a lock keep a cover on top?** It doesn't. If the cover is of a kind that the pattern names, new plies can go above it. Giving it a fabric name of its own keeps it on top.
-- **When are two plies one layer?** When they're of one kind, lie end to end, and have no ply between them in the stack that overlaps both. They may overlap by under a tenth of the shorter one, or by under half if the overlap has a ply end every three spacings, as a stagger does. A longer splice is taken for two layers.
-- **Which skin is the cover, before any ply of the pattern is laid?** The top ply in the stretch, unless it's the schedule's first. So the first new plies go beneath just one outer skin, even if there are several.
-- **Which ends does the spacing cover?** Any two, whichever way they face and wherever they are in the stack, even the two ends of one ply. Ends on the root or the tip itself are exempt.
-- **What if the schedule already breaks a rule far from the stretch?** The edit is refused, and names the fault. Only nearby ends may be moved, and a schedule that breaks a rule is never saved.
-- **Can a ply have several fiber directions?** No. A stitched biaxial fabric counts toward the one direction that its line gives.
+- **Should a skin stay one from edit to edit?** The skins are found afresh for each edit, from the schedule as it was read. So an edit that removes a ply can change them. If it leaves only whole plies, a cover of two becomes a cover of one, and the next edit lays plies between the two. If it leaves another whole ply next to the cover, that joins the cover. The other choice is a word that marks a skin on its line.
 
 ## Rules that must always hold
 1. Every position keeps at least its required count of plies in each fiber direction.
@@ -23,15 +13,27 @@
 7. My file changes only after I've approved the list of changes, and then completely or not at all. The list names every change.
 8. An inserted ply follows my pattern, reaches into the stretch, and isn't locked.
 9. If I only ask for more plies, and my requirements are met, no ply that runs right through the stretch is cut.
+10. No ply is ever put above my cover or beneath my inner skin. README.md says which plies those are.
+11. I get the same edit as if those skins had fabric names of their own.
 
 ## Other rules that a user would notice
+- Ends are only ever extended, which puts the taper on the thinner side: outside a stretch that gains plies, and inside one that loses them. So cutting 10 plies over 2,850 mm, with a spacing of 150, leaves only 150 mm at the count.
+- Extra plies in the stretch have to run unbroken from one of its edges, a locked end or a requirement's end. Each step of such a taper with k extra plies is shorter than 2k + 1 spacings, which is what it would take to drop them and take them up again.
+- A position is near the stretch if every millimetre on the way there is within the spacing of a ply end, from before the edit or after it. So a close run of ends carries the edit as far as it goes. With ends 200 mm apart and a spacing of 150, one more ply over 500 mm extends 13 others, up to 2 m away.
+- A ply is cut out of the stretch only. One that runs on past both edges becomes two: the root piece keeps the identifier, and the tip piece gets a new one.
+- The plies that are there come before the pattern. One that ends inside the stretch is extended, or cut back first, even if that skips slots of the pattern.
+- Two plies are one layer when they're of one kind, lie end to end, and have no ply between them in the stack that overlaps both. They may overlap by under a tenth of the shorter one, or by under half if the overlap has a ply end every three spacings, as a stagger does. A longer splice is taken for two layers.
+- The spacing covers any two ends, whichever way they face and wherever they are in the stack, even the two ends of one ply. Ends on the root or the tip itself are exempt.
+- If the schedule already breaks a rule far from the stretch, the edit is refused, and names the fault. Only nearby ends may be moved, and a schedule that breaks a rule is never saved.
+- A ply has one fiber direction. A stitched biaxial fabric counts toward the one that its line gives.
 - The count includes every ply: all directions, locked ones and skins.
 - Overlapping `needs` lines don't add up. The largest applies. -90 and 90 degrees are one direction.
 - A ply that ends inside the stretch is extended across it before any ply is inserted, and is cut back before any ply that runs right through.
 - Plies that make up one layer count once, and a spliced layer counts as running right through. The lowest is extended, and the others are cut back unless the pattern or a requirement calls for them. So putting cut plies back leaves a splice at an edge of the stretch.
 - The stack at the stretch's thickest place is the starting point if no other place has more of any kind, and extending every ply would skip more slots, or as many and pass the count. The other plies are then cut back, unless the pattern calls for them.
 - A new ply fills the lowest slot of the pattern that the stack skips, or else carries the pattern on above its top ply. The stack may begin at any slot.
-- Plies that the pattern doesn't name, such as skins, are ignored by it, so a cover stays on top. Locking a ply doesn't keep new ones from going above it.
+- The pattern ignores the skins, and plies of a kind that it doesn't name. Locking any other ply doesn't keep new ones from going above it.
+- If the stretch has no ply of the pattern, a new one goes above the pattern's top ply elsewhere. If there's none and no cover either, it goes beneath the top ply in the stretch, unless that's the schedule's first.
 - If the pattern's next ply already stops right at the edge of the stretch, it's extended in place of a new one.
 - Otherwise the ply to cut is one that the pattern names, if possible, and whose loss leaves the fewest skipped slots. A tie goes to the one with the least length in the stretch, and then the highest.
 - A direction that's short inside the stretch is made up from the pattern, even if another ply has to go. If the pattern lacks that direction, the edit is refused.

@@ -52,6 +52,27 @@ for a bad command line or schedule, and with 3 if it couldn't save or print.
 Positions are whole millimetres from the root, and a span includes its start but not its end. Sizes,
 fabric weights and counts go up to 1,000,000. NOTES.md says how plies are chosen and ends are moved.
 
+## Skins
+
+A schedule doesn't say which plies are skins, so each edit finds them by this rule:
+
+- A ply is *whole* if it's locked and runs from root to tip.
+- The *cover* is the unbroken run of whole plies at the end of the ply list. If every ply is whole,
+  it's just the last one. A schedule's only ply is never a cover.
+- The *inner skin* is the unbroken run of whole plies at the start of the list that are of a fabric
+  that the cover has, leaving out the cover itself. With no cover, there's no inner skin.
+
+The pattern ignores both skins, even if it names their fabric, and every new ply goes between them.
+If the pattern names no other ply of the schedule, the first new one goes directly beneath the
+cover. Skins still count toward the count, the requirements, the thickness and the weight.
+
+## Limits
+
+- A skin that the rule doesn't find, such as a short or unlocked one, needs a fabric name of its
+  own. Otherwise it's taken for a ply of the pattern, and new plies can go above it.
+- A crowded stretch may be refused, even though some way of staggering its ends exists.
+- Saving replaces the file, so a second hard link to it keeps the old text.
+
 ## What's proved, and what's tested
 
 **Checked on every edit.** The planner itself isn't proved. Its new text is read back and checked,
@@ -70,6 +91,8 @@ without passing that check, and that passing it means that:
   right through it is cut
 - no ply gains any length except in the stretch or near it
 - an inserted ply is unlocked, is of a kind that the pattern names, and reaches into the stretch
+- the skins that the rule above finds are still the bottom and the top of the stack, with no new
+  ply beneath the inner skin, above the cover or inside either
 - a piece that's split from a ply keeps that ply's place in the stack, and the gap before it is in
   the stretch
 - the notes are about the same things as before, and each has the right value
@@ -100,9 +123,12 @@ These are tested on generated schedules:
   for plies that run right through the stretch. A layer in several pieces has to give the same stack
   as a whole one, a blade that's only built up has to keep to the pattern everywhere, and adding
   plies to a tapering blade mustn't splice any. These tests have no requirements.
+- **Ignoring the skins.** An edit has to be the same as if they had fabric names of their own, and
+  the pattern's plies between them the same as with no skins. A schedule's first ply of the pattern
+  has to lie directly beneath the cover.
 - **Finding an edit.** A refusal has to name a real fault, or come from a stretch with parts too
   short for the worst tapers. A fixed set of 1,000 requests may not be refused more often than today.
 - **Short tapers.** An end outside the stretch goes no farther than its first clear place, and
-  repeating a request changes nothing.
+  repeating a request changes nothing, unless the edit changed which plies are skins.
 
 Simulations try two edits at once, and crashes and power cuts during a save.
