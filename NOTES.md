@@ -1,26 +1,28 @@
 # Notes
 
 ## Open questions about the spec
-- **Should a skin stay one from edit to edit?** The skins are found afresh for each edit, from the schedule as it was read. So an edit that removes a ply can change them. If it leaves only whole plies, a cover of two becomes a cover of one, and the next edit lays plies between the two. If it leaves another whole ply next to the cover, that joins the cover. The other choice is a word that marks a skin on its line.
+None.
 
 ## Rules that must always hold
 1. Every position keeps at least its required count of plies in each fiber direction.
 2. No two ply ends are closer than my spacing, or the edit is refused.
 3. My locked plies never change.
-4. My plies keep their identifiers, fabrics, directions and order. A piece that's split from one keeps its place in the stack.
-5. I get at least the count that I asked for all along the stretch, and exactly that count beyond the tapers. Nothing is cut away outside the stretch, and nothing is added except near it.
+4. My plies keep their identifiers, fabrics, directions and order. A piece that's split from one keeps its place in the stack. An identifier goes only when nothing is left of its ply.
+5. I get at least the count that I asked for all along the stretch, and exactly that count beyond the tapers. Outside the stretch I lose only offcuts, each of which is listed before I approve, and nothing is added except near it.
 6. After an edit, my thickness and weight notes are right, and everything else that I wrote is still there.
 7. My file changes only after I've approved the list of changes, and then completely or not at all. The list names every change.
 8. An inserted ply follows my pattern, reaches into the stretch, and isn't locked.
 9. If I only ask for more plies, and my requirements are met, no ply that runs right through the stretch is cut.
 10. No ply is ever put above my cover or beneath my inner skin. README.md says which plies those are.
 11. I get the same edit as if those skins had fabric names of their own.
+12. No edit leaves an unlocked ply shorter than my `shortest` line allows. Where no ply or piece would be short, that line changes nothing in an edit.
+13. Repeating a request changes nothing more, even if the edit changed the skins.
 
 ## Other rules that a user would notice
 - Ends are only ever extended, which puts the taper on the thinner side: outside a stretch that gains plies, and inside one that loses them. So cutting 10 plies over 2,850 mm, with a spacing of 150, leaves only 150 mm at the count.
 - Extra plies in the stretch have to run unbroken from one of its edges, a locked end or a requirement's end. Each step of such a taper with k extra plies is shorter than 2k + 1 spacings, which is what it would take to drop them and take them up again.
-- A position is near the stretch if every millimetre on the way there is within the spacing of a ply end, from before the edit or after it. So a close run of ends carries the edit as far as it goes. With ends 200 mm apart and a spacing of 150, one more ply over 500 mm extends 13 others, up to 2 m away.
-- A ply is cut out of the stretch only. One that runs on past both edges becomes two: the root piece keeps the identifier, and the tip piece gets a new one.
+- A position is near the stretch if every millimetre on the way there is within the spacing of a ply end, from before the edit or after it. For this, the stretch counts as longer by the `shortest` limit at each edge. So a close run of ends carries the edit as far as it goes. With ends 200 mm apart and a spacing of 150, one more ply over 500 mm extends 13 others, up to 2 m away.
+- A ply is cut out of the stretch only. One that runs on past both edges becomes two: of the pieces that remain, the one nearest the root keeps the identifier and the line, and any other gets a new one.
 - The plies that are there come before the pattern. One that ends inside the stretch is extended, or cut back first, even if that skips slots of the pattern.
 - Two plies are one layer when they're of one kind, lie end to end, and have no ply between them in the stack that overlaps both. They may overlap by under a tenth of the shorter one, or by under half if the overlap has a ply end every three spacings, as a stagger does. A longer splice is taken for two layers.
 - The spacing covers any two ends, whichever way they face and wherever they are in the stack, even the two ends of one ply. Ends on the root or the tip itself are exempt.
@@ -42,7 +44,11 @@
 - Ends that already bunch are spread if one of them is in the stretch or within the spacing of it. Two locked ends that bunch refuse every edit.
 - Three ways of staggering are tried, and the one that adds the least fabric wins, with fabric inside the stretch counting ten times. If all three leave no part of the stretch at its count, the edit is refused, though some other stagger might exist.
 - A cut isn't made if its two ends would meet once they're staggered. If that leaves extra plies beyond the tapers, the edit is refused.
-- Repeating a request changes nothing more, unless it changed which plies are skins. Then it may shorten a taper.
+- Skins are found afresh for each edit, and no word marks them. If an edit uncovers a skin, and that lets a taper be shorter, the same edit shortens it.
+- A short ply with no length in the stretch refuses the edit. Otherwise plies are chosen as without the limit, offcuts are dropped, what's still short is lengthened, and then the ends are staggered.
+- Offcuts are taken from the top of the stack down. Each is dropped unless the plies and offcuts that remain would then miss a requirement.
+- A short ply is brought to exactly the limit, even if the stretch already had its count. An offcut that has to stay grows away from the stretch. Any other grows equally at both ends, with an odd millimetre toward the tip. What would pass the root or the tip goes on the other end.
+- Lengthening doesn't excuse a longer taper in the stretch. An edit that would need one is refused.
 - New identifiers count on from the highest numbered ply, and skip any word that's in the file. A removed ply's line stays as a `# removed:` comment.
 - Notes are written to the micrometre and the gram. One whose value is already right keeps its spelling. Thickness at the tip is that just inside it.
 - Lines end with LF or CR LF. A file with text after any other line break, even in a comment, isn't read.
