@@ -44,7 +44,7 @@ None.
 - Ends that already bunch are spread if one of them is in the stretch or within the spacing of it. Two locked ends that bunch refuse every edit.
 - Three ways of staggering are tried, and the one that adds the least fabric wins, with fabric inside the stretch counting ten times. If all three leave no part of the stretch at its count, the edit is refused, though some other stagger might exist.
 - A cut isn't made if its two ends would meet once they're staggered. If that leaves extra plies beyond the tapers, the edit is refused.
-- Skins are found afresh for each edit, and no word marks them. If an edit uncovers a skin, and that lets a taper be shorter, the same edit shortens it.
+- Skins are found afresh for each edit, and no word marks them. If an edit uncovers a skin, and that lets a taper be shorter, the same edit shortens it. So that rule 11 holds, that goes for an uncovered whole ply that would be a skin if the cover had its fabric.
 - A short ply with no length in the stretch refuses the edit. Otherwise plies are chosen as without the limit, offcuts are dropped, what's still short is lengthened, and then the ends are staggered.
 - Offcuts are taken from the top of the stack down. Each is dropped unless the plies and offcuts that remain would then miss a requirement.
 - A short ply is brought to exactly the limit, even if the stretch already had its count. An offcut that has to stay grows away from the stretch. Any other grows equally at both ends, with an odd millimetre toward the tip. What would pass the root or the tip goes on the other end.

@@ -129,6 +129,6 @@ These are tested on generated schedules:
 - **Finding an edit.** A refusal has to name a real fault, or come from a stretch with parts too
   short for the worst tapers. A fixed set of 1,000 requests may not be refused more often than today.
 - **Short tapers.** An end outside the stretch goes no farther than its first clear place, and
-  repeating a request changes nothing, unless the edit changed which plies are skins.
+  repeating a request changes nothing, even if the edit changed which plies are skins.
 
 Simulations try two edits at once, and crashes and power cuts during a save.

@@ -98,35 +98,52 @@ fn lay_out(layup: Layup, request: Request) -> List<Piece>? {
   stagger(pieces, layup, request.stretch, request.count)
 }
 
-// Lays the stretch out again, as if the pieces were the schedule's plies. Returns none unless that
-// leaves less surplus in it, as when one ply's taper has made another ply needless.
-fn improve(pieces: [Piece], layup: Layup, request: Request) -> List<Piece>? {
-  var plies = List<Ply>(), originals = Map<Text, Ply>()
-  for i, piece in pieces {
-    plies.push(Ply { id: "{i}", kind: piece.kind, span: piece.span, is_locked: piece.is_locked() })
-    if piece.original is some(ply) { originals["{i}"] = ply }
-  }
+// The layup as if the pieces were its plies, each named by its index.
+fn as_layup(pieces: [Piece], layup: Layup) -> Layup {
+  plies = List.filled_by(pieces.size, i => {
+    Ply { id: "{i}", kind: pieces[i].kind, span: pieces[i].span, is_locked: pieces[i].is_locked() }
+  })
 
-  again = try lay_out(Layup { ..layup, plies }, request)
-  if length_within(again, request.stretch) >= length_within(pieces, request.stretch) { return none }
+  Layup { ..layup, plies }
+}
+
+// Lays out a stretch that already has its count. Returns none unless that leaves less surplus in
+// it, as when one ply's taper has made another ply needless.
+fn lay_out_again(layup: Layup, request: Request) -> List<Piece>? {
+  plies = layup.plies
+  again = try lay_out(layup, request)
+  if length_within(again, request.stretch) >= length_within(plies.map(Piece.of), request.stretch) {
+    return none
+  }
 
   // A taper that's a little long does less harm than a hole in a continuous ply.
   continuous = again.filter(piece => piece.span.holds(request.stretch))
   uncut_ids = Set.of(continuous.filter_map(piece => piece.original?.id))
   if plies.any(ply => ply.span.holds(request.stretch) and not uncut_ids.has(ply.id)) { return none }
 
-  again.map(piece => Piece {
-    ..piece,
-    original: if piece.original is some(ply) { originals.get(ply.id) } else { none },
-  })
+  again
 }
 
-// It goes on until nothing improves, so a request that's repeated with the same skins changes
-// nothing more.
+// Makes whatever change repeating the request would make, or returns none if there's none.
+fn improve(pieces: [Piece], layup: Layup, request: Request) -> List<Piece>? {
+  current = as_layup(pieces, layup)
+  sources = Map.of_pairs(List.filled_by(pieces.size, i => (copy current.plies[i].id, i)))
+  for marked in [current] + skins.next_markings(layup, current) {
+    again = lay_out_again(marked, request) else continue
+    return again.map(piece => {
+      ply = piece.original else return piece
+      Piece { ..pieces[sources[ply.id]], span: piece.span }
+    })
+  }
+
+  none
+}
+
+// It goes on until nothing improves, so a request that's repeated changes nothing more.
 pub fn make(schedule: Schedule, request: Request) -> Plan {
   require request.stretch.end <= schedule.layup.length
 
-  // The skins are found just once, since a ply that's removed on the way could change them.
+  // These stay skins for the whole edit, whichever plies it removes.
   layup = skins.marked(schedule.layup)
   if standing_fault(layup, request.stretch) is some(refusal) { fail refusal }
 

@@ -7,7 +7,6 @@ import ./generated {
 import ./layup { Direction, Span }
 import ./plan { Refusal }
 import ./samples { sample_text }
-import ./skins { cover, inner_skin }
 
 fn expect_rules_kept(before: Layup, after: Layup, request: Request) {
   expect is_sound(after)
@@ -197,38 +196,37 @@ test "a run of edits keeps every rule" (seed: u64, is_kept_sound: Bool, has_skin
   }
 }
 
-fn expect_repeat_settled(text: Str, request: Request) {
-  edited = checked_edit(text, request) else return
-  again = checked_edit(edited, request) else panic("a request that was met is refused")
-  if again == edited { return }
-
-  (before, after) = (schedule.parse(text).layup, schedule.parse(edited).layup)
-  expect cover(after) != cover(before) or inner_skin(after) != inner_skin(before)
-  expect schedule.parse(again).layup.plies.sum(ply => ply.span.overlap(request.stretch))
-    < after.plies.sum(ply => ply.span.overlap(request.stretch))
-}
-
-test "asking twice changes nothing more, unless new skins let a taper be shorter" (
-  seed: u64,
-  has_skins: Bool,
-) {
+test "asking twice changes nothing more" (seed: u64, has_skins: Bool) {
   var rng = random.new(seed)
   var text = random_schedule(edit rng, true)
   if has_skins { text = with_skins(edit rng, text) }
-  expect_repeat_settled(text, random_request(edit rng))
+  request = random_request(edit rng)
+  if checked_edit(text, request) is some(edited) { expect checked_edit(edited, request) == edited }
 }
 
-test "a ply that an edit uncovers is a skin for the next edit, and not for that one" {
+// Sets the count over 6..97, which has to remove the ply `patch`, and then asks again.
+fn settled_without_patch(plies: Str, pattern: Str, count: Size) -> Text {
+  text = sample_text(plies, pattern, spacing: 5).replace("length 10000", "length {length}")
+  request = Request { stretch: Span { start: 6, end: 97 }, count }
+  edited = checked_edit(text, request) else panic("there's room for the edit")
+  expect edited.contains("# removed: ply patch")
+  expect checked_edit(edited, request) == edited
+  edited
+}
+
+test "an edit that uncovers a cover shortens the taper that a repeat would" {
   plies = "ply A BX/45 0..22; ply L BX/-45 16..93 locked; ply B UD/0 0..120; ply C BX/45 0..120; "
     + "ply D UD/0 0..49; ply E UD/0 23..120; ply S BX/-45 0..120 locked; ply patch BX/0 43..59"
-  text = sample_text(plies, pattern: "UD/0 BX/-45 BX/-45 UD/0 BX/45", spacing: 5)
-    .replace("length 10000", "length {length}")
-  request = Request { stretch: Span { start: 6, end: 97 }, count: 3 }
-  edited = checked_edit(text, request) else panic("there's room for the edit")
-  expect edited.contains("ply C BX/45 0..26\n") and edited.contains("# removed: ply patch")
-  again = checked_edit(edited, request) else panic("there's room for the edit")
-  expect again.contains("ply C BX/45 0..21\n")
-  expect checked_edit(again, request) == again
+  edited = settled_without_patch(plies, "UD/0 BX/-45 BX/-45 UD/0 BX/45", 3)
+  expect edited.contains("ply C BX/45 0..21\n")
+}
+
+test "so does one that uncovers an inner skin, whatever the cover's fabric is called" {
+  plies = "fabric Own 0.5 mm 800 g/m2; ply patch BX/45 43..59; ply W BX/45 0..120 locked; "
+    + "ply L BX/-45 16..93 locked; ply D UD/0 0..49; ply A UD/0 0..22; ply B BX/45 0..120; "
+    + "ply C BX/-45 0..120; ply E BX/45 23..120; ply S {each("BX", "Own")}/45 0..120 locked"
+  edited = settled_without_patch(plies, "UD/0 BX/-45 UD/0 BX/45", 4)
+  expect edited.contains("ply D UD/0 0..21\nply A UD/0 0..11\n")
 }
 
 test "plies can always be added to a sound schedule, where none ends inside the stretch" (

@@ -39,12 +39,39 @@ pub fn inner_skin(layup: Layup) -> [Ply] {
   beneath[..beneath.find_where(ply => not is_like_cover(ply, layup, outer)) else beneath.size]
 }
 
-// Gives the skins kinds of their own, so that the pattern ignores them.
-pub fn marked(layup: Layup) -> Layup {
+fn with_marks(layup: Layup, inner_size: Size) -> Layup {
   var plies = copy layup.plies
-  for edit ply in plies.first_items(inner_skin(layup).size) { ply.kind.skin = :inner }
+  for edit ply in plies.first_items(inner_size) { ply.kind.skin = :inner }
   for edit ply in plies.last_items(cover(layup).size) { ply.kind.skin = :cover }
   Layup { ..layup, plies }
+}
+
+// Gives the skins kinds of their own, so that the pattern ignores them.
+pub fn marked(layup: Layup) -> Layup { with_marks(layup, inner_skin(layup).size) }
+
+// The plies that would be the inner skin, if the cover had all of their fabrics.
+fn whole_base(layup: Layup) -> [Ply] {
+  beneath = layup.plies[..layup.plies.size - cover(layup).size]
+  beneath[..beneath.find_where(ply => not is_whole(ply, layup)) else beneath.size]
+}
+
+// If an edit has uncovered a whole ply, this marks its result in each way that the next edit could.
+// Which way that is depends on the cover's fabric names, and those mustn't sway this edit.
+pub fn next_markings(before: Layup, after: Layup) -> List<Layup> {
+  base = whole_base(after)
+  if cover(after).size <= cover(before).size and base.size <= whole_base(before).size { return [] }
+  if cover(before).is_empty() { return [marked(after)] }
+
+  // An inner skin can only stop short where a new fabric starts.
+  var markings = List<Layup>(), fabrics = Set<Text>()
+  for i, ply in base {
+    if ply.kind.skin is none and not fabrics.has(ply.kind.fabric.name) {
+      fabrics.add(ply.kind.fabric.name)
+      markings.push(with_marks(after, i))
+    }
+  }
+
+  markings + [with_marks(after, base.size)]
 }
 
 pub fn unmarked(ply: Ply) -> Ply { Ply { ..ply, kind: Kind { ..ply.kind, skin: none } } }
