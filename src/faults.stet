@@ -1,6 +1,6 @@
-// Finds where a layup has too few plies, or ends that bunch together.
+// Finds where a layup has too few plies, ends that bunch together, or plies too short to lay.
 import ./layup { Direction, Layup, Ply, Position, Requirement, Span, count_at }
-import ./rules { along, apart, requirements_hold, spacing_holds, total_at }
+import ./rules { along, apart, lengths_hold, requirements_hold, spacing_holds, total_at }
 
 pub data Shortfall { requirement: Requirement, position: Position, found: Int }
 
@@ -20,6 +20,14 @@ pub Bunch is Shown {
   fn text(self) -> Text {
     "the ends of {@first.id} at {@first.position} and {@second.id} at {@second.position} "
       + "are less than {@spacing} mm apart"
+  }
+}
+
+pub data ShortPly { id: Text, length: Int, shortest: Position }
+
+pub ShortPly is Shown {
+  fn text(self) -> Text {
+    "ply {@id} is {@length} mm long, but the shortest allowed is {@shortest} mm"
   }
 }
 
@@ -149,4 +157,12 @@ pub fn bunches(layup: Layup) -> List<Bunch> {
   }
 
   found
+}
+
+pub fn short_plies(layup: Layup) -> List<ShortPly> {
+  claim result.is_empty() == lengths_hold(layup)
+
+  layup.plies
+    .filter(ply => layup.is_short(ply))
+    .map(ply => ShortPly { id: ply.id, length: ply.span.size(), shortest: layup.shortest })
 }

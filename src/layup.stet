@@ -86,6 +86,7 @@ pub data Layup {
   length: Amount,
   width: Amount,
   spacing: Position,
+  shortest: Position,  // It's at most the length, and 0 if there's no limit.
   pattern: Pattern,
   requirements: List<Requirement>,
   plies: List<Ply>,  // The first lies against the mold.
@@ -95,6 +96,8 @@ pub fn Layup.whole(self) -> Span { Span { start: 0, end: @length } }
 
 // Any number of plies may run out at the root or the tip, so the spacing doesn't apply there.
 pub fn Layup.is_edge(self, position: Int) -> Bool { position == 0 or position == @length }
+
+pub fn Layup.is_short(self, ply: Ply) -> Bool { not ply.is_locked and ply.span.size() < @shortest }
 
 // Counts the plies at a position: those in one direction, or all of them if it's none.
 pub fn count_at(plies: [Ply], position: Int, direction: Direction? = none) -> Int {

@@ -331,3 +331,45 @@ test "a direction that's short is made up between the skins" with scenarios {
 
     """
 }
+
+// A schedule whose shortest ply is 500 mm, with one ply from root to tip and then these statements.
+fn limited(statements: Str) -> Text {
+  header = """
+    length 10000 mm
+    width 500 mm
+    spacing 100 mm
+    shortest 500 mm
+    fabric UD 1 mm 1000 g/m2
+    pattern UD/0
+    ply P1 UD/0 0..10000
+
+    """
+  header + statements.replace("; ", "\n") + "\n"
+}
+
+// Runs one command where `blade` holds this text, and returns its result and the file's new text.
+fn run_on(text: Str, command: Str) -> (CommandResult, Text) {
+  var outcome: (CommandResult, Text) = (CommandResult {}, "")
+  scenarios.run(main, autostart: false, files: [("blade", text)], () => {
+    ran = run_command(command)
+    outcome = (ran, read_file("blade") else panic("the file is still there"))
+  })
+
+  outcome
+}
+
+test "check lists short plies in stack order, between bunched ends and notes" with scenarios {
+  blade = "ply P2 UD/0 5000..5499; ply P3 UD/0 0..300; ply P4 UD/0 350..850; "
+    + "ply P5 UD/0 7000..7200 locked; note thickness at 100 = 1.000 mm"
+  expect run_on(limited(blade), "check blade").0 == CommandResult {
+    exit_code: 1,
+    stdout: """
+      the ends of P3 at 300 and P4 at 350 are less than 100 mm apart
+      ply P2 is 499 mm long, but the shortest allowed is 500 mm
+      ply P3 is 300 mm long, but the shortest allowed is 500 mm
+      line 12: the thickness at 100 is 2.000 mm, not 1.000
+
+      """,
+    stderr: "plies: found 4 problems\n",
+  }
+}

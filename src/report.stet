@@ -3,7 +3,7 @@ import unicode
 import ./faults
 import ./layup { Direction, Layup, count_at, ends_of }
 import ./notes { Correction, corrections, notes_hold, thickness_at, weight_over }
-import ./rules { requirements_hold, spacing_holds }
+import ./rules { lengths_hold, requirements_hold, spacing_holds }
 import ./schedule { Schedule }
 
 // A table of the plies in each direction, with a row for each span between two ply ends.
@@ -34,6 +34,7 @@ fn describe_stale(correction: Correction) -> Text {
 pub spec fn is_faultless(schedule: Schedule) -> Bool {
   requirements_hold(schedule.layup)
     and spacing_holds(schedule.layup)
+    and lengths_hold(schedule.layup)
     and notes_hold(schedule.notes, schedule.layup)
 }
 
@@ -43,5 +44,6 @@ pub fn problems(schedule: Schedule) -> List<Text> {
 
   faults.shortfalls(schedule.layup).map(shortfall => "{shortfall}")
     + faults.bunches(schedule.layup).map(bunch => "{bunch}")
+    + faults.short_plies(schedule.layup).map(short => "{short}")
     + corrections(schedule.notes, schedule.layup).map(describe_stale)
 }

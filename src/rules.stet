@@ -46,6 +46,13 @@ pub spec fn spacing_holds(layup: Layup) -> Bool {
   }
 }
 
+// Every unlocked ply is long enough to lay.
+pub spec fn lengths_hold(layup: Layup) -> Bool {
+  every ply in layup.plies {
+    ply.is_locked or ply.span.end - ply.span.start >= layup.shortest
+  }
+}
+
 // The stretch has at least the count everywhere, and exactly the count somewhere.
 pub spec fn count_holds(plies: [Ply], request: Request) -> Bool {
   Span { start, end } = request.stretch

@@ -25,6 +25,7 @@ table Keyword | form: Str {
   length      | "length 30000 mm"
   width       | "width 600 mm"
   spacing     | "spacing 150 mm"
+  shortest    | "shortest 500 mm"
   fabric      | "fabric NAME 0.9 mm 1750 g/m2"
   pattern     | "pattern FABRIC/0 FABRIC/45 ..."
   needs       | "needs 4 at 0 deg over 0..12000"
@@ -78,18 +79,27 @@ fn read_each<T>(
   values
 }
 
+// Reads a statement that may appear at most once.
+fn read_optional<T>(
+  statements: [Statement],
+  keyword: Keyword,
+  parse: fn(Statement) -> T fails BadWord,
+) -> T? {
+  if statements.filter(statement => statement.keyword == keyword).get(1) is some(second) {
+    fail Unreadable { line_number: second.line + 1, message: "`{keyword.name}` is given twice" }
+  }
+
+  var values = read_each(statements, keyword, parse)
+  values.pop()
+}
+
 // Reads a statement that has to appear exactly once.
 fn read_one<T>(
   statements: [Statement],
   keyword: Keyword,
   parse: fn(Statement) -> T fails BadWord,
 ) -> T {
-  if statements.filter(statement => statement.keyword == keyword).get(1) is some(second) {
-    fail Unreadable { line_number: second.line + 1, message: "`{keyword.name}` is given twice" }
-  }
-
-  var values = read_each(statements, keyword, parse)
-  values.pop() else fail Unreadable {
+  read_optional(statements, keyword, parse) else fail Unreadable {
     line_number: none,
     message: "a line such as `{keyword.form}` is missing",
   }
@@ -172,10 +182,15 @@ pub fn parse(text: Str) -> Schedule {
   check_names_differ(statements, :ply)
   length = read_one(statements, :length, statement => words.amount(statement.millimetres()))
   fabrics = read_each(statements, :fabric, statement => statement.fabric())
+  shortest = read_optional(statements, :shortest, statement => {
+    words.distance(statement.millimetres(), length)
+  })
+
   layup = Layup {
     length,
     width: read_one(statements, :width, statement => words.amount(statement.millimetres())),
     spacing: read_one(statements, :spacing, statement => words.distance(statement.millimetres())),
+    shortest: shortest else 0,
     pattern: read_one(statements, :pattern, statement => statement.pattern(fabrics)),
     requirements: read_each(statements, :needs, statement => statement.requirement(length)),
     plies: read_each(statements, :ply, statement => statement.ply(fabrics, length)),

@@ -23,11 +23,17 @@ test "settings may follow the plies, and Windows files are read" {
   expect schedule.ply_lines == [0]
 }
 
+test "the shortest ply may be from 0 to the blade's length, and is 0 if it isn't given" {
+  limit = each(0, 500, 10000)
+  expect sample("shortest {limit} mm").shortest == limit
+  expect sample("").shortest == 0
+}
+
 test "a mistake is named with its line" {
   for (statements, message) in [
     (
       "plie A",
-      "line 7: `plie` isn't one of length, width, spacing, fabric, pattern, needs, ply, note",
+      "line 7: `plie` isn't one of length, width, spacing, shortest, fabric, pattern, needs, ply, note",
     ),
     ("ply A UD/0 0..5 lock", "line 7: expected `ply ID FABRIC/0 0..12000 [locked]`"),
     ("ply A CF/0 0..5", "line 7: no `fabric` line declares `CF`"),
@@ -46,6 +52,11 @@ test "a mistake is named with its line" {
       "line 7: expected `note thickness at 500 = ? mm` or `note weight [over 0..500] = ? kg`",
     ),
     ("spacing 5 mm", "line 7: `spacing` is given twice"),
+    ("shortest 5 mm; shortest 5 mm", "line 8: `shortest` is given twice"),
+    ("shortest 10001 mm", "line 7: expected whole millimetres from 0 to 10000, but found `10001`"),
+    ("shortest -1 mm", "line 7: expected whole millimetres from 0 to 10000, but found `-1`"),
+    ("shortest 0.5 mm", "line 7: expected whole millimetres from 0 to 10000, but found `0.5`"),
+    ("shortest 500", "line 7: expected `shortest 500 mm`"),
   ] {
     expect complaint(sample_text(statements)) == message
   }
