@@ -55,6 +55,19 @@ fn ply_rows(old_plies: [Ply], plan: Plan) -> List<List<Text>> {
   rows
 }
 
+fn offcut_row(offcut: Ply) -> List<Text> {
+  [offcut.id, "{offcut.kind}", "{offcut.span}", "{offcut.span.size()} mm"]
+}
+
+fn offcut_rows(plan: Plan) -> List<List<Text>> {
+  claim result.size == plan.dropped.size
+  claim every i, offcut in plan.dropped {
+    result[i].size == 4 and result[i][0] == offcut.id and result[i][2] == "{offcut.span}"
+  }
+
+  plan.dropped.map(offcut_row)
+}
+
 type CountChange { span: Span, was: Int, now: Int }
 
 // These cover the whole stretch, and anywhere else that the count changes.
@@ -94,6 +107,7 @@ pub fn list(before: Schedule, plan: Plan, stretch: Span) -> Text {
   after = Layup { ..before.layup, plies: plan.plies }
   whole = after.whole()
   section("Plies", ply_rows(before.layup.plies, plan))
+    + section("Offcuts dropped", offcut_rows(plan))
     + section("Ply count", count_rows(before.layup, after, stretch))
     + section("Notes", note_rows(before.notes, after))
     + "Weight: {weight_over(before.layup, whole)} -> {weight_over(after, whole)} kg\n"

@@ -1,5 +1,5 @@
 // The plies while an edit is being worked out, before new ones have identifiers.
-import ./layup { Kind, Ply, Span }
+import ./layup { Kind, Layup, Ply, Span }
 
 // `original` is the ply that it's all or part of, and is none if it was inserted.
 pub data Piece { original: Ply?, kind: Kind, span: Span }
@@ -7,6 +7,15 @@ pub data Piece { original: Ply?, kind: Kind, span: Span }
 pub fn Piece.of(ply: Ply) -> Piece { Piece { original: ply, kind: ply.kind, span: ply.span } }
 
 pub fn Piece.is_locked(self) -> Bool { @original is some(ply) and ply.is_locked }
+
+pub fn Piece.is_short(self, layup: Layup) -> Bool {
+  @span.size() < layup.shortest and not @is_locked()
+}
+
+// A ply that lay short outside the stretch refuses the edit, so only a cut leaves such a piece.
+pub fn Piece.is_offcut(self, layup: Layup, stretch: Span) -> Bool {
+  @is_short(layup) and @span.overlap(stretch) == 0
+}
 
 // Whether both are pieces of one ply, with no gap between them.
 pub fn Piece.meets(self, other: Piece) -> Bool {

@@ -373,3 +373,81 @@ test "check lists short plies in stack order, between bunched ends and notes" wi
     stderr: "plies: found 4 problems\n",
   }
 }
+
+test "a short ply with no length in the stretch refuses the edit" with scenarios {
+  blade = limited("ply P2 UD/0 {each("7000..7300", "4000..4300", "1700..2000")}")
+  refusal =
+    "ply P2 is 300 mm long, but the shortest allowed is 500 mm, and it's outside the stretch"
+  expect run_on(blade, "set blade --from 2000 --to 4000 --count 2 --yes")
+    == (CommandResult { exit_code: 1, stderr: "plies: refused: {refusal}\n" }, blade)
+}
+
+// Returns an edit's list of changes and the saved text, which a repeat has to leave alone.
+fn set_twice(text: Str, from: Int, to: Int, count: Int) -> (Text, Text) {
+  command = "set blade --from {from} --to {to} --count {count} --yes"
+  var outcome: (Text, Text) = ("", "")
+  scenarios.run(main, autostart: false, files: [("blade", text)], () => {
+    ran = run_command(command)
+    expect (ran.exit_code, ran.stderr) == (0, "Saved.\n")
+    expect run_command(command).stderr == "Nothing to change.\n"
+    outcome = (ran.stdout, read_file("blade") else panic("the file is still there"))
+  })
+
+  outcome
+}
+
+const example: [u8] = embed "../examples/spar-cap.plies"
+
+test "lowering a count that was raised leaves just the old plies" with scenarios {
+  added = [
+    "ply P11  BX/-45   6700..9300\n",
+    "ply P12  UD/0     6850..9150\n",
+    "ply P13  UD/0     7000..9000\n",
+  ]
+  blade = "shortest 500 mm\n" + example.utf8_lossy()
+  raised = blade
+    .replace("ply P09", added.join("") + "ply P09")
+    .replace("84.948", "91.179")
+    .replace("155.115", "161.346")
+  (listed, saved) = set_twice(raised, 7000, 9000, 9)
+  expect saved
+    == blade.replace("ply P09", added.map(line => "# removed: {line}").join("") + "ply P09")
+  expect listed == """
+    Plies
+      remove  P11  BX/-45  6700..9300
+      remove  P12  UD/0    6850..9150
+      remove  P13  UD/0    7000..9000
+    Offcuts dropped
+      P11  BX/-45  6700..7000  300 mm
+      P11  BX/-45  9000..9300  300 mm
+      P12  UD/0    6850..7000  150 mm
+      P12  UD/0    9000..9150  150 mm
+    Ply count
+      6700..6850  10 -> 9
+      6850..7000  11 -> 9
+      7000..9000  12 -> 9
+      9000..9150  11 -> 9
+      9150..9300  10 -> 9
+    Notes
+      weight over 0..12000  91.179 -> 84.948 kg
+      weight                161.346 -> 155.115 kg
+    Weight: 161.346 -> 155.115 kg
+
+    """
+}
+
+test "the tip piece keeps the identifier if the root piece is dropped" with scenarios {
+  blade = limited("ply P2 UD/0 1501..4500; note thickness at 1800 = 2.000 mm")
+  expect set_twice(blade, 2000, 4000, 1).0 == """
+    Plies
+      shorten  P2  UD/0  4000..4500  was 1501..4500
+    Offcuts dropped
+      P2  UD/0  1501..2000  499 mm
+    Ply count
+      1501..4000  2 -> 1
+    Notes
+      thickness at 1800  2.000 -> 1.000 mm
+    Weight: 6.500 -> 5.250 kg
+
+    """
+}

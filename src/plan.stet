@@ -1,10 +1,11 @@
 // Works out the plies after an edit, or why there can't be one.
 import ./draft { Piece, length_within }
-import ./faults { Bunch, Shortfall }
+import ./faults { Bunch, ShortPly, Shortfall }
 import ./ids { Namer }
 import ./layup { Layup, Ply, Requirement, Span }
 import ./recount { NotInPattern, recount }
 import ./schedule { Schedule }
+import ./scraps { drop_offcuts }
 import ./sections { CountTooLow }
 import ./skins
 import ./stagger { stagger, tidy }
@@ -14,12 +15,14 @@ import ./tapers
 pub data Request { stretch: Span, count: Size }
 
 // `split_from` gives, for each new ply that's a piece of an old one, the old one's identifier.
-pub data Plan { plies: List<Ply>, split_from: Map<Text, Text> = Map() }
+// `dropped` has each offcut that's lost, as its old ply with the offcut's span.
+pub data Plan { plies: List<Ply>, split_from: Map<Text, Text> = Map(), dropped: List<Ply> = [] }
 
 pub type Refusal =
   | locked_bunch(Bunch)
   | distant_bunch(Bunch)
   | distant_shortfall(Shortfall)
+  | distant_short_ply(ShortPly)
   | count_too_low(CountTooLow)
   | not_in_pattern(NotInPattern)
   | no_room
@@ -31,6 +34,7 @@ pub Refusal is Shown {
       :locked_bunch(bunch) => "{bunch}, and both are locked"
       :distant_bunch(bunch) => "{bunch}, too far from the stretch for this edit to move them"
       :distant_shortfall(shortfall) => "{shortfall}, and it's outside the stretch"
+      :distant_short_ply(short) => "{short}, and it's outside the stretch"
       :count_too_low(low) =>
         "the requirements and locked plies at {low.position} take a count of at least {low.fewest}"
       :not_in_pattern(missing) =>
@@ -44,6 +48,9 @@ pub Refusal is Shown {
 
 // Looks for a fault that the layup already has, and that an edit of this stretch can't mend.
 fn standing_fault(layup: Layup, stretch: Span) -> Refusal? {
+  outside = Layup { ..layup, plies: layup.plies.filter(ply => ply.span.overlap(stretch) == 0) }
+  if faults.short_plies(outside).first() is some(short) { return :distant_short_ply(short) }
+
   locked = Layup { ..layup, plies: layup.plies.filter(ply => ply.is_locked) }
   if faults.bunches(locked).first() is some(bunch) { return :locked_bunch(bunch) }
 
@@ -76,6 +83,16 @@ fn name_pieces(pieces: [Piece], take namer: Namer) -> Plan {
   plan
 }
 
+// An offcut isn't lost if another piece of its ply has grown back over all of it.
+fn lost_offcuts(pieces: [Piece], layup: Layup, stretch: Span) -> List<Ply> {
+  layup.plies
+    .flat_map(ply => ply.span.without(stretch).map(span => Ply { ..ply, span }))
+    .filter(part => {
+      layup.is_short(part)
+        and not pieces.any(piece => piece.span.holds(part.span) and piece.original?.id == part.id)
+    })
+}
+
 // Whether the layup is sound, and is already an answer to the request.
 fn already_answers(layup: Layup, request: Request) -> Bool {
   Request { stretch, count } = request
@@ -95,7 +112,7 @@ fn lay_out(layup: Layup, request: Request) -> List<Piece>? {
     }
   }
 
-  stagger(pieces, layup, request.stretch, request.count)
+  stagger(drop_offcuts(pieces, layup, request.stretch), layup, request.stretch, request.count)
 }
 
 // The layup as if the pieces were its plies, each named by its index.
@@ -161,5 +178,5 @@ pub fn make(schedule: Schedule, request: Request) -> Plan {
 
   // Cuts that staggering closed again can leave more plies than a taper accounts for.
   if not tapers.is_exact(Layup { ..layup, plies: plan.plies }, request) { fail Refusal.long_tapers }
-  plan
+  Plan { ..plan, dropped: lost_offcuts(pieces, layup, request.stretch) }
 }

@@ -160,6 +160,10 @@ fn expect_fair_refusal(layup: Layup, request: Request, refusal: Refusal) {
       expect not (start <= shortfall.position < end)
       expect is_short(layup, shortfall.position, shortfall.requirement.direction)
     }
+    :distant_short_ply(short) => expect layup.plies.any(ply => {
+      (ply.id == short.id and not ply.is_locked and ply.span.size() < layup.shortest)
+        and (ply.span.end <= start or end <= ply.span.start)
+    })
     :not_in_pattern(missing) => {
       expect layup.pattern.all(kind => kind.direction != missing.direction)
       expect any position in start..end { is_short(layup, position, missing.direction) }

@@ -72,12 +72,30 @@ fn stands_for(plan: Plan, ply: Ply, old_ply: Ply) -> Bool {
   (plan.split_from.get(ply.id) else ply.id) == old_ply.id and ply.kind == old_ply.kind
 }
 
-// Outside the stretch, every ply still lies wherever it did.
+// Each part that's dropped is an offcut: all that lay on one side of the stretch, of an unlocked
+// ply that reached into it, and shorter than the limit.
+pub fn offcuts_hold(before: Layup, plan: Plan, stretch: Span) -> Bool {
+  plan.dropped.all(offcut => {
+    Span { start, end } = offcut.span
+    end - start < before.shortest and before.plies.any(ply => {
+      (ply.id == offcut.id and ply.kind == offcut.kind and not ply.is_locked)
+        and ((start == ply.span.start and end == stretch.start and end < ply.span.end)
+          or (end == ply.span.end and start == stretch.end and ply.span.start < start))
+    })
+  })
+}
+
+fn is_dropped(plan: Plan, old_ply: Ply, part: Span) -> Bool {
+  plan.dropped.any(offcut => offcut.id == old_ply.id and offcut.span == part)
+}
+
+// Outside the stretch, every ply still lies wherever it did, apart from its dropped offcuts.
 pub spec fn outside_holds(old_plies: [Ply], plan: Plan, stretch: Span) -> Bool {
   every old_ply in old_plies {
     every position in old_ply.span.start..old_ply.span.end {
       stretch.start <= position < stretch.end
         or any ply in plan.plies { stands_for(plan, ply, old_ply) and covers(ply, position) }
+        or any offcut in plan.dropped { offcut.id == old_ply.id and covers(offcut, position) }
     }
   }
 }
@@ -88,6 +106,7 @@ fn keeps_outside(old_plies: [Ply], plan: Plan, stretch: Span) -> Bool {
   old_plies.all(old_ply => {
     old_ply.span.without(stretch).all(part => {
       plan.plies.any(ply => stands_for(plan, ply, old_ply) and ply.span.holds(part))
+        or is_dropped(plan, old_ply, part)
     })
   })
 }
@@ -144,16 +163,18 @@ pub fn locks_hold(old_plies: [Ply], plies: [Ply]) -> Bool {
 
 fn has_id(plies: [Ply], id: Str) -> Bool { plies.any(ply => ply.id == id) }
 
-// An identifier is used once, and only disappears with a ply that lay wholly inside the stretch.
-// The plies that were there before are in the same order, and only their spans may differ.
-pub fn identities_hold(old_plies: [Ply], plies: [Ply], stretch: Span) -> Bool {
+// An identifier is used once, and only disappears with a ply that lay wholly inside the stretch,
+// apart from its dropped offcuts. The plies that were there before are in the same order, and only
+// their spans may differ.
+pub fn identities_hold(old_plies: [Ply], plan: Plan, stretch: Span) -> Bool {
+  plies = plan.plies
   survivors = old_plies.filter(ply => has_id(plies, ply.id))
   successors = plies.filter(ply => has_id(old_plies, ply.id))
   survivors.size == successors.size
     and every i, ply in survivors { successors[i] == Ply { ..ply, span: successors[i].span } }
     and every i, ply in plies { not has_id(plies[..i], ply.id) }
     and old_plies.all(ply => {
-      has_id(plies, ply.id) or (stretch.start <= ply.span.start and ply.span.end <= stretch.end)
+      has_id(plies, ply.id) or ply.span.without(stretch).all(part => is_dropped(plan, ply, part))
     })
 }
 
@@ -213,10 +234,11 @@ pub spec fn all_hold(before: Layup, plan: Plan, request: Request) -> Bool {
     and count_holds(plan.plies, request)
     and exactness_holds(after, request)
     and outside_holds(before.plies, plan, request.stretch)
+    and offcuts_hold(before, plan, request.stretch)
     and distance_holds(before, plan, request.stretch)
     and continuity_holds(before, plan.plies, request)
     and locks_hold(before.plies, plan.plies)
-    and identities_hold(before.plies, plan.plies, request.stretch)
+    and identities_hold(before.plies, plan, request.stretch)
     and insertions_hold(before, plan, request.stretch)
     and splits_hold(before.plies, plan, request.stretch)
     and skins_hold(before, plan.plies)
@@ -228,6 +250,7 @@ pub type Rule =
   | spacing
   | count
   | outside
+  | offcuts
   | distance
   | locks
   | identities
@@ -242,11 +265,12 @@ pub fn broken_rule(before: Layup, plan: Plan, request: Request) -> Rule? {
 
   after = Layup { ..before, plies: plan.plies }
   if not locks_hold(before.plies, plan.plies) { return :locks }
-  if not identities_hold(before.plies, plan.plies, request.stretch) { return :identities }
+  if not identities_hold(before.plies, plan, request.stretch) { return :identities }
   if not faults.shortfalls(after).is_empty() { return :requirements }
   if not faults.bunches(after).is_empty() { return :spacing }
   if not has_count(plan.plies, request) { return :count }
   if not keeps_outside(before.plies, plan, request.stretch) { return :outside }
+  if not offcuts_hold(before, plan, request.stretch) { return :offcuts }
   if not stays_near(before, plan, request.stretch) { return :distance }
   if not insertions_hold(before, plan, request.stretch) { return :insertions }
   if not splits_hold(before.plies, plan, request.stretch) { return :splits }

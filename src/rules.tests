@@ -158,3 +158,28 @@ test "a new ply goes above all of the inner skin, and beneath all of the cover" 
   expect broken_rule(sample(plies.join("; ")), Plan { plies: after.plies }, request)
     == if place is 2 | 3 { none } else { :skins }
 }
+
+// Judges these plies and dropped parts as the result of asking for none over 4000..6000.
+fn verdict_on_dropping(old_plies: Str, plies: Str, dropped: Str) -> Rule? {
+  plan = Plan { plies: sample(plies).plies, dropped: sample(dropped).plies }
+  request = Request { stretch: Span { start: 4000, end: 6000 }, count: 0 }
+  broken_rule(sample("shortest 500 mm; {old_plies}"), plan, request)
+}
+
+test "only a listed offcut may be lost, and its identifier only if nothing else is left" {
+  cases: List<(Str, Str, Str, Rule?)> = [
+    ("0..6499", "0..4000", "6000..6499", none),
+    ("0..6499", "0..4000", "", :outside),
+    ("0..6499", "0..4000", "6000..6498", :outside),
+    ("0..6500", "0..4000", "6000..6500", :offcuts),
+    ("3700..5000", "", "3700..4000", none),
+    ("3700..5000", "", "", :identities),
+    ("3700..6001", "", "3700..4000", :identities),
+    ("3700..4000", "", "3700..4000", :offcuts),
+  ]
+
+  for (was, now, dropped, rule) in cases {
+    plies = [was, now, dropped].map(span => if span == "" { "" } else { "ply A UD/0 {span}" })
+    expect verdict_on_dropping(plies[0], plies[1], plies[2]) == rule
+  }
+}
