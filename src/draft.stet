@@ -25,13 +25,15 @@ pub fn Piece.meets(self, other: Piece) -> Bool {
     and other.span.start <= @span.end
 }
 
-// The piece without the ends that stick out of both the stretch and its original ply. It's none if
-// that leaves nothing.
-pub fn Piece.core(self, stretch: Span) -> Piece? {
+// The piece without the ends that stick out of both the stretch and its original ply, unless it
+// needs them to be long enough. It's none if it lies in neither.
+pub fn Piece.core(self, layup: Layup, stretch: Span) -> Piece? {
   in_stretch = @span.shared(stretch)
   in_original = @span.shared(@original?.span else stretch)
   span = try (in_stretch else in_original)
-  Piece { ..self, span: span.hull(in_original else span) }
+  core = Piece { ..self, span: span.hull(in_original else span) }
+  if not core.is_short(layup) { return core }
+  Piece { ..self, span: core.span.grown_to(layup.shortest, @span) }
 }
 
 pub fn length_within(pieces: [Piece], span: Span) -> Int {

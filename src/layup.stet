@@ -38,6 +38,20 @@ pub fn Span.hull(self, other: Span) -> Span {
   Span { start: min(@start, other.start), end: max(@end, other.end) }
 }
 
+// Grows equally at both ends to at least this size, with an odd millimetre toward the tip. What
+// would pass one end of `room` goes on the other.
+pub fn Span.grown_to(self, size: Int, room: Span) -> Span {
+  require room.holds(self), size <= room.size()
+  claim result.size() == max(@size(), size) and result.holds(self) and room.holds(result)
+  claim result.start == room.start
+    or result.end == room.end
+    or (result.end - @end) - (@start - result.start) is 0 | 1
+
+  if size <= @size() { return self }
+  start = (@start - (size - @size()) / 2).clamp(room.start, room.end - size)
+  Span { start, end: start + size }
+}
+
 // What's left when the other span is cut out: two spans, one or none, from the root outward.
 pub fn Span.without(self, other: Span) -> List<Span> {
   var left = List<Span>()

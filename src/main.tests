@@ -451,3 +451,64 @@ test "the tip piece keeps the identifier if the root piece is dropped" with scen
 
     """
 }
+
+test "an offcut that's needed grows away from the stretch" with scenarios {
+  blade = limited("ply P2 UD/0 0..4300; ply P3 UD/0 0..4200; needs 2 at 0 deg over 4000..4200")
+  expect set_twice(blade, 2000, 4000, 1).0 == """
+    Plies
+      shorten  P2  UD/0  0..2100     was 0..4300
+      split    P4  UD/0  4000..4500  from P2
+      shorten  P3  UD/0  0..2000     was 0..4200
+    Offcuts dropped
+      P3  UD/0  4000..4200  200 mm
+    Ply count
+      2000..2100  3 -> 2
+      2100..4000  3 -> 1
+      4000..4200  3 -> 2
+      4300..4500  1 -> 2
+    Weight: 9.250 -> 7.300 kg
+
+    """
+}
+
+test "new plies are lengthened at both ends, and then staggered" with scenarios {
+  blade = limited("")
+  expect set_twice(blade, 2000, 2201, 3).0 == """
+    Plies
+      insert  P2  UD/0  1751..2451  above P1
+      insert  P3  UD/0  1851..2351  above P2
+    Ply count
+      1751..1851  1 -> 2
+      1851..2351  1 -> 3
+      2351..2451  1 -> 2
+    Weight: 5.000 -> 5.600 kg
+
+    """
+}
+
+test "length that would pass the root goes toward the tip" with scenarios {
+  blade = limited("ply P2 UD/0 550..800 locked")
+  expect set_twice(blade, 100, 300, 2).0 == """
+    Plies
+      insert  P3  UD/0  0..650  above P1
+    Ply count
+      0..550    1 -> 2
+      550..650  2 -> 3
+    Weight: 5.125 -> 5.450 kg
+
+    """
+}
+
+test "a short ply is lengthened even if the stretch has its count" with scenarios {
+  blade = limited("ply P2 UD/0 2000..2300")
+  expect set_twice(blade, 2000, 2300, 2).0 == """
+    Plies
+      extend  P2  UD/0  1900..2400  was 2000..2300
+    Ply count
+      1900..2000  1 -> 2
+      2000..2300  2 -> 2
+      2300..2400  1 -> 2
+    Weight: 5.150 -> 5.250 kg
+
+    """
+}

@@ -5,7 +5,7 @@ import ./ids { Namer }
 import ./layup { Layup, Ply, Requirement, Span }
 import ./recount { NotInPattern, recount }
 import ./schedule { Schedule }
-import ./scraps { drop_offcuts }
+import ./scraps { drop_offcuts, lengthen }
 import ./sections { CountTooLow }
 import ./skins
 import ./stagger { stagger, tidy }
@@ -101,18 +101,22 @@ fn already_answers(layup: Layup, request: Request) -> Bool {
     and tapers.is_exact(layup, request)
     and faults.bunches(layup).is_empty()
     and faults.shortfalls(layup).is_empty()
+    and faults.short_plies(layup).is_empty()
 }
 
-// Returns none if there's no room for the tapers.
-fn lay_out(layup: Layup, request: Request) -> List<Piece>? {
-  pieces = recount(layup, request.stretch, request.count) catch e {
+fn choose(layup: Layup, request: Request) -> List<Piece> {
+  recount(layup, request.stretch, request.count) catch e {
     match e {
       CountTooLow(low) => fail Refusal.count_too_low(low)
       NotInPattern(missing) => fail Refusal.not_in_pattern(missing)
     }
   }
+}
 
-  stagger(drop_offcuts(pieces, layup, request.stretch), layup, request.stretch, request.count)
+// Makes the chosen pieces fit to lay. Returns none if there's no room for the tapers.
+fn lay_out(take chosen: List<Piece>, layup: Layup, request: Request) -> List<Piece>? {
+  Request { stretch, count } = request
+  stagger(lengthen(drop_offcuts(chosen, layup, stretch), layup, stretch), layup, stretch, count)
 }
 
 // The layup as if the pieces were its plies, each named by its index.
@@ -128,7 +132,7 @@ fn as_layup(pieces: [Piece], layup: Layup) -> Layup {
 // it, as when one ply's taper has made another ply needless.
 fn lay_out_again(layup: Layup, request: Request) -> List<Piece>? {
   plies = layup.plies
-  again = try lay_out(layup, request)
+  again = try lay_out(choose(layup, request), layup, request)
   if length_within(again, request.stretch) >= length_within(plies.map(Piece.of), request.stretch) {
     return none
   }
@@ -167,7 +171,7 @@ pub fn make(schedule: Schedule, request: Request) -> Plan {
   var pieces = if already_answers(layup, request) {
     layup.plies.map(Piece.of)
   } else {
-    lay_out(layup, request) else fail Refusal.no_room
+    lay_out(choose(layup, request), layup, request) else fail Refusal.no_room
   }
 
   while improve(pieces, layup, request) is some(better) {

@@ -231,6 +231,7 @@ pub spec fn all_hold(before: Layup, plan: Plan, request: Request) -> Bool {
   after = Layup { ..before, plies: plan.plies }
   requirements_hold(after)
     and spacing_holds(after)
+    and lengths_hold(after)
     and count_holds(plan.plies, request)
     and exactness_holds(after, request)
     and outside_holds(before.plies, plan, request.stretch)
@@ -248,6 +249,7 @@ pub spec fn all_hold(before: Layup, plan: Plan, request: Request) -> Bool {
 pub type Rule =
   | requirements
   | spacing
+  | lengths
   | count
   | outside
   | offcuts
@@ -268,6 +270,7 @@ pub fn broken_rule(before: Layup, plan: Plan, request: Request) -> Rule? {
   if not identities_hold(before.plies, plan, request.stretch) { return :identities }
   if not faults.shortfalls(after).is_empty() { return :requirements }
   if not faults.bunches(after).is_empty() { return :spacing }
+  if not faults.short_plies(after).is_empty() { return :lengths }
   if not has_count(plan.plies, request) { return :count }
   if not keeps_outside(before.plies, plan, request.stretch) { return :outside }
   if not offcuts_hold(before, plan, request.stretch) { return :offcuts }

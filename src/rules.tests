@@ -76,6 +76,13 @@ test "a taper may go only as far as crowded ends could have pushed it" {
   }
 }
 
+test "the stretch counts as longer by the shortest ply at each edge" {
+  limit = "shortest 500 mm"
+  expect verdict_on_growth(limit, "ply N UD/0 3400..6600") is none
+  expect verdict_on_growth(limit, each("ply N UD/0 3399..6000", "ply N UD/0 4000..6601"))
+    == :distance
+}
+
 test "a distant ply can't be run across the stretch in place of a new one" {
   expect verdict_on_growth("ply B UD/0 0..1000", "ply B UD/0 0..6000") == :distance
 }
@@ -170,6 +177,7 @@ test "only a listed offcut may be lost, and its identifier only if nothing else 
   cases: List<(Str, Str, Str, Rule?)> = [
     ("0..6499", "0..4000", "6000..6499", none),
     ("0..6499", "0..4000", "", :outside),
+    ("3501..5000", "3501..4000", "", :lengths),
     ("0..6499", "0..4000", "6000..6498", :outside),
     ("0..6500", "0..4000", "6000..6500", :offcuts),
     ("3700..5000", "", "3700..4000", none),

@@ -39,3 +39,26 @@ pub fn drop_offcuts(take pieces: List<Piece>, layup: Layup, stretch: Span) -> Li
 
   kept.reversed()
 }
+
+// An offcut grows away from the stretch, and only enters it for lack of blade.
+fn lengthened(span: Span, layup: Layup, stretch: Span) -> Span {
+  require span.size() < layup.shortest <= layup.length, span.end <= layup.length
+  claim result.size() == layup.shortest and result.holds(span) and result.end <= layup.length
+  claim if span.end <= stretch.start { result.end == span.end or result.start == 0 }
+  claim if stretch.end <= span.start { result.start == span.start or result.end == layup.length }
+
+  var room = layup.whole()
+  if span.end <= stretch.start { room.end = max(span.end, layup.shortest) }
+  if stretch.end <= span.start { room.start = min(span.start, layup.length - layup.shortest) }
+  span.grown_to(layup.shortest, room)
+}
+
+// Brings each short piece to exactly the limit.
+pub fn lengthen(take pieces: List<Piece>, layup: Layup, stretch: Span) -> List<Piece> {
+  for edit piece in pieces {
+    if not piece.is_short(layup) { continue }
+    piece.span = lengthened(piece.span, layup, stretch)
+  }
+
+  pieces
+}

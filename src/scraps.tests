@@ -1,5 +1,6 @@
 import ./recount { recount }
 import ./samples { listed, sample }
+import ./words
 
 // What's left when every ply is cut out of 4000..6000.
 fn after_dropping(statements: Str) -> Text {
@@ -23,5 +24,21 @@ test "the highest offcuts go first, for as long as the requirements are met" {
     ("1 at 45 deg over 6100..6101", "D 6000..6400"),
   ] {
     expect after_dropping("needs {needs}; {plies}") == kept
+  }
+}
+
+test "a short piece is brought to the limit, and stays on the blade" {
+  layup = sample("shortest 500 mm")
+  for (stretch, was, now) in [
+    ("4000..6000", "3900..4000", "3500..4000"),
+    ("4000..6000", "6000..6001", "6000..6500"),
+    ("300..9800", "100..300", "0..500"),
+    ("300..9800", "9800..9900", "9500..10000"),
+    ("4000..6000", "3900..4001", "3701..4201"),
+    ("4000..6000", "5000..5499", "5000..5500"),
+    ("0..10000", "100..200", "0..500"),
+    ("0..10000", "9800..9900", "9500..10000"),
+  ] {
+    expect "{lengthened(words.span(was, 10000), layup, words.span(stretch, 10000))}" == now
   }
 }

@@ -133,8 +133,8 @@ pub fn stagger(pieces: List<Piece>, layup: Layup, stretch: Span, count: Int) -> 
 // When staggered pieces are laid out again, what the first stagger added outside the stretch stays
 // there, even if the reason for it has gone. This takes back as much of it as the spacing allows.
 pub fn tidy(staggered: [Piece], layup: Layup, stretch: Span) -> List<Piece> {
-  var pieces = rejoin(staggered, staggered).filter(piece => piece.core(stretch) is not none)
-  cores = pieces.filter_map(piece => piece.core(stretch))
+  var pieces = rejoin(staggered, staggered).filter(piece => piece.core(layup, stretch) is not none)
+  cores = pieces.filter_map(piece => piece.core(layup, stretch))
   var taken = pieces
     .flat_map(piece => [piece.span.start, piece.span.end])
     .filter(position => not layup.is_edge(position))

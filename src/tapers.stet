@@ -15,10 +15,12 @@ spec fn is_crowded(before: Layup, plies: [Ply], position: Int) -> Bool {
 }
 
 // A position is near the stretch if ends crowd all the way there from it, so that each could have
-// pushed the next one along.
+// pushed the next one along. The stretch counts as longer by the shortest ply at each edge.
 pub spec fn is_near(before: Layup, plies: [Ply], stretch: Span, position: Int) -> Bool {
-  every between in position..stretch.start { is_crowded(before, plies, between) }
-    and every between in stretch.end..=position { is_crowded(before, plies, between) }
+  every between in position..stretch.start - before.shortest { is_crowded(before, plies, between) }
+    and every between in stretch.end + before.shortest..=position {
+      is_crowded(before, plies, between)
+    }
 }
 
 // The stretch, and all that's near it.
@@ -28,6 +30,8 @@ pub fn reach(before: Layup, plies: [Ply], stretch: Span) -> Span {
   ends = (ends_of(before.plies) + ends_of(plies)).filter(end => not before.is_edge(end)).sorted()
 
   var span = stretch
+  span.start = max(stretch.start - before.shortest, 0)
+  span.end = max(min(stretch.end + before.shortest, before.length), stretch.end)
   for end in ends {
     if end - before.spacing <= span.end < end + before.spacing {
       span.end = max(min(end + before.spacing, before.length), span.end)
