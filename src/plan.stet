@@ -5,7 +5,7 @@ import ./ids { Namer }
 import ./layup { Layup, Ply, Requirement, Span }
 import ./recount { NotInPattern, recount }
 import ./schedule { Schedule }
-import ./scraps { drop_offcuts, lengthen }
+import ./scraps { drop_offcuts, lengthen, undo_short_cuts }
 import ./sections { CountTooLow }
 import ./skins
 import ./stagger { stagger, tidy }
@@ -93,7 +93,7 @@ fn lost_offcuts(pieces: [Piece], layup: Layup, stretch: Span) -> List<Ply> {
     })
 }
 
-// Whether the layup is sound, and is already an answer to the request.
+// Whether the layup is already an answer to the request, and is sound apart from any short plies.
 fn already_answers(layup: Layup, request: Request) -> Bool {
   Request { stretch, count } = request
   faults.first_thin_position(layup.plies, stretch, count) is none
@@ -101,7 +101,6 @@ fn already_answers(layup: Layup, request: Request) -> Bool {
     and tapers.is_exact(layup, request)
     and faults.bunches(layup).is_empty()
     and faults.shortfalls(layup).is_empty()
-    and faults.short_plies(layup).is_empty()
 }
 
 fn choose(layup: Layup, request: Request) -> List<Piece> {
@@ -128,21 +127,47 @@ fn as_layup(pieces: [Piece], layup: Layup) -> Layup {
   Layup { ..layup, plies }
 }
 
-// Lays out a stretch that already has its count. Returns none unless that leaves less surplus in
-// it, as when one ply's taper has made another ply needless.
-fn lay_out_again(layup: Layup, request: Request) -> List<Piece>? {
-  plies = layup.plies
-  again = try lay_out(choose(layup, request), layup, request)
-  if length_within(again, request.stretch) >= length_within(plies.map(Piece.of), request.stretch) {
-    return none
-  }
+// Whether a new layout of the same plies leaves less surplus in the stretch. A taper that's a
+// little long does less harm than a hole in a continuous ply.
+fn is_better(again: [Piece], standing: [Piece], stretch: Span) -> Bool {
+  if length_within(again, stretch) >= length_within(standing, stretch) { return false }
 
-  // A taper that's a little long does less harm than a hole in a continuous ply.
-  continuous = again.filter(piece => piece.span.holds(request.stretch))
+  continuous = again.filter(piece => piece.span.holds(stretch))
   uncut_ids = Set.of(continuous.filter_map(piece => piece.original?.id))
-  if plies.any(ply => ply.span.holds(request.stretch) and not uncut_ids.has(ply.id)) { return none }
+  not standing.any(piece => {
+    piece.original is some(ply) and ply.span.holds(stretch) and not uncut_ids.has(ply.id)
+  })
+}
 
-  again
+// A stretch that already has its count keeps its plies. The short ones are lengthened where they
+// lie, unless cutting them out is better. Returns none if there's no room for the tapers.
+fn first_layout(layup: Layup, request: Request) -> List<Piece>? {
+  if not already_answers(layup, request) { return lay_out(choose(layup, request), layup, request) }
+  standing = layup.plies.map(Piece.of)
+  if faults.short_plies(layup).is_empty() { return standing }
+
+  afresh = lay_out(choose(layup, request), layup, request)
+  in_place = lay_out(standing, layup, request) else return afresh
+  if not tapers.is_exact(as_layup(in_place, layup), request) { return afresh }
+  if afresh is some(again) and is_better(again, in_place, request.stretch) { return again }
+  in_place
+}
+
+// Lays out a stretch that already has its count. Returns none unless that's better, as when one
+// ply's taper has made another ply needless.
+fn lay_out_again(layup: Layup, request: Request) -> List<Piece>? {
+  Request { stretch, count } = request
+  standing = layup.plies.map(Piece.of)
+  chosen = choose(layup, request)
+
+  // It has to be better without the limit too, or a ply would be cut just to make an offcut of it.
+  unlimited = try stagger(chosen, layup, stretch, count)
+  if not is_better(unlimited, standing, stretch) { return none }
+  if not chosen.any(piece => piece.is_short(layup)) { return unlimited }
+
+  // A lengthened ply would creep along the blade if it were cut back and lengthened again.
+  again = try lay_out(undo_short_cuts(chosen, layup, stretch), layup, request)
+  if is_better(again, standing, stretch) { again } else { none }
 }
 
 // Makes whatever change repeating the request would make, or returns none if there's none.
@@ -153,7 +178,7 @@ fn improve(pieces: [Piece], layup: Layup, request: Request) -> List<Piece>? {
     again = lay_out_again(marked, request) else continue
     return again.map(piece => {
       ply = piece.original else return piece
-      Piece { ..pieces[sources[ply.id]], span: piece.span }
+      pieces[sources[ply.id]].laid_as(piece)
     })
   }
 
@@ -168,12 +193,7 @@ pub fn make(schedule: Schedule, request: Request) -> Plan {
   layup = skins.marked(schedule.layup)
   if standing_fault(layup, request.stretch) is some(refusal) { fail refusal }
 
-  var pieces = if already_answers(layup, request) {
-    layup.plies.map(Piece.of)
-  } else {
-    lay_out(choose(layup, request), layup, request) else fail Refusal.no_room
-  }
-
+  var pieces = first_layout(layup, request) else fail Refusal.no_room
   while improve(pieces, layup, request) is some(better) {
     pieces = tidy(better, layup, request.stretch)
   }

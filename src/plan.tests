@@ -343,3 +343,36 @@ test "the first plies between two skins go beneath the outer one" {
   skins = "ply S1 BX/90 0..10000 locked; ply S2 BX/90 0..10000 locked"
   expect planned(skins, 4) == "S1 0..10000, S3 3900..6100, S4 4000..6000, S2 0..10000"
 }
+
+const limit = "shortest 500 mm"
+
+test "a ply that's lengthened past a locked end doesn't creep back, then or on a repeat" {
+  plies = "{limit}; ply L UD/0 4200..10000 locked{each("", "; ply P1 UD/0 3850..4350")}"
+  expect planned(plies, 1) == "L 4200..10000, P1 3850..4350"
+}
+
+test "nor does it keep another taper from being shortened" {
+  plies = "ply L UD/0 4200..10000 locked; ply A UD/0 3850..4350; ply B BX/45 5800..9000"
+  expect planned("{limit}; {plies}", 1) == "L 4200..10000, A 3850..4350, B 6000..9000"
+}
+
+test "shortening a taper can leave an offcut, but no ply is cut just to make one" {
+  expect planned("{limit}; ply A UD/0 3600..4100", 0) == ""
+  expect planned("{limit}; ply A UD/0 3600..4100; ply B UD/0 0..4000", 0)
+    == "A 3600..4100, B 0..4000"
+}
+
+test "an offcut that stays is lengthened before it gets its taper" {
+  plies =
+    "needs 2 at 0 deg over 6000..6300; ply A UD/0 {each(4500, 5750)}..6300; ply B UD/0 6000..9000"
+  expect planned("{limit}; {plies}", 0) == "A 5900..6500, B 6000..9000"
+}
+
+test "a short ply that's only in a taper is cut out, though the stretch has its count" {
+  expect planned("{limit}; ply A UD/0 3900..4100; ply B UD/0 0..4000", 0) == "B 0..4000"
+}
+
+test "one that makes up the count is lengthened whole, even across a locked patch" {
+  plies = "ply A UD/0 4000..4300; ply L UD/0 4100..4200 locked"
+  expect planned("{limit}; {plies}", 1, end: 4300) == "A 3900..4400, L 4100..4200"
+}

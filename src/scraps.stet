@@ -1,6 +1,7 @@
 // Deals with the pieces that are too short to lay, before any end is staggered.
 import ./draft { Piece }
 import ./layup { Direction, Layup, Position, Span }
+import ./stagger { rejoin }
 
 // How many more pieces there are than a requirement needs, from this position to the next end.
 type Margin { direction: Direction, position: Position, spare: Int }
@@ -58,7 +59,19 @@ pub fn lengthen(take pieces: List<Piece>, layup: Layup, stretch: Span) -> List<P
   for edit piece in pieces {
     if not piece.is_short(layup) { continue }
     piece.span = lengthened(piece.span, layup, stretch)
+    piece.lengthened_to = piece.span
   }
 
   pieces
+}
+
+// Gives each short piece in the stretch all of its old ply back.
+pub fn undo_short_cuts(take pieces: List<Piece>, layup: Layup, stretch: Span) -> List<Piece> {
+  for edit piece in pieces {
+    if piece.is_short(layup) and piece.span.overlap(stretch) > 0 and piece.original is some(ply) {
+      piece.span = piece.span.hull(ply.span)
+    }
+  }
+
+  rejoin(pieces, pieces)
 }

@@ -88,7 +88,7 @@ fn join(edit pieces: List<Piece>, earlier: Size, later: Size) {
 
 // If two pieces of a ply meet once they're extended, the ply needn't be cut there at all.
 // `extended` has an item for each of `pieces`.
-fn rejoin(pieces: [Piece], extended: [Piece]) -> List<Piece> {
+pub fn rejoin(pieces: [Piece], extended: [Piece]) -> List<Piece> {
   var joined = List<Piece>(), grown = List<Piece>()
   for i, piece in pieces {
     joined.push(piece)
