@@ -36,8 +36,9 @@ pub fn is_sound(layup: Layup) -> Bool {
   every i in 1..ends.size { ends[i] - ends[i - 1] >= layup.spacing }
 }
 
-// If `is_kept_sound`, it leaves out each line that would break a rule.
-pub fn random_schedule(edit rng: random.Rng, is_kept_sound: Bool) -> Text {
+// If `is_kept_sound`, it leaves out each line that would break a rule. With a limit, it leaves out
+// most short plies, since one outside the stretch refuses the edit.
+pub fn random_schedule(edit rng: random.Rng, is_kept_sound: Bool, has_limit: Bool = false) -> Text {
   pattern = List.filled_by(1 + rng.below(4), _ => copy kinds[rng.below(3)]).join(" ")
   var text = """
     length {length} mm
@@ -52,10 +53,15 @@ pub fn random_schedule(edit rng: random.Rng, is_kept_sound: Bool) -> Text {
     note weight = ? kg
 
     """
+  shortest = if has_limit { rng.below([15, 40, length + 1][rng.below(3)]) } else { 0 }
+  if has_limit { text.add("shortest {shortest} mm\n") }
+
   var lines = List<Text>()
   for i in 0..rng.below(14) {
     lock = if rng.below(6) == 0 { "locked" } else { "" }
-    lines.push("ply P{i} {kinds[rng.below(4)]} {random_span(edit rng)} {lock} # about P{i}.\n")
+    (kind, span) = (copy kinds[rng.below(4)], random_span(edit rng))
+    if lock == "" and span.size() < shortest and rng.below(6) > 0 { continue }
+    lines.push("ply P{i} {kind} {span} {lock} # about P{i}.\n")
   }
 
   for _ in 0..rng.below(4) {
@@ -97,4 +103,21 @@ pub fn grams_over(layup: Layup, start: Int, end: Int) -> Int {
 
 pub fn random_request(edit rng: random.Rng) -> Request {
   Request { stretch: random_span(edit rng), count: rng.below(9) }
+}
+
+// Each short part that a cut could leave outside the stretch, in stack order and root side first.
+pub fn possible_offcuts(layup: Layup, stretch: Span) -> List<Ply> {
+  var parts = List<Ply>()
+  for ply in layup.plies.filter(ply => not ply.is_locked) {
+    Span { start, end } = ply.span
+    if start < stretch.start < end {
+      parts.push(Ply { ..ply, span: Span { start, end: stretch.start } })
+    }
+
+    if start < stretch.end < end {
+      parts.push(Ply { ..ply, span: Span { start: stretch.end, end } })
+    }
+  }
+
+  parts.filter(part => part.span.size() < layup.shortest)
 }

@@ -27,6 +27,7 @@ pub type Refusal =
   | not_in_pattern(NotInPattern)
   | no_room
   | long_tapers
+  | no_room_to_lengthen
 
 pub Refusal is Shown {
   fn text(self) -> Text {
@@ -42,6 +43,7 @@ pub Refusal is Shown {
       :no_room => "spacing the ply ends would leave no part of the stretch at that count; try a longer stretch"
       :long_tapers =>
         "spacing the ply ends would leave extra plies well beyond the tapers; try another stretch"
+      :no_room_to_lengthen => "lengthening plies to the shortest allowed would leave tapers that are too long; try another stretch"
     }
   }
 }
@@ -186,9 +188,7 @@ fn improve(pieces: [Piece], layup: Layup, request: Request) -> List<Piece>? {
 }
 
 // It goes on until nothing improves, so a request that's repeated changes nothing more.
-pub fn make(schedule: Schedule, request: Request) -> Plan {
-  require request.stretch.end <= schedule.layup.length
-
+fn work_out(schedule: Schedule, request: Request) -> Plan {
   // These stay skins for the whole edit, whichever plies it removes.
   layup = skins.marked(schedule.layup)
   if standing_fault(layup, request.stretch) is some(refusal) { fail refusal }
@@ -203,4 +203,16 @@ pub fn make(schedule: Schedule, request: Request) -> Plan {
   // Cuts that staggering closed again can leave more plies than a taper accounts for.
   if not tapers.is_exact(Layup { ..layup, plies: plan.plies }, request) { fail Refusal.long_tapers }
   Plan { ..plan, dropped: lost_offcuts(pieces, layup, request.stretch) }
+}
+
+pub fn make(schedule: Schedule, request: Request) -> Plan {
+  require request.stretch.end <= schedule.layup.length
+
+  work_out(schedule, request) catch refusal {
+    if schedule.layup.shortest == 0 or refusal is not :no_room | :long_tapers { fail refusal }
+
+    // The limit is only to blame if the edit can be made without it.
+    _ = work_out(Schedule { ..schedule, layup: Layup { ..schedule.layup, shortest: 0 } }, request)
+    fail Refusal.no_room_to_lengthen
+  }
 }

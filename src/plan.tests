@@ -376,3 +376,10 @@ test "one that makes up the count is lengthened whole, even across a locked patc
   plies = "ply A UD/0 4000..4300; ply L UD/0 4100..4200 locked"
   expect planned("{limit}; {plies}", 1, end: 4300) == "A 3900..4400, L 4100..4200"
 }
+
+test "an edit is refused if lengthening would make a taper too long" {
+  plies = "ply L UD/0 4200..10000 locked"
+  expect planned("shortest 798 mm; {plies}", 1) == "L 4200..10000, P1 3701..4499"
+  expect planned("shortest 799 mm; {plies}", 1)
+    == "lengthening plies to the shortest allowed would leave tapers that are too long; try another stretch"
+}

@@ -1,22 +1,26 @@
 // Edits generated schedules, and compares each result with a count of every millimetre.
 import random
 import ./generated {
-  count_along, directions, grams_over, is_sound, length, plies_at, random_request, random_schedule,
-  with_skins,
+  count_along, directions, grams_over, is_sound, length, plies_at, possible_offcuts, random_request,
+  random_schedule, with_skins,
 }
-import ./layup { Direction, Span }
+import ./layup { Direction, Ply, Span }
 import ./plan { Refusal }
 import ./samples { sample_text }
 
-fn expect_rules_kept(before: Layup, after: Layup, request: Request) {
+fn expect_rules_kept(before: Layup, after: Layup, dropped: [Ply], request: Request) {
   expect is_sound(after)
+  expect after.plies.all(ply => ply.is_locked or ply.span.size() >= before.shortest)
+  expect dropped == possible_offcuts(before, request.stretch).filter(part => dropped.has(part))
+  lost = Layup { ..before, plies: dropped }
   var counts = List<Int>()
   for position in 0..length {
     if request.stretch.start <= position < request.stretch.end {
       counts.push(plies_at(after, position).size)
     } else {
       for direction in directions {
-        expect count_along(after, position, direction) >= count_along(before, position, direction)
+        expect count_along(after, position, direction)
+          >= count_along(before, position, direction) - count_along(lost, position, direction)
       }
     }
   }
@@ -55,7 +59,8 @@ fn expect_only_tapers(after: Layup, request: Request) {
   }
 }
 
-// An end that was moved out past the stretch had no clear place on its way.
+// An end that was moved out past the stretch had no clear place on its way, once it was past
+// where lengthening could have put it.
 fn expect_no_needless_length(before: Layup, plan: Plan, stretch: Span) {
   var ends = List<Int>()
   for ply in plan.plies { ends.extend([ply.span.start, ply.span.end]) }
@@ -65,11 +70,11 @@ fn expect_no_needless_length(before: Layup, plan: Plan, stretch: Span) {
     was = before.plies.first_where(other => other.id == id)?.span else stretch
     Span { start, end } = ply.span
     expect ply.span.overlap(stretch) > 0 or ply.span.overlap(was) > 0
-    for place in max(was.end, stretch.end)..end {
+    for place in max(was.end, stretch.end + before.shortest)..end {
       expect ends.any(other => other != end and (other - place).abs() < before.spacing)
     }
 
-    for place in start + 1..=min(was.start, stretch.start) {
+    for place in start + 1..=min(was.start, stretch.start - before.shortest) {
       expect ends.any(other => other != start and (other - place).abs() < before.spacing)
     }
   }
@@ -139,7 +144,12 @@ fn is_short(layup: Layup, position: Int, direction: Direction) -> Bool {
   })
 }
 
-fn expect_fair_refusal(layup: Layup, request: Request, refusal: Refusal) {
+fn without_limit(before: Schedule) -> Schedule {
+  Schedule { ..before, layup: Layup { ..before.layup, shortest: 0 } }
+}
+
+fn expect_fair_refusal(before: Schedule, request: Request, refusal: Refusal) {
+  layup = before.layup
   Span { start, end } = request.stretch
   match refusal {
     :count_too_low(_) => expect any position in start..end {
@@ -147,6 +157,7 @@ fn expect_fair_refusal(layup: Layup, request: Request, refusal: Refusal) {
     }
     :no_room => expect not roomy_parts(layup, request).has(true)
     :long_tapers => expect roomy_parts(layup, request).has(false)
+    :no_room_to_lengthen => expect plan.make(without_limit(before), request) succeeds
     :locked_bunch(_) => {
       locked = layup.plies.filter(ply => ply.is_locked)
       expect not is_sound(Layup { ..layup, plies: locked, requirements: [] })
@@ -175,12 +186,12 @@ fn expect_fair_refusal(layup: Layup, request: Request, refusal: Refusal) {
 fn checked_edit(text: Str, request: Request) -> Text? {
   before = schedule.parse(text)
   proposal = propose(before, request) catch refusal {
-    expect_fair_refusal(before.layup, request, refusal)
+    expect_fair_refusal(before, request, refusal)
     return none
   }
 
   after = schedule.parse(proposal.text)
-  expect_rules_kept(before.layup, after.layup, request)
+  expect_rules_kept(before.layup, after.layup, proposal.plan.dropped, request)
   expect_only_tapers(after.layup, request)
   expect_no_needless_length(before.layup, proposal.plan, request.stretch)
   expect_notes_right(before, after)
@@ -191,18 +202,23 @@ fn checked_edit(text: Str, request: Request) -> Text? {
   proposal.text
 }
 
-test "a run of edits keeps every rule" (seed: u64, is_kept_sound: Bool, has_skins: Bool) {
+test "a run of edits keeps every rule" (
+  seed: u64,
+  is_kept_sound: Bool,
+  has_skins: Bool,
+  has_limit: Bool,
+) {
   var rng = random.new(seed)
-  var text = random_schedule(edit rng, is_kept_sound)
+  var text = random_schedule(edit rng, is_kept_sound, has_limit)
   if has_skins { text = with_skins(edit rng, text) }
   for _ in 0..4 {
     if checked_edit(text, random_request(edit rng)) is some(edited) { text = edited }
   }
 }
 
-test "asking twice changes nothing more" (seed: u64, has_skins: Bool) {
+test "asking twice changes nothing more" (seed: u64, has_skins: Bool, has_limit: Bool) {
   var rng = random.new(seed)
-  var text = random_schedule(edit rng, true)
+  var text = random_schedule(edit rng, true, has_limit)
   if has_skins { text = with_skins(edit rng, text) }
   request = random_request(edit rng)
   if checked_edit(text, request) is some(edited) { expect checked_edit(edited, request) == edited }
