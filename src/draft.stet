@@ -2,8 +2,8 @@
 import ./layup { Kind, Layup, Ply, Span }
 
 // `original` is the ply that it's all or part of, and is none if it was inserted.
-// `lengthened_to` is the span that it was given for being short.
-pub data Piece { original: Ply?, kind: Kind, span: Span, lengthened_to: Span? = none }
+// `least_span` is one that tidying has to leave it, such as the one that it was lengthened to.
+pub data Piece { original: Ply?, kind: Kind, span: Span, least_span: Span? = none }
 
 pub fn Piece.of(ply: Ply) -> Piece { Piece { original: ply, kind: ply.kind, span: ply.span } }
 
@@ -28,18 +28,18 @@ pub fn Piece.meets(self, other: Piece) -> Bool {
 
 // What a later layout makes of this piece. If that extends it, it may not need its old lengthening.
 pub fn Piece.laid_as(self, later: Piece) -> Piece {
-  earlier = if @span.holds(later.span) { @lengthened_to } else { none }
-  Piece { ..self, span: later.span, lengthened_to: later.lengthened_to else earlier }
+  earlier = if @span.holds(later.span) { @least_span } else { none }
+  Piece { ..self, span: later.span, least_span: later.least_span else earlier }
 }
 
-// The piece without the ends that stick out of both the stretch and its original ply, unless it
-// needs them to be long enough. It's none if it lies in neither.
+// The piece without the ends that stick out of the stretch, its original ply and its least span, as
+// far as that leaves it long enough. It's none if it lies in neither the stretch nor its ply.
 pub fn Piece.core(self, layup: Layup, stretch: Span) -> Piece? {
   in_stretch = @span.shared(stretch)
   in_original = @span.shared(@original?.span else stretch)
   span = try (in_stretch else in_original)
-  lengthened = @span.shared(@lengthened_to else span) else span
-  core = Piece { ..self, span: span.hull(in_original else span).hull(lengthened) }
+  least = @span.shared(@least_span else span) else span
+  core = Piece { ..self, span: span.hull(in_original else span).hull(least) }
   if not core.is_short(layup) { return core }
   Piece { ..self, span: core.span.grown_to(layup.shortest, @span) }
 }

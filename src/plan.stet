@@ -5,10 +5,10 @@ import ./ids { Namer }
 import ./layup { Layup, Ply, Requirement, Span }
 import ./recount { NotInPattern, recount }
 import ./schedule { Schedule }
-import ./scraps { drop_offcuts, lengthen, undo_short_cuts }
+import ./scraps { drop_offcuts, keep_required_ends, lengthen, undo_short_cuts }
 import ./sections { CountTooLow }
 import ./skins
-import ./stagger { stagger, tidy }
+import ./stagger { rejoin, stagger, tidy }
 import ./tapers
 
 // The stretch has to lie on the blade.
@@ -195,7 +195,9 @@ fn work_out(schedule: Schedule, request: Request) -> Plan {
 
   var pieces = first_layout(layup, request) else fail Refusal.no_room
   while improve(pieces, layup, request) is some(better) {
-    pieces = tidy(better, layup, request.stretch)
+    kept =
+      keep_required_ends(rejoin(better, better), layup, request.stretch) else fail Refusal.no_room
+    pieces = tidy(kept, layup, request.stretch)
   }
 
   plan = name_pieces(pieces, Namer(schedule))

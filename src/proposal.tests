@@ -224,13 +224,24 @@ test "asking twice changes nothing more" (seed: u64, has_skins: Bool, has_limit:
   if checked_edit(text, request) is some(edited) { expect checked_edit(edited, request) == edited }
 }
 
-// Sets the count over 6..97, which has to remove the ply `patch`, and then asks again.
-fn settled_without_patch(plies: Str, pattern: Str, count: Size) -> Text {
-  text = sample_text(plies, pattern, spacing: 5).replace("length 10000", "length {length}")
-  request = Request { stretch: Span { start: 6, end: 97 }, count }
+// Makes an edit on a blade of the generated length, and then asks again.
+fn settled(statements: Str, pattern: Str, spacing: Int, stretch: Span, count: Size) -> Text {
+  text = sample_text(statements, pattern, spacing).replace("length 10000", "length {length}")
+  request = Request { stretch, count }
   edited = checked_edit(text, request) else panic("there's room for the edit")
-  expect edited.contains("# removed: ply patch")
   expect checked_edit(edited, request) == edited
+  edited
+}
+
+test "a staggered end that takes over from an offcut goes on meeting the requirement" {
+  plies = "shortest 27 mm; needs 1 at 0 deg over 22..49; ply A UD/0 81..111; ply B UD/0 15..51"
+  expect settled(plies, "UD/0", 6, Span { start: 25, end: 96 }, 1)
+    .ends_with("ply A UD/0 22..111\n# removed: ply B UD/0 15..51\n")
+}
+
+fn settled_without_patch(plies: Str, pattern: Str, count: Size) -> Text {
+  edited = settled(plies, pattern, 5, Span { start: 6, end: 97 }, count)
+  expect edited.contains("# removed: ply patch")
   edited
 }
 

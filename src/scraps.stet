@@ -1,13 +1,13 @@
-// Deals with the pieces that are too short to lay, before any end is staggered.
+// Deals with the pieces that are too short to lay.
 import ./draft { Piece }
-import ./layup { Direction, Layup, Position, Span }
+import ./layup { Direction, Layup, Span }
 import ./stagger { rejoin }
 
-// How many more pieces there are than a requirement needs, from this position to the next end.
-type Margin { direction: Direction, position: Position, spare: Int }
+// How many more pieces there are than a requirement needs, over a span in which none ends.
+type Margin { direction: Direction, span: Span, spare: Int }
 
 fn Margin.counts(self, piece: Piece) -> Bool {
-  piece.kind.direction == @direction and piece.span.has(@position)
+  piece.kind.direction == @direction and piece.span.has(@span.start)
 }
 
 fn margins_of(pieces: [Piece], layup: Layup) -> List<Margin> {
@@ -16,7 +16,7 @@ fn margins_of(pieces: [Piece], layup: Layup) -> List<Margin> {
       pieces.filter(piece => piece.kind.direction == requirement.direction).map(piece => piece.span)
     requirement.span.split_at(spans.flat_map(span => [span.start, span.end])).map(part => Margin {
       direction: requirement.direction,
-      position: part.start,
+      span: part,
       spare: spans.count(span => span.has(part.start)) - requirement.count,
     })
   })
@@ -59,7 +59,7 @@ pub fn lengthen(take pieces: List<Piece>, layup: Layup, stretch: Span) -> List<P
   for edit piece in pieces {
     if not piece.is_short(layup) { continue }
     piece.span = lengthened(piece.span, layup, stretch)
-    piece.lengthened_to = piece.span
+    piece.least_span = piece.span
   }
 
   pieces
@@ -74,4 +74,20 @@ pub fn undo_short_cuts(take pieces: List<Piece>, layup: Layup, stretch: Span) ->
   }
 
   rejoin(pieces, pieces)
+}
+
+// A later layout may drop an offcut because a staggered end has come to cover for it. This keeps
+// such ends from being tidied away. Returns none if that would take a piece that has no core.
+pub fn keep_required_ends(take pieces: List<Piece>, layup: Layup, stretch: Span) -> List<Piece>? {
+  if layup.shortest == 0 { return pieces }
+
+  loop {
+    margins = margins_of(pieces.filter_map(piece => piece.core(layup, stretch)), layup)
+    missed = margins.first_where(margin => margin.spare < 0) else return pieces
+    edit piece = try pieces.first_where(other => {
+      missed.counts(other) and other.core(layup, stretch) is some(core) and not missed.counts(core)
+    })
+
+    piece.least_span = missed.span.hull(piece.least_span else missed.span)
+  }
 }

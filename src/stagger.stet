@@ -132,8 +132,9 @@ pub fn stagger(pieces: List<Piece>, layup: Layup, stretch: Span, count: Int) -> 
 
 // When staggered pieces are laid out again, what the first stagger added outside the stretch stays
 // there, even if the reason for it has gone. This takes back as much of it as the spacing allows.
+// Pieces that meet have to be rejoined first.
 pub fn tidy(staggered: [Piece], layup: Layup, stretch: Span) -> List<Piece> {
-  var pieces = rejoin(staggered, staggered).filter(piece => piece.core(layup, stretch) is not none)
+  var pieces = staggered.filter(piece => piece.core(layup, stretch) is not none)
   cores = pieces.filter_map(piece => piece.core(layup, stretch))
   var taken = pieces
     .flat_map(piece => [piece.span.start, piece.span.end])
