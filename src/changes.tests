@@ -1,5 +1,7 @@
 import random
-import ./generated { grams_over, length, plies_at, random_request, random_schedule }
+import ./generated {
+  grams_over, length, plies_at, possible_offcuts, random_request, random_schedule,
+}
 import ./plan { Request }
 import ./proposal { propose }
 import ./samples { sample_text }
@@ -142,12 +144,23 @@ fn expect_totals_listed(listing: Str, before: Layup, after: Layup, stretch: Span
   expect listing.ends_with("\nWeight: {weights.join(" -> ")} kg\n")
 }
 
+fn expect_offcuts_listed(listing: Str, before: Layup, plan: Plan, stretch: Span) {
+  lost = possible_offcuts(before, stretch).filter(part => {
+    pieces = plan.plies.filter(ply => (plan.split_from.get(ply.id) else ply.id) == part.id)
+    any position in part.span.start..part.span.end { count_at(pieces, position) == 0 }
+  })
+
+  expect rows_under(listing, "Offcuts dropped").map(row => row.join(" "))
+    == lost.map(part => "{part.id} {part.kind} {part.span} {part.span.end - part.span.start} mm")
+}
+
 test "the list names every difference between the old file and the new one" (
   seed: u64,
   is_kept_sound: Bool,
+  has_limit: Bool,
 ) {
   var rng = random.new(seed)
-  var text = random_schedule(edit rng, is_kept_sound)
+  var text = random_schedule(edit rng, is_kept_sound, has_limit)
   for _ in 0..4 {
     before = schedule.parse(text)
     request = random_request(edit rng)
@@ -162,6 +175,7 @@ test "the list names every difference between the old file and the new one" (
 
     after = schedule.parse(proposal.text).layup
     expect_totals_listed(listing, before.layup, after, request.stretch)
+    expect_offcuts_listed(listing, before.layup, proposal.plan, request.stretch)
     text = proposal.text
   }
 }

@@ -1,6 +1,10 @@
+import random
+import ./generated { is_sound, length, random_request, random_schedule }
+import ./layup { Ply }
 import ./recount { recount }
 import ./samples { listed, sample }
 import ./words
+import ./schedule
 
 // What's left when every ply is cut out of 4000..6000.
 fn after_dropping(statements: Str) -> Text {
@@ -40,5 +44,48 @@ test "a short piece is brought to the limit, and stays on the blade" {
     ("0..10000", "9800..9900", "9500..10000"),
   ] {
     expect "{lengthened(words.span(was, 10000), layup, words.span(stretch, 10000))}" == now
+  }
+}
+
+fn meets_requirements(pieces: [Piece], layup: Layup) -> Bool {
+  plies = pieces.map(piece => Ply { id: "", kind: piece.kind, span: piece.span })
+  is_sound(Layup { ..layup, spacing: 0, plies })
+}
+
+// The owner's rules, one offcut and one millimetre at a time.
+fn plainly_mended(take pieces: List<Piece>, layup: Layup, stretch: Span) -> List<Piece> {
+  for i in reverse 0..pieces.size {
+    piece = pieces.remove(i)
+    Span { start, end } = piece.span
+    is_outside = end <= stretch.start or stretch.end <= start
+    is_offcut = is_outside and not piece.is_locked() and end - start < layup.shortest
+    if not (is_offcut and meets_requirements(pieces, layup)) { pieces.insert(i, piece) }
+  }
+
+  for edit piece in pieces {
+    (is_before, is_after) = (piece.span.end <= stretch.start, stretch.end <= piece.span.start)
+    if piece.is_locked() { continue }
+    for step in 0..layup.shortest - piece.span.size() {
+      prefers_tip = is_after or (not is_before and step % 2 == 0)
+      if piece.span.start == 0 or (prefers_tip and piece.span.end < length) {
+        piece.span.end += 1
+      } else {
+        piece.span.start -= 1
+      }
+    }
+  }
+
+  pieces
+}
+
+test "dropping and lengthening match a plain model" (seed: u64) {
+  var rng = random.new(seed)
+  layup = schedule.parse(random_schedule(edit rng, true, has_limit: true)).layup
+  for _ in 0..4 {
+    request = random_request(edit rng)
+    stretch = request.stretch
+    chosen = recount(layup, stretch, request.count) catch _ { continue }
+    expect listed(lengthen(drop_offcuts(chosen, layup, stretch), layup, stretch))
+      == listed(plainly_mended(chosen, layup, stretch))
   }
 }
