@@ -32,8 +32,13 @@ pub fn Piece.laid_as(self, later: Piece) -> Piece {
   Piece { ..self, span: later.span, least_span: later.least_span else earlier }
 }
 
+// Whether it's only what a stagger added outside the stretch, which tidying takes away.
+pub fn Piece.is_overhang(self, stretch: Span) -> Bool {
+  @span.overlap(stretch) == 0 and @span.overlap(@original?.span else stretch) == 0
+}
+
 // The piece without the ends that stick out of the stretch, its original ply and its least span, as
-// far as that leaves it long enough. It's none if it lies in neither the stretch nor its ply.
+// far as that leaves it long enough. It's none for an overhang.
 pub fn Piece.core(self, layup: Layup, stretch: Span) -> Piece? {
   in_stretch = @span.shared(stretch)
   in_original = @span.shared(@original?.span else stretch)

@@ -156,8 +156,8 @@ fn first_layout(layup: Layup, request: Request) -> List<Piece>? {
 }
 
 // Lays out a stretch that already has its count. Returns none unless that's better, as when one
-// ply's taper has made another ply needless.
-fn lay_out_again(layup: Layup, request: Request) -> List<Piece>? {
+// ply's taper has made another ply needless. The limit only matters if some piece `is_scrap`.
+fn lay_out_again(layup: Layup, request: Request, is_scrap: fn(Piece) -> Bool) -> List<Piece>? {
   Request { stretch, count } = request
   standing = layup.plies.map(Piece.of)
   chosen = choose(layup, request)
@@ -165,23 +165,28 @@ fn lay_out_again(layup: Layup, request: Request) -> List<Piece>? {
   // It has to be better without the limit too, or a ply would be cut just to make an offcut of it.
   unlimited = try stagger(chosen, layup, stretch, count)
   if not is_better(unlimited, standing, stretch) { return none }
-  if not chosen.any(piece => piece.is_short(layup)) { return unlimited }
+  if not chosen.any(is_scrap) and not unlimited.any(is_scrap) { return unlimited }
 
   // A lengthened ply would creep along the blade if it were cut back and lengthened again.
   again = try lay_out(undo_short_cuts(chosen, layup, stretch), layup, request)
   if is_better(again, standing, stretch) { again } else { none }
 }
 
-// Makes whatever change repeating the request would make, or returns none if there's none.
+// Traces a piece of `as_layup(earlier)` back to the schedule's own ply.
+fn traced(piece: Piece, earlier: [Piece]) -> Piece {
+  ply = piece.original else return piece
+  earlier[ply.id.to_int() else panic("each ply is named by its index")].laid_as(piece)
+}
+
+// Returns none only if repeating the request on these pieces would change nothing.
 fn improve(pieces: [Piece], layup: Layup, request: Request) -> List<Piece>? {
   current = as_layup(pieces, layup)
-  sources = Map.of_pairs(List.filled_by(pieces.size, i => (copy current.plies[i].id, i)))
   for marked in [current] + skins.next_markings(layup, current) {
-    again = lay_out_again(marked, request) else continue
-    return again.map(piece => {
-      ply = piece.original else return piece
-      pieces[sources[ply.id]].laid_as(piece)
-    })
+    again = lay_out_again(marked, request, piece => {
+      piece.is_short(layup) and not traced(piece, pieces).is_overhang(request.stretch)
+    }) else continue
+
+    return again.map(piece => traced(piece, pieces))
   }
 
   none

@@ -4,9 +4,11 @@ import ./generated {
   count_along, directions, grams_over, is_sound, length, plies_at, possible_offcuts, random_request,
   random_schedule, with_skins,
 }
-import ./layup { Direction, Ply, Span }
+import ./layup { Direction, Ply, Position, Span }
 import ./plan { Refusal }
+import ./recount { recount }
 import ./samples { sample_text }
+import ./skins
 
 fn expect_rules_kept(before: Layup, after: Layup, dropped: [Ply], request: Request) {
   expect is_sound(after)
@@ -222,6 +224,23 @@ test "asking twice changes nothing more" (seed: u64, has_skins: Bool, has_limit:
   if has_skins { text = with_skins(edit rng, text) }
   request = random_request(edit rng)
   if checked_edit(text, request) is some(edited) { expect checked_edit(edited, request) == edited }
+}
+
+// Taking a taper back cuts a ply at a handover, so the parts between those count as pieces too.
+test "a limit that no ply or piece falls short of changes nothing" (seed: u64) {
+  var rng = random.new(seed)
+  text = random_schedule(edit rng, true)
+  before = schedule.parse(text)
+  request = random_request(edit rng)
+  unlimited = propose(before, request) catch _ { return }
+
+  handovers = List
+    .filled_by(length, position => Position(position))
+    .filter(position => is_handover(before.layup, request.stretch, position))
+  spans = (before.layup.plies + unlimited.plan.plies).flat_map(ply => ply.span.split_at(handovers))
+    + recount(skins.marked(before.layup), request.stretch, request.count).map(piece => piece.span)
+  line = "shortest {spans.map(span => span.size()).min() else length} mm\n"
+  expect checked_edit(line + text, request) == line + unlimited.text
 }
 
 // Makes an edit on a blade of the generated length, and then asks again.
