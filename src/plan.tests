@@ -387,7 +387,8 @@ test "an edit is refused if lengthening would make a taper too long" {
 test "what a stagger adds outside the stretch isn't taken for an offcut" {
   plies = "ply A BX/45 6800..9300; ply L BX/-45 2500..5700 locked"
   request = Request { stretch: Span { start: 4500, end: 8200 }, count: 2 }
-  pattern = each("UD/0", "UD/0 BX/45 BX/-45", "BX/45 UD/0 BX/-45", "BX/45 BX/-45 UD/0 UD/0")
+  pattern =
+    each("BX/45 BX/-45", "UD/0", "UD/0 BX/45 BX/-45", "BX/45 UD/0 BX/-45", "BX/45 BX/-45 UD/0 UD/0")
   plans = [plies, "shortest 1200 mm; {plies}"].map(statements => {
     make(schedule.parse(sample_text(statements, pattern, spacing: 700)), request)
   })
