@@ -46,6 +46,15 @@ set_count 60000 70000 5000
 write_blade 100
 set_count 60000 70000 5000
 
+# Every new ply is lengthened, and lowering the count again leaves an offcut at each of its ends.
+write_blade 100
+sed -i.old 's/^spacing 10 mm/spacing 1 mm/' blade.plies
+echo "shortest 10000 mm" >> blade.plies
+set_count 60000 69000 5000
+echo "needs 500 at 0 deg over 69000..69400" >> blade.plies
+set_count 60000 69000 70
+grep -qx "Offcuts dropped" changes
+
 # Many locked plies end inside this stretch, and a long pattern can be matched in many ways.
 awk 'BEGIN {
   print "length 100000 mm\nwidth 600 mm\nspacing 50 mm"
