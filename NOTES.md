@@ -1,7 +1,8 @@
 # Notes
 
 ## Open questions about the spec
-None.
+- **Should a short ply that's only in a taper be kept?** If the stretch already has its count, such a ply is now cut out, and its offcut dropped unless it's needed. The other choice is to lengthen it where it lies, which adds unwanted plies to the stretch, or refuses the edit.
+- **May an offcut that had to stay be dropped after all?** By the root or the tip it has to grow into the stretch. If another ply is then lengthened or staggered over its requirement, a repeat would drop it. So the first edit now drops it, and lists it. Keeping it would mean leaving such tapers alone in every schedule.
 
 ## Rules that must always hold
 1. Every position keeps at least its required count of plies in each fiber direction.
@@ -49,6 +50,9 @@ None.
 - Offcuts are taken from the top of the stack down. Each is dropped unless the plies and offcuts that remain would then miss a requirement.
 - A short ply is brought to exactly the limit, even if the stretch already had its count. An offcut that has to stay grows away from the stretch. Any other grows equally at both ends, with an odd millimetre toward the tip. What would pass the root or the tip goes on the other end.
 - Lengthening doesn't excuse a longer taper in the stretch. An edit that would need one is refused.
+- Once the stretch has its count, a taper isn't shortened if the cut would leave a short piece in the stretch, and a ply that's long enough is cut only where it would be without the limit.
+- Pieces are measured as they're cut. Two that meet once they're lengthened are one ply again, which keeps their added length.
+- An offcut isn't listed as dropped if another piece of its ply grows back over all of it.
 - New identifiers count on from the highest numbered ply, and skip any word that's in the file. A removed ply's line stays as a `# removed:` comment.
 - Notes are written to the micrometre and the gram. One whose value is already right keeps its spelling. Thickness at the tip is that just inside it.
 - Lines end with LF or CR LF. A file with text after any other line break, even in a comment, isn't read.

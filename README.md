@@ -26,7 +26,7 @@ Build it with `stet release -o out/plies`, and try it on a copy of the example:
 |-|-|
 | `plies set FILE --from MM --to MM --count N` | Gives the stretch N plies in all, from 0 to 5,000. `--yes` saves without asking, and `--dry-run` only lists the changes. |
 | `plies show FILE` | Prints the counts and the thickness along the blade, and its weight. |
-| `plies check FILE` | Lists missing plies, bunched ends and notes that are out of date. |
+| `plies check FILE` | Lists missing plies, bunched ends, short plies and notes that are out of date. |
 
 It exits with 1 if an edit is refused or not approved, or `check` finds a problem. It exits with 2
 for a bad command line or schedule, and with 3 if it couldn't save or print.
@@ -36,6 +36,7 @@ for a bad command line or schedule, and with 3 if it couldn't save or print.
     length 30000 mm                   # from root to tip
     width 600 mm                      # of every ply, for weights
     spacing 150 mm                    # least distance between any two ply ends
+    shortest 500 mm                   # least length of an unlocked ply
     fabric UD 0.88 mm 1750 g/m2       # cured thickness and weight
     fabric BX 0.56 mm 1100 g/m2
     pattern UD/0 UD/0 BX/45 BX/-45    # FABRIC/DEGREES, repeated from the mold upward
@@ -48,9 +49,22 @@ for a bad command line or schedule, and with 3 if it couldn't save or print.
     note weight over 0..12000 = 25.200 kg
     note weight = ? kg                # the next edit fills this in
 
-`length`, `width`, `spacing` and `pattern` each appear once, and anything after `#` is a comment.
-Positions are whole millimetres from the root, and a span includes its start but not its end. Sizes,
-fabric weights and counts go up to 1,000,000. NOTES.md says how plies are chosen and ends are moved.
+`length`, `width`, `spacing` and `pattern` each appear once, `shortest` at most once, and anything
+after `#` is a comment. Positions are whole millimetres from the root, and a span includes its start
+but not its end. Sizes, fabric weights and counts go up to 1,000,000. NOTES.md says how plies are
+chosen and ends are moved.
+
+## Short plies
+
+A ply is *short* if it's unlocked and shorter than the `shortest` line, which can be from 0 to the
+blade's length. Without that line, nothing is short. `check` fails on short plies, and no edit leaves
+one:
+
+- A short ply with no length in the stretch refuses the edit.
+- An *offcut* is a short piece of an old ply that a cut leaves wholly outside the stretch. It's
+  dropped unless a requirement needs it, and listed under `Offcuts dropped` before you approve.
+- Whatever is still short is lengthened to the limit, and then the ends are staggered. If that makes
+  a taper in the stretch too long, the edit is refused.
 
 ## Skins
 
@@ -81,12 +95,16 @@ without passing that check, and that passing it means that:
 
 - every position has its required count in each direction
 - no two ply ends are closer than the spacing, apart from those on the root or the tip
+- no unlocked ply is shorter than the `shortest` line
 - locked plies are unchanged
 - plies keep their identifiers, fabrics, directions and order, and an identifier disappears only
-  with a ply that lay wholly inside the stretch
+  with a ply that lay wholly inside the stretch, apart from its dropped offcuts
 - the stretch has at least the count everywhere, exactly the count somewhere, and extra plies only
   in tapers
-- outside the stretch, each ply or a piece split from it still lies wherever it did
+- outside the stretch, each ply or a piece split from it still lies wherever it did, apart from the
+  edit's dropped offcuts
+- each of those is shorter than the limit, and is all that lay on one side of the stretch, of an
+  unlocked ply that reached into it
 - if the stretch nowhere had more than the count, and the requirements were met, no ply that ran
   right through it is cut
 - no ply gains any length except in the stretch or near it
@@ -99,19 +117,20 @@ without passing that check, and that passing it means that:
 
 NOTES.md says what counts as a taper, and as near. Both are upper limits, so a taper can pass that's
 longer than it needs to be. A planner that refused every edit would pass too, and so would one that
-took the pattern's kinds in the wrong order.
+took the pattern's kinds in the wrong order, kept a needless offcut or lengthened a ply unevenly.
 
 **Proved about thickness and weight.** Thickness is the sum of the plies at a position. Weight is
 the sum over every millimetre of every ply, to the nearest gram.
 
 **Proved about `check`.** If it can read the schedule and print, it fails exactly when a required
-count isn't met, two ends are closer than the spacing, or a note is wrong.
+count isn't met, two ends are closer than the spacing, a ply is short, or a note is wrong.
 
 **Proved about saving.** The edit is the one that the command line asks for, of the schedule that
 was read from the file. Only its checked text is ever written, and only after `--yes` or an answer
 that's taken as yes. A dry run never writes it. That edit's list of changes has been printed in full
 before you're asked, and before it's saved. Each ply that's new, moved or removed gets a row in the
-list's table, with its identifier and span. Laying that table out is only tested.
+list's table, with its identifier and span, and so does each dropped offcut in a table of its own.
+Laying those tables out is only tested.
 
 **Only tested.** The proofs start from the parsed schedule and options, so reading those is only
 tested, and so are the wording of messages, the table that `show` prints and which answers mean yes.
@@ -127,8 +146,12 @@ These are tested on generated schedules:
   the pattern's plies between them the same as with no skins. A schedule's first ply of the pattern
   has to lie directly beneath the cover.
 - **Finding an edit.** A refusal has to name a real fault, or come from a stretch with parts too
-  short for the worst tapers. A fixed set of 1,000 requests may not be refused more often than today.
-- **Short tapers.** An end outside the stretch goes no farther than its first clear place, and
-  repeating a request changes nothing, even if the edit changed which plies are skins.
+  short for the worst tapers. One that blames lengthening has to go away without the limit. A fixed
+  set of 1,000 requests, with no limit, may not be refused more often than today.
+- **Offcuts and lengthening.** Which offcuts go and where plies grow, before they're staggered, is
+  compared with a plain model. A limit that no ply or piece falls short of has to change nothing.
+- **Short tapers.** An end outside the stretch goes no farther than its first clear place, or with
+  a limit, the first that's at least that far from the stretch.
+- **Repeating.** Repeating a request changes nothing, even if the edit changed which plies are skins.
 
 Simulations try two edits at once, and crashes and power cuts during a save.
