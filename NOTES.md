@@ -1,15 +1,17 @@
 # Notes
 
 ## Open questions about the spec
-- **Should a short ply that's only in a taper be kept?** If the stretch already has its count, such a ply is now cut out, and its offcut dropped unless it's needed. The other choice is to lengthen it where it lies, which adds unwanted plies to the stretch, or refuses the edit.
-- **May an offcut that had to stay be dropped after all?** By the root or the tip it has to grow into the stretch. If another ply is then lengthened or staggered over its requirement, a repeat would drop it. So the first edit now drops it, and lists it. Keeping it would mean leaving such tapers alone in every schedule.
+- **May a join be saved if it leaves a fault that was already there?** Rules 1, 2 and 12 cover every edit, so it's now refused, and names the fault. So with two splices whose ends both bunch, one has to be mended some other way first. The other choice is to refuse only a join that makes things worse.
+- **May a ply be joined into the inner skin?** The skin wouldn't change, and the ply would just go. It's now refused, since by rule 11 a skin counts as a fabric of its own.
 
 ## Rules that must always hold
+An edit is a `set` or a `join`. Only `set` has a stretch.
+
 1. Every position keeps at least its required count of plies in each fiber direction.
 2. No two ply ends are closer than my spacing, or the edit is refused.
 3. My locked plies never change.
-4. My plies keep their identifiers, fabrics, directions and order. A piece that's split from one keeps its place in the stack. An identifier goes only when nothing is left of its ply.
-5. I get at least the count that I asked for all along the stretch, and exactly that count beyond the tapers. Outside the stretch I lose only offcuts, each of which is listed before I approve, and nothing is added except near it.
+4. My plies keep their identifiers, fabrics, directions and order. A piece that's split from one keeps its place in the stack. An identifier goes only when nothing is left of its ply, or I join that ply to one that's listed earlier.
+5. From `set`, I get at least the count that I asked for all along the stretch, and exactly that count beyond the tapers. Outside the stretch I lose only offcuts, each of which is listed before I approve, and nothing is added except near it.
 6. After an edit, my thickness and weight notes are right, and everything else that I wrote is still there.
 7. My file changes only after I've approved the list of changes, and then completely or not at all. The list names every change.
 8. An inserted ply follows my pattern, reaches into the stretch, and isn't locked.
@@ -18,6 +20,8 @@
 11. I get the same edit as if those skins had fabric names of their own.
 12. No edit leaves an unlocked ply shorter than my `shortest` line allows. Where no ply or piece would be short, that line changes nothing in an edit.
 13. Repeating a request changes nothing more, even if the edit changed the skins.
+14. A joined ply lies everywhere that either of the two did, and no other ply changes.
+15. A join never changes which of two plies lies on top.
 
 ## Other rules that a user would notice
 - Ends are only ever extended, which puts the taper on the thinner side: outside a stretch that gains plies, and inside one that loses them. So cutting 10 plies over 2,850 mm, with a spacing of 150, leaves only 150 mm at the count.
@@ -49,10 +53,16 @@
 - A short ply with no length in the stretch refuses the edit. Otherwise plies are chosen as without the limit, offcuts are dropped, what's still short is lengthened, and then the ends are staggered.
 - Offcuts are taken from the top of the stack down. Each is dropped unless the plies and offcuts that remain would then miss a requirement.
 - A short ply is brought to exactly the limit, even if the stretch already had its count. An offcut that has to stay grows away from the stretch. Any other grows equally at both ends, with an odd millimetre toward the tip. What would pass the root or the tip goes on the other end.
+- If the stretch already has its count, a short ply that's only in a taper is cut out, not lengthened, and its offcut is dropped unless it's needed.
+- An offcut by the root or the tip that has to stay grows into the stretch. If another ply is then lengthened or staggered over its requirement, it's dropped after all, and listed.
 - Lengthening doesn't excuse a longer taper in the stretch. An edit that would need one is refused.
 - Once the stretch has its count, a taper isn't shortened if the cut would leave a short piece in the stretch, and a ply that's long enough is cut only where it would be without the limit.
 - Pieces are measured as they're cut. Two that meet once they're lengthened are one ply again, which keeps their added length.
 - An offcut isn't listed as dropped if another piece of its ply grows back over all of it.
+- A join is refused if the later ply is locked, or the earlier one is locked and would grow. A locked ply that already lies wherever the later one does can take it in, unless it's a skin.
+- A join is refused if it would leave a requirement unmet, as when that counts on both plies where they overlap, or leave bunched ends or a short ply anywhere. One that mends the last such fault is made.
+- A refused join gives one reason. Fabric and direction come first, then a ply in between, locks, skins, requirements, spacing and short plies.
+- Repeating a join exits with 2, since the later ply is gone.
 - New identifiers count on from the highest numbered ply, and skip any word that's in the file. A removed ply's line stays as a `# removed:` comment.
 - Notes are written to the micrometre and the gram. One whose value is already right keeps its spelling. Thickness at the tip is that just inside it.
 - Lines end with LF or CR LF. A file with text after any other line break, even in a comment, isn't read.
