@@ -20,9 +20,9 @@ claim before Snapshot.replace_if_unchanged(_, _, bytes) {
 
 // Edits a turbine blade's ply schedule.
 type Command =
-  | set(file: cli.File, SetOptions)  // change the ply count over a stretch
-  | show(file: cli.File)             // print the ply counts along the blade
-  | check(file: cli.File)            // list broken rules and notes that are out of date
+  | set(file: cli.File, SetOptions, Approval)  // change the ply count over a stretch
+  | show(file: cli.File)                       // print the ply counts along the blade
+  | check(file: cli.File)                      // list broken rules and notes that are out of date
 
 // This is far more than any blade has, and stops a mistyped count from running for hours.
 type Count = Int where 0 <= it <= 5000
@@ -31,15 +31,16 @@ data SetOptions {
   from: Position,  // where the stretch starts, in mm from the root
   to: Position,    // where it ends
   count: Count,    // how many plies it should have, in all directions together
-  yes: Bool,       // save without asking
-  dry_run: Bool,   // list the changes, and save nothing
 } where from < to, "--from has to be less than --to"
 
-Command is cli.Cli
-
-SetOptions is cli.Cli {
-  from as "--from MM", to as "--to MM", yes as "-y --yes", dry_run as "-n --dry-run"
+data Approval {
+  yes: Bool,      // save without asking
+  dry_run: Bool,  // list the changes, and save nothing
 }
+
+Command is cli.Cli
+SetOptions is cli.Cli { from as "--from MM", to as "--to MM" }
+Approval is cli.Cli { yes as "-y --yes", dry_run as "-n --dry-run" }
 
 table Exit     | code: u8 {
   refused      | 1
@@ -97,12 +98,12 @@ fn is_yes(answer: [u8]) -> Bool {
   answer.trim().equals_no_case_ascii("y") or answer.trim().equals_no_case_ascii("yes")
 }
 
-fn is_approved(options: SetOptions) -> Bool {
-  claim if succeeds and result and not options.yes {
+fn is_approved(approval: Approval) -> Bool {
+  claim if succeeds and result and not approval.yes {
     last io.read_stdin_line returned some(answer) and is_yes(answer)
   }
 
-  if options.yes { return true }
+  if approval.yes { return true }
   _ = Stderr.write("Save these changes? [y/N] ")
   line = io.read_stdin_line(system.no_limit) catch e {
     fail Failure { exit: :bad_input, message: "the answer can't be read: {e}" }
@@ -121,8 +122,32 @@ fn sync(file: cli.File) {
   }
 }
 
-fn set(file: cli.File, options: SetOptions) {
-  claim if options.dry_run { Snapshot.replace_if_unchanged never called }
+fn save_if_approved(file: cli.File, snapshot: Snapshot, text: Str, approval: Approval) {
+  if approval.dry_run { return io.print_error("Dry run, so nothing was saved.") }
+  if snapshot.bytes == text.bytes {
+    sync(file)
+    return io.print_error("Nothing to change.")
+  }
+
+  if not is_approved(approval) {
+    fail Failure { exit: :refused, message: "not approved, so nothing was saved" }
+  }
+
+  snapshot.replace_if_unchanged(file.path(), text) catch e {
+    message = if e.reason is :changed {
+      "{file.text()} changed after it was read, so nothing was saved"
+    } else {
+      "couldn't save {e.unquoted()}"
+    }
+
+    fail Failure { exit: :write_failed, message }
+  }
+
+  io.print_error("Saved.")
+}
+
+fn set(file: cli.File, options: SetOptions, approval: Approval) {
+  claim if approval.dry_run { Snapshot.replace_if_unchanged never called }
 
   // What's proposed is the edit that was asked for, of the schedule that was read.
   claim before propose(before, request) {
@@ -159,32 +184,12 @@ fn set(file: cli.File, options: SetOptions) {
   }
 
   print(changes.list(before, proposal.plan, stretch))
-  if options.dry_run { return io.print_error("Dry run, so nothing was saved.") }
-  if snapshot.bytes == proposal.text.bytes {
-    sync(file)
-    return io.print_error("Nothing to change.")
-  }
-
-  if not is_approved(options) {
-    fail Failure { exit: :refused, message: "not approved, so nothing was saved" }
-  }
-
-  snapshot.replace_if_unchanged(file.path(), proposal.text) catch e {
-    message = if e.reason is :changed {
-      "{file.text()} changed after it was read, so nothing was saved"
-    } else {
-      "couldn't save {e.unquoted()}"
-    }
-
-    fail Failure { exit: :write_failed, message }
-  }
-
-  io.print_error("Saved.")
+  save_if_approved(file, snapshot, proposal.text, approval)
 }
 
 fn run(command: Command) {
   match command {
-    :set(file, options) => set(file, options)
+    :set(file, options, approval) => set(file, options, approval)
     :show(file) => print(report.profile(load(file).1.layup))
     :check(file) => check(file)
   }
