@@ -70,14 +70,16 @@ fn offcut_rows(plan: Plan) -> List<List<Text>> {
 
 type CountChange { span: Span, was: Int, now: Int }
 
-// These cover the whole stretch, and anywhere else that the count changes.
-fn count_rows(before: Layup, after: Layup, stretch: Span) -> List<List<Text>> {
-  ends = ends_of(before.plies) + ends_of(after.plies) + [stretch.start, stretch.end]
+// These cover the whole stretch, if there is one, and anywhere else that the count changes.
+fn count_rows(before: Layup, after: Layup, stretch: Span?) -> List<List<Text>> {
+  var ends = ends_of(before.plies) + ends_of(after.plies)
+  if stretch is some(edges) { ends.extend([edges.start, edges.end]) }
   var counts = List<CountChange>()
   for span in before.whole().split_at(ends) {
     was = count_at(before.plies, span.start)
     now = count_at(after.plies, span.start)
-    if was == now and not stretch.has(span.start) { continue }
+    is_in_stretch = stretch?.has(span.start) else false
+    if was == now and not is_in_stretch { continue }
     if counts.last() is some(last)
         and (last.span.end, last.was, last.now) == (span.start, was, now) {
       counts[counts.size - 1].span = last.span.hull(span)
@@ -103,7 +105,7 @@ fn section(title: Str, rows: [List<Text>]) -> Text {
   "{title}\n{lines.join("")}"
 }
 
-pub fn list(before: Schedule, plan: Plan, stretch: Span) -> Text {
+pub fn list(before: Schedule, plan: Plan, stretch: Span?) -> Text {
   after = Layup { ..before.layup, plies: plan.plies }
   whole = after.whole()
   section("Plies", ply_rows(before.layup.plies, plan))

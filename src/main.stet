@@ -5,9 +5,10 @@ import io
 import system
 import unix { Stderr }
 import ./changes
+import ./join { find_pair }
 import ./layup { Position, Span }
 import ./plan { Request }
-import ./proposal { propose }
+import ./proposal { propose, propose_join }
 import ./report
 import ./schedule { Schedule }
 
@@ -15,14 +16,17 @@ import ./schedule { Schedule }
 claim never uses files except [files.read, io.sync, io.sync_parent, Snapshot.replace_if_unchanged]
 
 claim before Snapshot.replace_if_unchanged(_, _, bytes) {
-  last propose returned proposal and bytes == proposal.text.bytes and is_approved returned true
+  is_approved returned true
+    and ((last propose returned proposal and bytes == proposal.text.bytes)
+      or (last propose_join returned joined and bytes == joined.text.bytes))
 }
 
 // Edits a turbine blade's ply schedule.
 type Command =
   | set(file: cli.File, SetOptions, Approval)  // change the ply count over a stretch
-  | show(file: cli.File)                       // print the ply counts along the blade
-  | check(file: cli.File)                      // list broken rules and notes that are out of date
+  | join(file: cli.File, id: Text, other_id: Text, Approval)  // join two plies into one
+  | show(file: cli.File)  // print the ply counts along the blade
+  | check(file: cli.File)  // list broken rules and notes that are out of date
 
 // This is far more than any blade has, and stops a mistyped count from running for hours.
 type Count = Int where 0 <= it <= 5000
@@ -187,9 +191,21 @@ fn set(file: cli.File, options: SetOptions, approval: Approval) {
   save_if_approved(file, snapshot, proposal.text, approval)
 }
 
+fn join_plies(file: cli.File, id: Str, other_id: Str, approval: Approval) {
+  (snapshot, before) = load(file)
+  pair = find_pair(before.layup.plies, id, other_id) catch e { fail bad_file(file, "{e}") }
+  proposal = propose_join(before, pair) catch refusal {
+    fail Failure { exit: :refused, message: "refused: {refusal}" }
+  }
+
+  print(changes.list(before, proposal.plan, none))
+  save_if_approved(file, snapshot, proposal.text, approval)
+}
+
 fn run(command: Command) {
   match command {
     :set(file, options, approval) => set(file, options, approval)
+    :join(file, id, other_id, approval) => join_plies(file, id, other_id, approval)
     :show(file) => print(report.profile(load(file).1.layup))
     :check(file) => check(file)
   }

@@ -1,4 +1,5 @@
 // Turns a request into the schedule's new text, and checks that text against the rules.
+import ./join { Pair }
 import ./layup { Layup }
 import ./notes { corrections, notes_hold }
 import ./plan { Plan, Request }
@@ -47,4 +48,8 @@ pub fn propose(before: Schedule, request: Request) -> Proposal {
   }
 
   proposal
+}
+
+pub fn propose_join(before: Schedule, pair: Pair) -> Proposal {
+  write_out(before, join.make(before.layup, pair))
 }
