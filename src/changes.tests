@@ -1,9 +1,9 @@
 import random
 import ./generated {
-  grams_over, length, plies_at, possible_offcuts, random_request, random_schedule,
+  all_pairs, grams_over, length, plies_at, possible_offcuts, random_request, random_schedule,
 }
 import ./plan { Request }
-import ./proposal { propose }
+import ./proposal { propose, propose_join }
 import ./samples { sample_text }
 import ./words
 
@@ -122,7 +122,16 @@ fn replayed(text: Str, listing: Str) -> List<Line> {
   lines
 }
 
-fn expect_totals_listed(listing: Str, before: Layup, after: Layup, stretch: Span) {
+fn expect_lines_listed(listing: Str, old_text: Str, new_text: Str) {
+  expected = replayed(old_text, listing)
+  written = new_text.lines()
+  expect written.size == expected.size
+  for i, line in expected {
+    expect line.text == if line.origin == :kept { Text(written[i]) } else { plain(written[i]) }
+  }
+}
+
+fn expect_totals_listed(listing: Str, before: Layup, after: Layup, stretch: Span?) {
   var listed = List<Text>(), counted = List<Text>()
   for row in rows_under(listing, "Ply count") {
     span = words.span(row[0], length)
@@ -131,7 +140,7 @@ fn expect_totals_listed(listing: Str, before: Layup, after: Layup, stretch: Span
 
   for position in 0..length {
     (was, now) = (plies_at(before, position).size, plies_at(after, position).size)
-    if was != now or stretch.start <= position < stretch.end {
+    if was != now or (stretch is some(span) and span.start <= position < span.end) {
       counted.push("{position}: {was} -> {now}")
     }
   }
@@ -166,16 +175,23 @@ test "the list names every difference between the old file and the new one" (
     request = random_request(edit rng)
     proposal = propose(before, request) catch _ { continue }
     listing = list(before, proposal.plan, request.stretch)
-    expected = replayed(text, listing)
-    written = proposal.text.lines()
-    expect written.size == expected.size
-    for i, line in expected {
-      expect line.text == if line.origin == :kept { Text(written[i]) } else { plain(written[i]) }
-    }
+    expect_lines_listed(listing, text, proposal.text)
 
     after = schedule.parse(proposal.text).layup
     expect_totals_listed(listing, before.layup, after, request.stretch)
     expect_offcuts_listed(listing, before.layup, proposal.plan, request.stretch)
     text = proposal.text
+  }
+}
+
+test "so does the list for a join" (seed: u64) {
+  var rng = random.new(seed)
+  text = random_schedule(edit rng, true)
+  before = schedule.parse(text)
+  for pair in all_pairs(before.layup) {
+    proposal = propose_join(before, pair) catch _ { continue }
+    listing = list(before, proposal.plan, none)
+    expect_lines_listed(listing, text, proposal.text)
+    expect_totals_listed(listing, before.layup, schedule.parse(proposal.text).layup, none)
   }
 }

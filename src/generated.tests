@@ -1,5 +1,6 @@
 // Generates schedules and requests, and measures a layup by counting every millimetre.
 import random
+import ./join { Pair }
 import ./layup { Direction, Layup, Ply, Span }
 import ./plan { Request }
 import ./schedule
@@ -103,6 +104,15 @@ pub fn grams_over(layup: Layup, start: Int, end: Int) -> Int {
 
 pub fn random_request(edit rng: random.Rng) -> Request {
   Request { stretch: random_span(edit rng), count: rng.below(9) }
+}
+
+pub fn all_pairs(layup: Layup) -> List<Pair> {
+  var pairs = List<Pair>()
+  for later in 0..layup.plies.size {
+    for earlier in 0..later { pairs.push(Pair { earlier, later }) }
+  }
+
+  pairs
 }
 
 // Each short part that a cut could leave outside the stretch, in stack order and root side first.

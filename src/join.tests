@@ -1,4 +1,8 @@
+import random
+import ./generated { all_pairs, is_sound, length, plies_at, random_schedule, with_skins }
+import ./layup { Span }
 import ./samples { sample }
+import ./schedule
 
 // Joins A and B, and returns the plies that are left or the reason for a refusal.
 fn outcome(statements: Str, spacing: Int = 100) -> Text {
@@ -76,4 +80,44 @@ test "a fault that the join would leave refuses it" {
     == "after the join, ply A is 499 mm long, but the shortest allowed is 500 mm"
   expect outcome("{plies}; shortest 400 mm; ply C UD/0 9000..9300")
     == "after the join, ply C is 300 mm long, but the shortest allowed is 400 mm"
+}
+
+// The plies after a join, found by looking at every millimetre, or none if it has to be refused.
+fn plain_join(before: Layup, pair: Pair) -> List<Ply>? {
+  (earlier, later) = (before.plies[pair.earlier], before.plies[pair.later])
+  if "{earlier.kind}" != "{later.kind}" or inner_skin(before).has(earlier) { return none }
+
+  var covered = List<Int>()
+  for position in 0..length {
+    stack = plies_at(before, position)
+    if stack.has(earlier) or stack.has(later) { covered.push(position) }
+    for i in pair.earlier + 1..pair.later {
+      if stack.has(before.plies[i]) and stack.has(later) { return none }
+    }
+  }
+
+  span = Span { start: covered[0], end: covered[covered.size - 1] + 1 }
+  plies = before.plies
+    .filter(ply => ply != later)
+    .map(ply => Ply { ..ply, span: if ply == earlier { span } else { ply.span } })
+  if before.plies.any(ply => ply.is_locked and not plies.has(ply)) { return none }
+  if plies.any(ply => not ply.is_locked and ply.span.size() < before.shortest) { return none }
+  if is_sound(Layup { ..before, plies }) { plies } else { none }
+}
+
+test "every pair is joined or refused as in a plain model" (
+  seed: u64,
+  is_kept_sound: Bool,
+  has_limit: Bool,
+) {
+  var rng = random.new(seed)
+  text = random_schedule(edit rng, is_kept_sound, has_limit)
+  before = schedule.parse(with_skins(edit rng, text)).layup
+  for pair in all_pairs(before) {
+    if plain_join(before, pair) is some(plies) {
+      expect make(before, pair) == Plan { plies }
+    } else {
+      expect make(before, pair) fails _
+    }
+  }
 }

@@ -1,8 +1,8 @@
 // Edits generated schedules, and compares each result with a count of every millimetre.
 import random
 import ./generated {
-  count_along, directions, grams_over, is_sound, length, plies_at, possible_offcuts, random_request,
-  random_schedule, with_skins,
+  all_pairs, count_along, directions, grams_over, is_sound, length, plies_at, possible_offcuts,
+  random_request, random_schedule, with_skins,
 }
 import ./layup { Direction, Ply, Position, Span }
 import ./plan { Refusal }
@@ -215,6 +215,15 @@ test "a run of edits keeps every rule" (
   if has_skins { text = with_skins(edit rng, text) }
   for _ in 0..4 {
     if checked_edit(text, random_request(edit rng)) is some(edited) { text = edited }
+  }
+}
+
+test "the notes are right after a join" (seed: u64) {
+  var rng = random.new(seed)
+  before = schedule.parse(random_schedule(edit rng, true))
+  for pair in all_pairs(before.layup) {
+    proposal = propose_join(before, pair) catch _ { continue }
+    expect_notes_right(before, schedule.parse(proposal.text))
   }
 }
 

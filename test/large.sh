@@ -1,5 +1,6 @@
 #!/bin/sh
-# Edits a schedule that's larger than any real blade's, and then asks for the largest count.
+# Edits a schedule that's larger than any real blade's, joins two of its plies, and asks for the
+# largest count.
 set -eu
 
 # A blade of 200 m with this many plies, tapering toward the tip, and a note every 500 mm.
@@ -31,6 +32,17 @@ set_count() {
 write_blade 1000
 set_count 40000 90000 900
 set_count 20000 150000 300
+
+# The first and last of 5,000 plies are joined, across all the others.
+write_blade 4998
+{
+  echo "ply root UD/0 0..100"
+  cat blade.plies
+  echo "ply tip UD/0 199500..200000"
+} > pieces.plies
+timeout 60 "$PROGRAM" join pieces.plies tip root --yes > changes
+grep -qx "ply root UD/0 0..200000" pieces.plies
+"$PROGRAM" check pieces.plies
 
 # Skins of the pattern's fabric stay outermost, even at the largest count.
 write_blade 100
