@@ -1,7 +1,8 @@
 // Works out the plies after two are joined into one, or why they can't be.
 import ./faults { Bunch, ShortPly, Shortfall }
-import ./layup { Layup, Ply }
+import ./layup { Layup, Ply, Span }
 import ./plan { Plan }
+import ./rules { covers, lengths_hold, locks_hold, requirements_hold, spacing_holds }
 import ./skins { inner_skin }
 
 // Two plies, by their indexes in the ply list.
@@ -48,14 +49,62 @@ fn index_of(plies: [Ply], id: Str) -> Size {
 }
 
 // The identifiers may come in either order.
+pub spec fn is_named(pair: Pair, plies: [Ply], first_id: Str, second_id: Str) -> Bool {
+  pair.later < plies.size
+    and ((plies[pair.earlier].id == first_id and plies[pair.later].id == second_id)
+      or (plies[pair.earlier].id == second_id and plies[pair.later].id == first_id))
+}
+
 pub fn find_pair(plies: [Ply], first_id: Str, second_id: Str) -> Pair {
+  claim succeeds
+    == (first_id != second_id
+      and plies.any(ply => ply.id == first_id)
+      and plies.any(ply => ply.id == second_id))
+  claim if succeeds { is_named(result, plies, first_id, second_id) }
+
   (first, second) = (index_of(plies, first_id), index_of(plies, second_id))
   if first == second { fail BadIdentifier.repeated(first_id) }
   Pair { earlier: min(first, second), later: max(first, second) }
 }
 
+// The earlier ply runs from the smaller start to the larger end, and the later one has gone.
+pub spec fn is_join(old_plies: [Ply], pair: Pair, plies: [Ply]) -> Bool {
+  if pair.later >= old_plies.size { return false }
+  (earlier, later) = (old_plies[pair.earlier], old_plies[pair.later])
+  span = Span {
+    start: min(earlier.span.start, later.span.start),
+    end: max(earlier.span.end, later.span.end),
+  }
+
+  plies.size == old_plies.size - 1
+    and plies[pair.earlier] == Ply { ..earlier, span }
+    and every i, ply in plies {
+      i == pair.earlier or ply == old_plies[if i < pair.later { i } else { i + 1 }]
+    }
+}
+
+// Wherever either ply lay, the joined one does, with the same fabric and direction. No ply that
+// was beneath the later one there is now above it, and the locked plies are as they were.
+pub spec fn loses_nothing(old_plies: [Ply], pair: Pair, plies: [Ply]) -> Bool {
+  if pair.later >= old_plies.size or pair.earlier >= plies.size { return false }
+  (earlier, later, joined) = (old_plies[pair.earlier], old_plies[pair.later], plies[pair.earlier])
+  (joined.kind == earlier.kind and joined.kind == later.kind)
+    and every position in earlier.span.start..earlier.span.end { covers(joined, position) }
+    and every position in later.span.start..later.span.end {
+      covers(joined, position)
+        and every i in pair.earlier + 1..pair.later { not covers(old_plies[i], position) }
+    }
+    and locks_hold(old_plies, plies)
+}
+
+pub spec fn can_be_laid(layup: Layup) -> Bool {
+  requirements_hold(layup) and spacing_holds(layup) and lengths_hold(layup)
+}
+
 // A schedule that breaks a rule is never saved, even if it broke that rule before the join.
 fn first_fault(after: Layup) -> Refusal? {
+  claim (result is none) == can_be_laid(after)
+
   if faults.shortfalls(after).first() is some(shortfall) { return :shortfall(shortfall) }
   if faults.bunches(after).first() is some(bunch) { return :bunch(bunch) }
   :short_ply(try faults.short_plies(after).first())
@@ -63,6 +112,9 @@ fn first_fault(after: Layup) -> Refusal? {
 
 pub fn make(before: Layup, pair: Pair) -> Plan {
   require pair.later < before.plies.size
+  claim if succeeds { is_join(before.plies, pair, result.plies) }
+  claim if succeeds { loses_nothing(before.plies, pair, result.plies) }
+  claim if succeeds { can_be_laid(Layup { ..before, plies: result.plies }) }
 
   (earlier, later) = (before.plies[pair.earlier], before.plies[pair.later])
   if earlier.kind != later.kind { fail Refusal.different_kinds(earlier, later) }

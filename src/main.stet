@@ -167,13 +167,15 @@ fn set(file: cli.File, options: SetOptions, approval: Approval) {
   }
 
   // Its list of changes, and nothing else, has been printed before it's approved or saved.
-  claim before is_approved(_) {
-    last propose(before, request) returned proposal
+  claim before is_approved(given) {
+    given == approval
+      and last propose(before, request) returned proposal
       and io.printed() == changes.list(before, proposal.plan, request.stretch).bytes
   }
 
-  claim before Snapshot.replace_if_unchanged(_, _, _) {
+  claim before Snapshot.replace_if_unchanged(_, _, bytes) {
     last propose(before, request) returned proposal
+      and bytes == proposal.text.bytes
       and io.printed() == changes.list(before, proposal.plan, request.stretch).bytes
   }
 
@@ -192,6 +194,29 @@ fn set(file: cli.File, options: SetOptions, approval: Approval) {
 }
 
 fn join_plies(file: cli.File, id: Str, other_id: Str, approval: Approval) {
+  claim if approval.dry_run { Snapshot.replace_if_unchanged never called }
+
+  // What's proposed is the join of the plies that were named, in the schedule that was read.
+  claim before propose_join(before, pair) {
+    last load returned loaded
+      and before == loaded.1
+      and join.is_named(pair, before.layup.plies, id, other_id)
+  }
+
+  claim before is_approved(given) {
+    given == approval
+      and last propose_join(before, _) returned proposal
+      and io.printed() == changes.list(before, proposal.plan, none).bytes
+  }
+
+  claim before Snapshot.replace_if_unchanged(seen, _, bytes) {
+    last load returned loaded
+      and identical(seen, loaded.0)
+      and last propose_join(before, _) returned proposal
+      and bytes == proposal.text.bytes
+      and io.printed() == changes.list(before, proposal.plan, none).bytes
+  }
+
   (snapshot, before) = load(file)
   pair = find_pair(before.layup.plies, id, other_id) catch e { fail bad_file(file, "{e}") }
   proposal = propose_join(before, pair) catch refusal {

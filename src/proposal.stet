@@ -51,5 +51,15 @@ pub fn propose(before: Schedule, request: Request) -> Proposal {
 }
 
 pub fn propose_join(before: Schedule, pair: Pair) -> Proposal {
+  claim if succeeds {
+    join.is_join(before.layup.plies, pair, result.plan.plies)
+      and join.loses_nothing(before.layup.plies, pair, result.plan.plies)
+      and join.can_be_laid(Layup { ..before.layup, plies: result.plan.plies })
+  }
+
+  claim if succeeds {
+    carries_out(before, result.plan, schedule.parse(result.text))
+  }
+
   write_out(before, join.make(before.layup, pair))
 }
