@@ -3,7 +3,7 @@
 Changes the number of fabric layers (plies) over one stretch of a turbine blade, by editing its
 layup schedule in place. It inserts or cuts plies by your stacking pattern, extends nearby ends so
 that they don't bunch, and refreshes your thickness and weight notes. It lists each change, and
-saves only if you approve.
+saves only if you approve. It can also join two pieces back into one ply.
 
 Build it with `stet release -o out/plies`, and try it on a copy of the example:
 
@@ -25,6 +25,7 @@ Build it with `stet release -o out/plies`, and try it on a copy of the example:
 | Command | What it does |
 |-|-|
 | `plies set FILE --from MM --to MM --count N` | Gives the stretch N plies in all, from 0 to 5,000. `--yes` saves without asking, and `--dry-run` only lists the changes. |
+| `plies join FILE ID ID` | Joins two plies into one, with the same `--yes` and `--dry-run`. |
 | `plies show FILE` | Prints the counts and the thickness along the blade, and its weight. |
 | `plies check FILE` | Lists missing plies, bunched ends, short plies and notes that are out of date. |
 
@@ -54,11 +55,26 @@ after `#` is a comment. Positions are whole millimetres from the root, and a spa
 but not its end. Sizes, fabric weights and counts go up to 1,000,000. NOTES.md says how plies are
 chosen and ends are moved.
 
+## Joining two plies
+
+Lowering a count and putting it back leaves the cut plies spliced. `plies join` mends one splice,
+and takes the two identifiers in either order. The ply that's listed earlier keeps its identifier,
+line and place, and runs from the smaller start to the larger end, across any gap. The later one's
+line stays as a `# removed:` comment. Nothing is staggered, and the notes are refreshed.
+
+It exits with 2 if an identifier isn't a ply's, or both are the same. The join is refused if:
+
+- the two differ in fabric or direction, or the earlier one is a skin
+- a ply that's listed between them overlaps the later one
+- a locked ply would grow or be removed
+- the schedule would then miss a requirement, or have bunched ends or a short ply, even if it
+  already did
+
 ## Short plies
 
 A ply is *short* if it's unlocked and shorter than the `shortest` line, which can be from 0 to the
 blade's length. Without that line, nothing is short. `check` fails on short plies, and no edit leaves
-one:
+one. For `set`:
 
 - A short ply with no length in the stretch refuses the edit.
 - An *offcut* is a short piece of an old ply that a cut leaves wholly outside the stretch. It's
@@ -89,8 +105,8 @@ cover. Skins still count toward the count, the requirements, the thickness and t
 
 ## What's proved, and what's tested
 
-**Checked on every edit.** The planner itself isn't proved. Its new text is read back and checked,
-and the program stops without saving if the check fails. It's proved that no edit is saved
+**Checked on every `set`.** The planner itself isn't proved. Its new text is read back and checked,
+and the program stops without saving if the check fails. It's proved that no `set` is saved
 without passing that check, and that passing it means that:
 
 - every position has its required count in each direction
@@ -118,6 +134,18 @@ without passing that check, and that passing it means that:
 NOTES.md says what counts as a taper, and as near. Both are upper limits, so a taper can pass that's
 longer than it needs to be. A planner that refused every edit would pass too, and so would one that
 took the pattern's kinds in the wrong order, kept a needless offcut or lengthened a ply unevenly.
+
+**Proved about `join`.** If a join is made:
+
+- the earlier ply runs from the smaller start to the larger end, the later one has gone, and every
+  other ply is unchanged and in the same order
+- the joined ply lies everywhere that either did, with the fabric and direction of both
+- no ply that was listed between them overlapped the later one, and locked plies are unchanged
+- every requirement is met, no two ends are closer than the spacing, and no ply is short
+
+Writing the new text isn't proved. It's read back on every join, and the program stops without
+saving unless it has just those plies, and the same notes with the right values. That a join is
+refused only for the reasons above, and that the skins refuse one, is only tested.
 
 **Proved about thickness and weight.** Thickness is the sum of the plies at a position. Weight is
 the sum over every millimetre of every ply, to the nearest gram.
@@ -152,6 +180,7 @@ These are tested on generated schedules:
   compared with a plain model. A limit that no ply or piece falls short of has to change nothing.
 - **Short tapers.** An end outside the stretch goes no farther than its first clear place, or with
   a limit, the first that's at least that far from the stretch.
-- **Repeating.** Repeating a request changes nothing, even if the edit changed which plies are skins.
+- **Repeating.** Repeating a `set` changes nothing, even if the edit changed which plies are skins.
+- **Joining.** Every pair of plies has to be joined or refused as in a plain model.
 
 Simulations try two edits at once, and crashes and power cuts during a save.
