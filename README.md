@@ -119,10 +119,10 @@ without passing that check, and that passing it means that:
   in tapers
 - outside the stretch, each ply or a piece split from it still lies wherever it did, apart from the
   edit's dropped offcuts
-- each of those is shorter than the limit, and is all that lay on one side of the stretch, of an
-  unlocked ply that reached into it
-- if the stretch nowhere had more than the count, and the requirements were met, no ply that ran
-  right through it is cut
+- a dropped offcut is shorter than the `shortest` line, and runs from an edge of the stretch to the
+  end of an unlocked ply that crossed that edge
+- if you only ask for more plies, and the requirements were already met, a ply that ran right
+  through the stretch still does
 - no ply gains any length except in the stretch or near it
 - an inserted ply is unlocked, is of a kind that the pattern names, and reaches into the stretch
 - the skins that the rule above finds are still the bottom and the top of the stack, with no new
@@ -143,33 +143,41 @@ took the pattern's kinds in the wrong order, kept a needless offcut or lengthene
 - no ply that was listed between them overlapped the later one, and locked plies are unchanged
 - every requirement is met, no two ends are closer than the spacing, and no ply is short
 
-Writing the new text isn't proved. It's read back on every join, and the program stops without
-saving unless it has just those plies, and the same notes with the right values. That a join is
-refused only for the reasons above, and that the skins refuse one, is only tested.
+The new text is checked on every join. It's read back, and the program stops without saving unless
+it has just those plies, and the same notes with the right values. It's only tested that a ply can't
+be joined into a skin, and that a join is refused only for the reasons under "Joining two plies".
 
-**Proved about thickness and weight.** Thickness is the sum of the plies at a position. Weight is
-the sum over every millimetre of every ply, to the nearest gram.
+**Proved about thickness and weight.** A note's thickness is the sum of the plies at its position.
+Its weight is the sum over every millimetre of every ply in its span, to the nearest gram.
 
 **Proved about `check`.** If it can read the schedule and print, it fails exactly when a required
-count isn't met, two ends are closer than the spacing, a ply is short, or a note is wrong.
+count isn't met, two ends are closer than the spacing, a ply is short, or a note is wrong. Which
+faults it lists is only tested. For each `needs` line, it names just the first place that falls short.
 
-**Proved about saving.** The edit is the one that the command line asks for, of the schedule that
-was read from the file. Only its checked text is ever written, and only after `--yes` or an answer
-that's taken as yes. A dry run never writes it. That edit's list of changes has been printed in full
-before you're asked, and before it's saved. Each ply that's new, moved or removed gets a row in the
-list's table, with its identifier and span, and so does each dropped offcut in a table of its own.
-Laying those tables out is only tested.
+**Proved about saving.** For both `set` and `join`:
+
+- the edit is the one that you asked for, of the schedule that was read
+- the list of changes is printed before you're asked, and before anything is saved
+- only the edit's checked text is ever written, and only after `--yes` or an answer of yes
+- a dry run writes nothing
+
+That the printed list names every change is only tested. It's proved that a row is made for each
+dropped offcut, and each ply that's new, moved or removed, but not that those rows reach the list.
+It's also only tested that a save is all or nothing, even in a crash or a power cut, and that it's
+refused if the file has changed since it was read.
 
 **Only tested.** The proofs start from the parsed schedule and options, so reading those is only
 tested, and so are the wording of messages, the table that `show` prints and which answers mean yes.
 These are tested on generated schedules:
 
-- **The rest of the list.** Making just the changes that it names has to give the new file, with
+- **The list of changes.** Making just the changes that it names has to give the new file, with
   every other line untouched. Its counts and weights are compared with a count of every millimetre.
 - **Following the pattern.** The plies that are inserted and cut are compared with a plain model's,
   for plies that run right through the stretch. A layer in several pieces has to give the same stack
-  as a whole one, a blade that's only built up has to keep to the pattern everywhere, and adding
-  plies to a tapering blade mustn't splice any. These tests have no requirements.
+  as a whole one. With a spacing of 0, a blade that's only built up has to keep to the pattern
+  everywhere, and adding plies to a tapering blade mustn't splice any. These tests have no
+  requirements. With a real spacing, building up can skip a ply of the pattern, because an earlier
+  edit's taper that reaches into the stretch is extended first.
 - **Ignoring the skins.** An edit has to be the same as if they had fabric names of their own, and
   the pattern's plies between them the same as with no skins. A schedule's first ply of the pattern
   has to lie directly beneath the cover.
