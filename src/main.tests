@@ -687,3 +687,125 @@ test "a join and another edit at once act as if one ran after the other" with sc
 test "whatever fails, a join is saved completely or not at all" with scenarios {
   with_blade(spliced_ply, () => check_all_or_nothing(join_splice))
 }
+
+// A blade of 30 m with one long ply, and then these statements.
+fn long_blade(statements: Str, pattern: Str = "UD/0") -> Text {
+  header = """
+    length 30000 mm
+    width 500 mm
+    spacing 100 mm
+    fabric UD 1 mm 1000 g/m2
+    pattern {pattern}
+    ply P1 UD/0 1000..29000
+
+    """
+  header + statements.replace("; ", "\n") + "\n"
+}
+
+test "a raise past two locked starts neither removes a ply nor cuts it" with scenarios {
+  blade = long_blade(
+    "ply P2 UD/0 2000..27000 locked; ply P3 UD/0 4000..26000 locked; ply P4 UD/0 5000..20000"
+  )
+  to = each(20000, 13000)
+  expect set_twice(blade, 1000, to, 4).0 == """
+    Plies
+      extend  P4  UD/0  700..20000  was 5000..20000
+      insert  P5  UD/0  800..4100   above P4
+      insert  P6  UD/0  900..2100   above P5
+    Ply count
+      700..800     0 -> 1
+      800..900     0 -> 2
+      900..1000    0 -> 3
+      1000..2000   1 -> 4
+      2000..2100   2 -> 5
+      2100..4000   2 -> 4
+      4000..4100   3 -> 5
+      4100..5000   3 -> 4
+      5000..{to}  4 -> 4
+    Weight: 45.000 -> 49.400 kg
+
+    """
+}
+
+const one_locked = "ply P2 UD/0 4000..26000 locked; ply P3 UD/0 5000..25000"
+
+test "a raise past a locked start extends a ply, and doesn't splice it" with scenarios {
+  expect set_twice(long_blade(one_locked), 1000, 15000, 3).0 == """
+    Plies
+      extend  P3  UD/0  800..25000  was 5000..25000
+      insert  P4  UD/0  900..4100   above P3
+    Ply count
+      800..900     0 -> 1
+      900..1000    0 -> 2
+      1000..4000   1 -> 3
+      4000..4100   2 -> 4
+      4100..5000   2 -> 3
+      5000..15000  3 -> 3
+    Weight: 35.000 -> 38.700 kg
+
+    """
+}
+
+test "so does its mirror image, past a locked end" with scenarios {
+  expect set_twice(long_blade(one_locked), 15000, 29000, 3).0 == """
+    Plies
+      extend  P3  UD/0  5000..29200   was 5000..25000
+      insert  P4  UD/0  25900..29100  above P3
+    Ply count
+      15000..25000  3 -> 3
+      25000..25900  2 -> 3
+      25900..26000  2 -> 4
+      26000..29000  1 -> 3
+      29000..29100  0 -> 2
+      29100..29200  0 -> 1
+    Weight: 35.000 -> 38.700 kg
+
+    """
+}
+
+test "a new ply fills the slot beneath one that's extended past a locked start" with scenarios {
+  plies = "fabric BX 0.5 mm 500 g/m2; ply P2 BX/45 4000..26000 locked; ply P3 UD/0 5000..25000"
+  expect set_twice(long_blade(plies, "UD/0 BX/45"), 1000, 15000, 3).0 == """
+    Plies
+      insert  P4  BX/45  800..4100   above P1
+      extend  P3  UD/0   900..25000  was 5000..25000
+    Ply count
+      800..900     0 -> 1
+      900..1000    0 -> 2
+      1000..4000   1 -> 3
+      4000..4100   2 -> 4
+      4100..5000   2 -> 3
+      5000..15000  3 -> 3
+    Weight: 29.500 -> 32.375 kg
+
+    """
+}
+
+test "plies are extended from beneath a locked patch" with scenarios {
+  plies = "ply P2 UD/0 7000..27000; ply P3 UD/0 15000..26000; ply P4 UD/0 16000..19000; "
+    + "fabric Patch 1 mm 1000 g/m2; ply P5 Patch/0 6500..22000 locked"
+  blade = long_blade(plies).replace("1000..29000", "3000..29000")
+  expect set_twice(blade, 500, 20500, 5).0 == """
+    Plies
+      extend  P1  UD/0  100..29000  was 3000..29000
+      extend  P2  UD/0  200..27000  was 7000..27000
+      extend  P3  UD/0  300..26000  was 15000..26000
+      extend  P4  UD/0  400..20500  was 16000..19000
+      insert  P6  UD/0  500..6600   above P4
+    Ply count
+      100..200      0 -> 1
+      200..300      0 -> 2
+      300..400      0 -> 3
+      400..500      0 -> 4
+      500..3000     0 -> 5
+      3000..6500    1 -> 5
+      6500..6600    2 -> 6
+      6600..7000    2 -> 5
+      7000..15000   3 -> 5
+      15000..16000  4 -> 5
+      16000..19000  5 -> 5
+      19000..20500  4 -> 5
+    Weight: 37.750 -> 61.550 kg
+
+    """
+}
