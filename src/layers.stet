@@ -1,6 +1,7 @@
 // Finds the layers in a section. Plies of one kind that lie end to end are one layer, such as the
 // halves of a splice, or what's left of a ply that was cut.
 import ./draft { Piece }
+import ./faults { is_only_thin }
 import ./layup { Kind, Layup, Pattern, Span }
 import ./pattern { gaps_in }
 import ./sections { Section }
@@ -49,6 +50,33 @@ fn is_end_to_end(a: Span, b: Span, flat: [Span]) -> Bool {
   shorter = min(a.size(), b.size())
   10 * overlap.size() < shorter
     or (2 * overlap.size() < shorter and not flat.any(plateau => overlap.holds(plateau)))
+}
+
+// Whether the requirements are met, the unlocked plies in the stretch are separate layers that all
+// share a position, and extending them all across it would pass the count nowhere.
+pub fn all_fit_across(layup: Layup, stretch: Span, count: Int) -> Bool {
+  plies = layup.plies
+  unlocked = List.filled_by(plies.size, i => i).filter(i => plies[i].is_unlocked_in(stretch))
+  var common = stretch, extended = copy layup
+  for i in unlocked {
+    common = common.shared(plies[i].span) else return false
+    extended.plies[i].span = plies[i].span.hull(stretch)
+  }
+
+  // They all overlap, so only neighbors among them can be one layer.
+  flat = plateaus(plies.map(Piece.of), layup)
+  for i in 1..unlocked.size {
+    (lower, upper) = (plies[unlocked[i - 1]], plies[unlocked[i]])
+    is_parted = plies[unlocked[i - 1] + 1..unlocked[i]].any(ply => {
+      ply.span.overlap(lower.span) > 0 and ply.span.overlap(upper.span) > 0
+    })
+
+    if lower.kind == upper.kind and not is_parted and is_end_to_end(lower.span, upper.span, flat) {
+      return false
+    }
+  }
+
+  is_only_thin(extended, stretch, count) and faults.shortfalls(layup).is_empty()
 }
 
 // The lowest layer of the piece's kind that's above everything that the piece lies on.

@@ -91,6 +91,8 @@ pub Kind is Shown {
 
 pub data Ply { id: Text, kind: Kind, span: Span, is_locked: Bool = false }
 
+pub fn Ply.is_unlocked_in(self, span: Span) -> Bool { not @is_locked and @span.overlap(span) > 0 }
+
 pub data Requirement { count: Amount, direction: Direction, span: Span }
 
 // The order in which plies are laid, which repeats.

@@ -327,6 +327,28 @@ test "as plies are added to a tapering blade, none but a locked one ends in the 
   }
 }
 
+test "as many plies as there's room for are extended, by the root as by the tip" (seed: u64) {
+  var rng = random.new(seed)
+  var blade = random_stack(edit rng)
+  blade.layup.spacing = 0
+  for edit ply in blade.layup.plies {
+    start = 500 + rng.below(2500)
+    ply.span = Span { start, end: 10000 - start }
+  }
+
+  plies = blade.layup.plies
+  (root, tip) = (Span { start: 1000, end: 3000 }, Span { start: 7000, end: 9000 })
+  locked = plies.filter(ply => ply.is_locked)
+  count = locked.size + rng.below(plies.size + 2)
+  room = min(count, plies.size) - locked.count(ply => not ply.span.holds(root))
+  for stretch in [root, tip] {
+    plan = make(blade, Request { stretch, count })
+    kept = plan.plies.filter(ply => plies.any(other => other.id == ply.id))
+    has_inserted = plan.plies.size > kept.size + plan.split_from.size
+    expect not has_inserted or kept.count(ply => ply.span.holds(stretch)) == room
+  }
+}
+
 test "filling a thin place doesn't cut a ply that runs right through" {
   needs = "needs 1 at 45 deg over 0..4500; needs 1 at -45 deg over 5500..10000"
   plies = "ply A UD/0 0..10000; ply B BX/45 0..4500; ply C BX/-45 5500..10000"

@@ -2,7 +2,7 @@
 import random
 import ./generated {
   all_pairs, count_along, directions, grams_over, is_sound, length, plies_at, possible_offcuts,
-  random_request, random_schedule, with_skins,
+  random_request, random_schedule, random_span, with_skins,
 }
 import ./layup { Direction, Ply, Position, Span }
 import ./plan { Refusal }
@@ -79,6 +79,49 @@ fn expect_no_needless_length(before: Layup, plan: Plan, stretch: Span) {
     for place in start + 1..=min(was.start, stretch.start - before.shortest) {
       expect ends.any(other => other != start and (other - place).abs() < before.spacing)
     }
+  }
+}
+
+// Whether the plies at these two levels are one layer, in the words of NOTES.md.
+fn is_one_layer(layup: Layup, lower: Size, upper: Size) -> Bool {
+  (a, b) = (layup.plies[lower], layup.plies[upper])
+  between = layup.plies[lower + 1..upper]
+  if a.kind != b.kind { return false }
+  if between.any(ply => ply.span.overlap(a.span) > 0 and ply.span.overlap(b.span) > 0) {
+    return false
+  }
+
+  overlap = a.span.shared(b.span) else return true
+  steps = overlap.split_at(layup.plies.flat_map(ply => [ply.span.start, ply.span.end]))
+  is_stagger = steps.all(step => step.size() < 3 * layup.spacing)
+  overlap.size() * (if is_stagger { 2 } else { 10 }) < min(a.span.size(), b.span.size())
+}
+
+// The count that it takes to run all the unlocked plies in the stretch right across it.
+fn count_to_extend_all(layup: Layup, stretch: Span) -> Int {
+  var most_locked = 0
+  for position in stretch.start..stretch.end {
+    most_locked = max(most_locked, plies_at(layup, position).count(ply => ply.is_locked))
+  }
+
+  most_locked + layup.plies.count(ply => not ply.is_locked and ply.span.overlap(stretch) > 0)
+}
+
+fn expect_extended_if_all_fit(before: Layup, after: Layup, request: Request) {
+  Request { stretch, count } = request
+  plies = before.plies
+  levels = List
+    .filled_by(plies.size, i => i)
+    .filter(i => not plies[i].is_locked and plies[i].span.overlap(stretch) > 0)
+  all_fit = is_sound(Layup { ..before, spacing: 0 })
+    and count_to_extend_all(before, stretch) <= count
+    and levels.all(i => levels.all(j => j <= i or not is_one_layer(before, i, j)))
+    and any position in 0..length { levels.all(i => plies[i].span.has(position)) }
+  if not all_fit { return }
+
+  for i in levels {
+    extended = plies[i].span.hull(stretch)
+    expect after.plies.any(ply => ply.id == plies[i].id and ply.span.holds(extended))
   }
 }
 
@@ -196,6 +239,7 @@ fn checked_edit(text: Str, request: Request) -> Text? {
   expect_rules_kept(before.layup, after.layup, proposal.plan.dropped, request)
   expect_only_tapers(after.layup, request)
   expect_no_needless_length(before.layup, proposal.plan, request.stretch)
+  expect_extended_if_all_fit(before.layup, after.layup, request)
   expect_notes_right(before, after)
   for line in text.lines() {
     if line.cut('#').1 is some(comment) { expect proposal.text.contains("#{comment}\n") }
@@ -316,6 +360,28 @@ test "filling a stretch up cuts no ply that runs right through, whatever is requ
   after = schedule.parse(edited).layup
   for ply in layup.plies.filter(ply => ply.span.holds(stretch)) {
     expect after.plies.any(other => other.id == ply.id and other.span.holds(stretch))
+  }
+}
+
+test "plies that all fit across the stretch are extended across it, whatever is locked" (
+  seed: u64,
+  has_limit: Bool,
+) {
+  var rng = random.new(seed)
+  text = with_skins(edit rng, random_schedule(edit rng, true, has_limit))
+  position = rng.below(length)
+
+  // Locking the plies that miss a position leaves those that share it.
+  var locked = copy text
+  for ply in schedule.parse(text).layup.plies.filter(ply => not ply.span.has(position)) {
+    locked = locked.replace("  # about {ply.id}.", " locked # about {ply.id}.")
+  }
+
+  stretch = random_span(edit rng)
+  count = count_to_extend_all(schedule.parse(locked).layup, stretch) + rng.below(3)
+  request = Request { stretch, count }
+  if checked_edit(locked, request) is some(edited) {
+    expect checked_edit(edited, request) == edited
   }
 }
 

@@ -2,6 +2,7 @@
 // planner isn't proved, so nothing that it proposes is shown or saved until it has passed this
 // check.
 import ./faults { first_thin_position }
+import ./layers { all_fit_across }
 import ./layup { Layup, Ply, Span }
 import ./plan { Plan, Request }
 import ./skins { cover, inner_skin }
@@ -161,6 +162,16 @@ pub fn locks_hold(old_plies: [Ply], plies: [Ply]) -> Bool {
   old_plies.all(ply => not ply.is_locked or plies.has(ply))
 }
 
+// If all the unlocked plies in the stretch fit across it, each runs right across it, uncut.
+pub fn extensions_hold(before: Layup, plies: [Ply], request: Request) -> Bool {
+  Request { stretch, count } = request
+  not all_fit_across(before, stretch, count) or before.plies.all(old_ply => {
+    not old_ply.is_unlocked_in(stretch) or plies.any(ply => {
+      ply.id == old_ply.id and ply.span.holds(stretch) and ply.span.holds(old_ply.span)
+    })
+  })
+}
+
 fn has_id(plies: [Ply], id: Str) -> Bool { plies.any(ply => ply.id == id) }
 
 // An identifier is used once, and only disappears with a ply that lay wholly inside the stretch,
@@ -238,6 +249,7 @@ pub spec fn all_hold(before: Layup, plan: Plan, request: Request) -> Bool {
     and offcuts_hold(before, plan, request.stretch)
     and distance_holds(before, plan, request.stretch)
     and continuity_holds(before, plan.plies, request)
+    and extensions_hold(before, plan.plies, request)
     and locks_hold(before.plies, plan.plies)
     and identities_hold(before.plies, plan, request.stretch)
     and insertions_hold(before, plan, request.stretch)
@@ -261,6 +273,7 @@ pub type Rule =
   | tapers
   | continuity
   | skins
+  | extensions
 
 pub fn broken_rule(before: Layup, plan: Plan, request: Request) -> Rule? {
   claim if result is none { all_hold(before, plan, request) }
@@ -280,5 +293,6 @@ pub fn broken_rule(before: Layup, plan: Plan, request: Request) -> Rule? {
   if not tapers.is_exact(after, request) { return :tapers }
   if not keeps_continuity(before, plan.plies, request) { return :continuity }
   if not skins_hold(before, plan.plies) { return :skins }
+  if not extensions_hold(before, plan.plies, request) { return :extensions }
   none
 }

@@ -191,3 +191,12 @@ test "only a listed offcut may be lost, and its identifier only if nothing else 
     expect verdict_on_dropping(plies[0], plies[1], plies[2]) == rule
   }
 }
+
+test "a ply that fits across the stretch may not be spliced, cut or replaced" {
+  old_plies = "ply B UD/0 5000..5500"
+  expect verdict_on_growth(old_plies, "ply B UD/0 4000..6000") is none
+  expect verdict_on_growth(
+    old_plies,
+    each("ply N UD/0 4000..6000", "ply B UD/0 5900..6100; ply N UD/0 4000..6000"),
+  ) == :extensions
+}
