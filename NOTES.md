@@ -22,6 +22,7 @@ An edit is a `set` or a `join`. Only `set` has a stretch.
 13. Repeating a request changes nothing more, even if the edit changed the skins.
 14. A joined ply lies everywhere that either of the two did, and no other ply changes.
 15. A join never changes which of two plies lies on top.
+16. If my requirements are met, the unlocked plies in the stretch are separate layers that all share a position, and extending them all would pass the count nowhere, then a saved edit runs each of them right across the stretch, uncut, whatever is locked.
 
 ## Other rules that a user would notice
 - Ends are only ever extended, which puts the taper on the thinner side: outside a stretch that gains plies, and inside one that loses them. So cutting 10 plies over 2,850 mm, with a spacing of 150, leaves only 150 mm at the count.
@@ -29,13 +30,15 @@ An edit is a `set` or a `join`. Only `set` has a stretch.
 - A position is near the stretch if every millimetre on the way there is within the spacing of a ply end, from before the edit or after it. For this, the stretch counts as longer by the `shortest` limit at each edge. So a close run of ends carries the edit as far as it goes. With ends 200 mm apart and a spacing of 150, one more ply over 500 mm extends 13 others, up to 2 m away.
 - A ply is cut out of the stretch only. One that runs on past both edges becomes two: of the pieces that remain, the one nearest the root keeps the identifier and the line, and any other gets a new one.
 - The plies that are there come before the pattern. One that ends inside the stretch is extended, or cut back first, even if that skips slots of the pattern.
-- Two plies are one layer when they're of one kind, lie end to end, and have no ply between them in the stack that overlaps both. They may overlap by under a tenth of the shorter one, or by under half if the overlap has a ply end every three spacings, as a stagger does. A longer splice is taken for two layers.
+- Two plies are one layer when they're of one kind, lie end to end, and have no ply between them in the stack that overlaps both. They may overlap by under a tenth of the shorter one, or by under half if the overlap has a ply end every three spacings, as a stagger does. A longer splice is taken for two layers. Except under rule 16, a ply between them parts them just if it overlaps the later one by more than a splice may.
 - The spacing covers any two ends, whichever way they face and wherever they are in the stack, even the two ends of one ply. Ends on the root or the tip itself are exempt.
 - If the schedule already breaks a rule far from the stretch, the edit is refused, and names the fault. Only nearby ends may be moved, and a schedule that breaks a rule is never saved.
 - A ply has one fiber direction. A stitched biaxial fabric counts toward the one that its line gives.
 - The count includes every ply: all directions, locked ones and skins.
 - Overlapping `needs` lines don't add up. The largest applies. -90 and 90 degrees are one direction.
 - A ply that ends inside the stretch is extended across it before any ply is inserted, and is cut back before any ply that runs right through.
+- Wherever locked plies start or end in the stretch, a ply that the count and the requirements have room for all along it is extended right across before any is inserted. For this, layers, the thickest place and a ply at the edge are judged over the whole stretch. An edit that adds no ply to the stretch is just laid part by part.
+- If there's room for only some of those plies, they're chosen as for the part with the most locked plies. If no position has too many plies, none is run across at the cost of another layer's place in some part.
 - Plies that make up one layer count once, and a spliced layer counts as running right through. The lowest is extended, and the others are cut back unless the pattern or a requirement calls for them. So putting cut plies back leaves a splice at an edge of the stretch.
 - The stack at the stretch's thickest place is the starting point if no other place has more of any kind, and extending every ply would skip more slots, or as many and pass the count. The other plies are then cut back, unless the pattern calls for them.
 - A new ply fills the lowest slot of the pattern that the stack skips, or else carries the pattern on above its top ply. The stack may begin at any slot.
@@ -44,7 +47,7 @@ An edit is a `set` or a `join`. Only `set` has a stretch.
 - If the pattern's next ply already stops right at the edge of the stretch, it's extended in place of a new one.
 - Otherwise the ply to cut is one that the pattern names, if possible, and whose loss leaves the fewest skipped slots. A tie goes to the one with the least length in the stretch, and then the highest.
 - A direction that's short inside the stretch is made up from the pattern, even if another ply has to go. If the pattern lacks that direction, the edit is refused.
-- Where a locked ply ends inside the stretch, or the count can't meet two requirements at once, other plies take over with an overlap. The parts between are laid from the root outward, and each carries on the plies of the one before as far as the count allows.
+- Where a locked ply ends inside the stretch, or the count can't meet two requirements at once, other plies take over with an overlap. Apart from the plies that run right across, the parts between are laid from the root outward, and each carries on the plies of the one before as far as the count allows.
 - A moved end may push the next one along, and one that finds no room runs out to the root or the tip. Of several new or cut ends at one position, the lowest ply's goes farthest.
 - Ends that already bunch are spread if one of them is in the stretch or within the spacing of it. Two locked ends that bunch refuse every edit.
 - Three ways of staggering are tried, and the one that adds the least fabric wins, with fabric inside the stretch counting ten times. If all three leave no part of the stretch at its count, the edit is refused, though some other stagger might exist.

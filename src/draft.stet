@@ -1,9 +1,20 @@
 // The plies while an edit is being worked out, before new ones have identifiers.
 import ./layup { Kind, Layup, Ply, Span }
 
+// What was settled for a piece over the whole stretch, before its sections were laid.
+pub type Role =
+  | across       // It runs right across, and no section may cut it.
+  | passed_over  // It's cut back, unless the pattern or a requirement calls for it.
+
 // `original` is the ply that it's all or part of, and is none if it was inserted.
 // `least_span` is one that tidying has to leave it, such as the one that it was lengthened to.
-pub data Piece { original: Ply?, kind: Kind, span: Span, least_span: Span? = none }
+pub data Piece {
+  original: Ply?,
+  kind: Kind,
+  span: Span,
+  least_span: Span? = none,
+  role: Role? = none,
+}
 
 pub fn Piece.of(ply: Ply) -> Piece { Piece { original: ply, kind: ply.kind, span: ply.span } }
 
@@ -16,6 +27,11 @@ pub fn Piece.is_short(self, layup: Layup) -> Bool {
 // A ply that lay short outside the stretch refuses the edit, so only a cut leaves such a piece.
 pub fn Piece.is_offcut(self, layup: Layup, stretch: Span) -> Bool {
   @is_short(layup) and @span.overlap(stretch) == 0
+}
+
+// Whether it's in the stretch, and is new or was extended from outside.
+pub fn Piece.is_added_to(self, stretch: Span) -> Bool {
+  @span.overlap(stretch) > 0 and not (@original is some(ply) and ply.span.overlap(stretch) > 0)
 }
 
 // Whether both are pieces of one ply, with no gap between them.

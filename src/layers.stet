@@ -104,11 +104,12 @@ fn all_layers(pieces: [Piece], layup: Layup, section: Section) -> List<Layer> {
   for member in present {
     piece = pieces[member.index]
     is_needed = spare.get(piece.kind.direction) is some(extra) and extra <= 0
-    if not is_needed and layer_beside(layers, piece, section.span, flat) is some(level) {
-      layers[level].members.push(member)
-      if edit spare.get(piece.kind.direction) is some(extra) { extra -= 1 }
-    } else {
+    beside = layer_beside(layers, piece, section.span, flat)
+    if is_needed or (beside is none and piece.role != :passed_over) {
       layers.push(Layer { kind: piece.kind, members: [member] })
+    } else {
+      if beside is some(level) { layers[level].members.push(member) }
+      if edit spare.get(piece.kind.direction) is some(extra) { extra -= 1 }
     }
   }
 
@@ -137,10 +138,66 @@ fn thickest_stack(layers: [Layer], pattern: Pattern, span: Span) -> List<Layer>?
 
 // Layers from different places may skip slots of the pattern once they're brought together, or be
 // too many. Then it's better to start from a stack that the blade really has.
-pub fn starting_layers(pieces: [Piece], layup: Layup, section: Section, count: Int) -> List<Layer> {
-  layers = all_layers(pieces, layup, section)
-  stack = thickest_stack(layers, layup.pattern, section.span) else return layers
-  gaps = gaps_in(layup.pattern, layers.map(layer => copy layer.kind))
-  own_gaps = gaps_in(layup.pattern, stack.map(layer => copy layer.kind))
+fn best_start(layers: [Layer], pattern: Pattern, span: Span, count: Int) -> List<Layer> {
+  stack = thickest_stack(layers, pattern, span) else return layers
+  gaps = gaps_in(pattern, layers.map(layer => copy layer.kind))
+  own_gaps = gaps_in(pattern, stack.map(layer => copy layer.kind))
   if own_gaps < gaps or (own_gaps == gaps and layers.size > count) { stack } else { layers }
+}
+
+pub fn starting_layers(pieces: [Piece], layup: Layup, section: Section, count: Int) -> List<Layer> {
+  best_start(all_layers(pieces, layup, section), layup.pattern, section.span, count)
+}
+
+// The stretch's layers as if this section's locked plies ran right across it, and there were no
+// others. A piece that's spliced to one of those doesn't count again.
+fn with_locks_of(layers: [Layer], pieces: [Piece], section: Section) -> List<Layer> {
+  var parted = List<Layer>()
+  for layer in layers {
+    locked = layer.members.filter(member => {
+      pieces[member.index].is_locked() and member.span.holds(section.span)
+    })
+
+    for member in locked {
+      parted.push(Layer { kind: layer.kind, members: [Member { ..member, span: section.stretch }] })
+    }
+
+    members = layer.members.filter(member => {
+      is_spliced = locked.any(other => layer.covers(member.span.hull(other.span)))
+      not pieces[member.index].is_locked()
+        and (member.span.holds(section.stretch) or not is_spliced)
+    })
+
+    if not members.is_empty() { parted.push(Layer { kind: layer.kind, members }) }
+  }
+
+  parted.sorted_by(layer => layer.members[0].index)
+}
+
+// `passed_over` has the identifiers of the plies that are cut back unless they're called for.
+pub data Start { layers: List<Layer>, passed_over: Set<Text> }
+
+// The layers to start from over the whole stretch, beside this section's locked plies.
+pub fn start_across(layup: Layup, section: Section, count: Int) -> Start {
+  (pattern, stretch) = (layup.pattern, section.stretch)
+  pieces = layup.plies.map(Piece.of)
+  whole = Section { ..section, span: stretch }
+  found = if all_fit_across(layup, stretch, count) {
+    members_in(pieces, whole)
+      .map(member => Layer { kind: pieces[member.index].kind, members: [member] })
+  } else {
+    all_layers(pieces, layup, whole)
+  }
+
+  // A thickest place has to stand out with the locked plies where they really lie, too.
+  layers = with_locks_of(found, pieces, section)
+  has_thickest = thickest_stack(found, pattern, stretch) is not none
+  starting = if has_thickest { best_start(layers, pattern, stretch, count) } else { copy layers }
+
+  // A layer that this section has no room for may still be of use in another.
+  usable = if starting.size < count { starting[..] } else { layers[..] }
+  mains = Set.of(usable.map(layer => layer.main_piece(stretch)))
+  indexes = layers.flat_map(layer => layer.members.map(member => member.index))
+  ids = indexes.filter(index => not mains.has(index)).map(index => copy layup.plies[index].id)
+  Start { layers: starting, passed_over: Set.of(ids) }
 }

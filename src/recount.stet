@@ -1,9 +1,10 @@
 // Gives a stretch exactly the count that was asked for, with no thought for the spacing of ends.
+import ./across { extend_first }
 import ./draft { Piece }
 import ./layers { Layer, starting_layers }
-import ./layup { Direction, Kind, Layup, Pattern, Span }
+import ./layup { Direction, Kind, Layup, Pattern, Ply, Span }
 import ./pattern { Insertion, gaps_without_each, next_insertion }
-import ./sections { Section }
+import ./sections { Section, divide }
 
 // A requirement calls for more plies in a direction that the pattern doesn't have.
 pub data NotInPattern { direction: Direction }
@@ -106,7 +107,9 @@ fn choose_cut(pieces: [Piece], pattern: Pattern, stack: Stack, section: Section)
   candidates = List.filled_by(stack.kinds.size, level => level).filter(level => {
     piece = pieces[stack.indexes[level]]
     is_needed = spare.get(piece.kind.direction) is some(extra) and extra <= 0
-    not is_needed and not (piece.original is some(ply) and section.must_keep(ply))
+    not is_needed
+      and piece.role != :across
+      and not (piece.original is some(ply) and section.must_keep(ply))
   })
 
   chosen = candidates.min_by(level => {
@@ -126,7 +129,8 @@ fn lay(pieces: [Piece], stack: Stack, span: Span) -> List<Piece> {
   var laid = List<Piece>()
   for i, piece in pieces {
     if kept.has(i) {
-      laid.push(Piece { ..piece, span: piece.span.hull(span) })
+      role = if piece.role == :passed_over { none } else { piece.role }
+      laid.push(Piece { ..piece, span: piece.span.hull(span), role })
     } else {
       for left in piece.span.without(span) { laid.push(Piece { ..piece, span: left }) }
     }
@@ -144,11 +148,40 @@ fn level_section(edit pieces: List<Piece>, layup: Layup, section: Section, count
   pieces = lay(pieces, stack, section.span)
 }
 
-pub fn recount(layup: Layup, stretch: Span, count: Int) -> List<Piece> {
+fn level_sections(
+  take pieces: List<Piece>,
+  layup: Layup,
+  sections: [Section],
+  count: Int,
+) -> List<Piece> {
+  for section in sections { level_section(edit pieces, layup, section, count) }
+  pieces
+}
+
+// The old, unlocked plies that this section would use if all of the stretch's layers reached it.
+// Those that it would keep come first, and then the rest, ending with the first that it would cut.
+pub fn preferred_plies(layers: [Layer], layup: Layup, section: Section, count: Int) -> List<Ply> {
+  (pattern, stretch) = (layup.pattern, section.stretch)
   var pieces = layup.plies.map(Piece.of)
-  for section in sections.divide(layup, stretch, count) {
-    level_section(edit pieces, layup, section, count)
+  var stack = start_stack(edit pieces, layers, stretch)
+
+  // Each section makes up its own needs when it's laid.
+  fill(edit pieces, edit stack, pattern, Section { ..section, span: stretch, needs: Map() }, count)
+  var cut = List<Size>()
+  while stack.indexes.size > count {
+    level = choose_cut(pieces, pattern, stack, section)
+    cut.push(stack.indexes[level])
+    stack.remove(level)
   }
 
-  pieces
+  (stack.indexes + cut.reversed())
+    .filter_map(index => copy pieces[index].original)
+    .filter(ply => not ply.is_locked)
+}
+
+pub fn recount(layup: Layup, stretch: Span, count: Int) -> List<Piece> {
+  sections = divide(layup, stretch, count)
+  laid = level_sections(layup.plies.map(Piece.of), layup, sections, count)
+  extended = extend_first(laid, layup, sections, count) else return laid
+  level_sections(extended, layup, sections, count)
 }

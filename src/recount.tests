@@ -83,3 +83,42 @@ test "the second piece of a layer is kept if the pattern or a requirement calls 
   spliced = "ply A BX/90 0..5100; ply B BX/90 5000..10000"
   expect recounted("needs 2 at 90 deg over 5000..5100; {spliced}", 2) == "A 0..6000, B 4000..10000"
 }
+
+test "a ply at the far edge is extended past a locked start, in place of a new one" {
+  plies = "ply A UD/0 0..9000; ply L UD/0 5000..8000 locked; ply B UD/0 6000..7000"
+  expect recounted(plies, 3, pattern: "UD/0")
+    == "A 0..9000, L 5000..8000, B 4000..7000, UD/0 4000..5000"
+}
+
+const patch = "ply L BX/90 4600..4700 locked"
+
+test "past a locked patch, only the lowest piece of a layer is extended, unless more are called for" {
+  plies = "ply A UD/0 0..5100; ply B UD/0 5000..9000; {patch}"
+  expect recounted(plies, 2, pattern: "UD/0 BX/45").contains("B 6000..9000")
+  expect recounted(plies, 2, pattern: "UD/0 BX/45").starts_with("A 0..6000")
+  expect recounted(plies, 3).starts_with("A 0..6000, B 4000..9000")
+}
+
+test "past a locked patch, plies from different places still aren't brought together" {
+  plies = "ply A UD/0 0..10000; ply B UD/0 5000..10000; ply C BX/0 0..10000; ply D UD/0 0..4500"
+  expect recounted("{plies}; {patch}", 5)
+    .starts_with("A 0..10000, B 6000..10000, C 0..10000, D 0..6000, BX/45 4000..6000")
+}
+
+test "a ply isn't extended into a place that a requirement needs" {
+  plies = "needs 2 at 45 deg over 4000..4600; ply A UD/0 4600..9000; {patch}"
+  expect recounted(plies, 2).starts_with("A 4600..9000")
+}
+
+test "a raise doesn't cut one ply out of its part to run another right across" {
+  plies = "ply A BX/0 0..4500; ply B BX/45 0..4400; ply C UD/0 5500..9000; "
+    + "ply L BX/90 5000..5800 locked"
+  expect recounted(plies, 2).starts_with("A 0..5000, B 0..5000, C 5000..9000")
+}
+
+test "a ply that's spliced to a locked one is extended over it only if all the plies fit" {
+  plies = "ply A UD/0 0..4500; ply K UD/0 4400..9000 locked; ply B BX/45 0..5100; "
+    + "ply L BX/45 5000..8000 locked"
+  expect recounted(plies, 3).starts_with("A 0..4400, K 4400..9000, B 0..5000")
+  expect recounted(plies, 4).starts_with("A 0..6000, K 4400..9000, B 0..6000")
+}

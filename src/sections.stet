@@ -35,7 +35,7 @@ fn Section.part(self, span: Span, layup: Layup) -> Section {
   Section { ..self, span, needs }
 }
 
-fn Section.fewest_plies(self) -> Int { @needs.values().sum() }
+pub fn Section.fewest_plies(self) -> Int { @needs.values().sum() }
 
 // How many more plies each needed direction has than it needs, which is negative if it's short.
 pub fn Section.spare(self, stack: [Kind]) -> Map<Direction, Int> {

@@ -80,3 +80,13 @@ awk 'BEGIN {
   }
 }' > blade.plies
 set_count 30000 90000 300
+
+# A thousand plies taper both ways, and filling the root side inserts one for each that's locked.
+awk 'BEGIN {
+  print "length 200000 mm\nwidth 600 mm\nspacing 5 mm\nfabric UD 0.88 mm 1750 g/m2\npattern UD/0"
+  for (i = 0; i < 1000; i++) {
+    print "ply P" i, "UD/0", 10000 + 50 * i ".." 190000 - 50 * i (i % 10 == 3 ? " locked" : "")
+  }
+}' > blade.plies
+set_count 10000 100000 1000
+[ "$(grep -c '^  insert' changes)" = 100 ]

@@ -1,0 +1,114 @@
+// Finds the plies to extend right across the stretch before any is inserted.
+//
+// Sections are laid one at a time, and can't see the plies that lie beyond them. So a first layout
+// may have new plies where old ones had room, and it's then made again with those already extended.
+import ./draft { Piece }
+import ./layers { all_fit_across, start_across }
+import ./layup { Direction, Layup, Ply, Span, count_at }
+import ./recount { preferred_plies }
+import ./sections { Section }
+
+// What a section has left for plies to run across it, beside those that it must keep.
+type Room {
+  reserved: Map<Direction, Int>,  // places for the directions that it needs
+  free: Int,  // places for any direction
+  settled: Set<Text>,  // the plies of the stretch's layers that the first layout has here
+  vacant: Int,  // how many others can come in without displacing one of those
+}
+
+fn Room.new(
+  section: Section,
+  laid: [Piece],
+  layup: Layup,
+  passed_over: Set<Text>,
+  count: Int,
+) -> Room {
+  kept = layup.plies.filter(ply => section.must_keep(ply) and ply.span.holds(section.span))
+  spare = section.spare(kept.map(ply => copy ply.kind))
+
+  // An edit that has to cut plies anyway may displace any of them.
+  settled = laid
+    .filter(
+      piece => section.only_adds
+        and piece.span.holds(section.span)
+        and not piece.is_added_to(section.stretch)
+    )
+    .filter_map(piece => piece.original?.id)
+    .filter(id => not passed_over.has(id))
+  Room {
+    reserved: Map.of_pairs(spare.map((direction, extra) => (direction, -extra))),
+    free: count - section.fewest_plies(),
+    settled: Set.of(settled),
+    vacant: count - settled.size,
+  }
+}
+
+fn Room.admits(self, ply: Ply) -> Bool {
+  (@free > 0 or (@reserved.get(ply.kind.direction) is some(left) and left > 0))
+    and (@vacant > 0 or @settled.has(ply.id))
+}
+
+fn Room.add(edit self, ply: Ply) {
+  if edit @reserved.get(ply.kind.direction) is some(left) and left > 0 {
+    left -= 1
+  } else {
+    @free -= 1
+  }
+
+  if not @settled.has(ply.id) { @vacant -= 1 }
+}
+
+// Takes the plies in turn, and keeps each that every section still has room for.
+fn with_room(plies: [Ply], take rooms: List<Room>) -> List<Ply> {
+  var kept = List<Ply>()
+  for ply in plies {
+    if not rooms.all(room => room.admits(ply)) { continue }
+    for edit room in rooms { room.add(ply) }
+    kept.push(ply)
+  }
+
+  kept
+}
+
+// Whether the first layout runs fewer plies across than were chosen, or has room for another of
+// them that lay in the stretch. Otherwise its own choice does just as well.
+fn misses_any(across: [Ply], chosen: [Ply], rooms: List<Room>, stretch: Span) -> Bool {
+  inside = across.filter(ply => ply.is_unlocked_in(stretch))
+  missed = chosen.filter(ply => ply.is_unlocked_in(stretch) and not across.has(ply))
+  across.size < chosen.size or with_room(inside + missed, rooms).size > inside.size
+}
+
+// Returns the pieces to start again from, or none if the first layout, `laid`, can stand.
+pub fn extend_first(laid: [Piece], layup: Layup, sections: [Section], count: Int) -> List<Piece>? {
+  stretch = sections[0].stretch
+  if not laid.any(piece => piece.is_added_to(stretch)) { return none }
+  locked = layup.plies.filter(ply => ply.is_locked)
+  has_locked_end = locked.any(ply => 0 < ply.span.overlap(stretch) < stretch.size())
+  if not has_locked_end and not all_fit_across(layup, stretch, count) { return none }
+
+  tightest = sections.max_by(
+    section => (count_at(locked, section.span.start), section.fewest_plies())
+  ) else panic("a stretch has a section")
+  start = start_across(layup, tightest, count)
+  rooms = sections.map(section => Room(section, laid, layup, start.passed_over, count))
+
+  // A ply that only stops at an edge of the stretch comes after those that lie in it.
+  candidates = preferred_plies(start.layers, layup, tightest, count)
+    .filter(ply => not tightest.must_keep(ply))
+    .sorted_by(ply => ply.span.overlap(stretch) == 0)
+  chosen = with_room(candidates, rooms)
+  across = laid
+    .filter(piece => piece.span.holds(stretch))
+    .filter_map(piece => copy piece.original)
+    .filter(ply => not tightest.must_keep(ply))
+  if not misses_any(across, chosen, rooms, stretch) { return none }
+
+  layup.plies.map(ply => {
+    piece = Piece.of(ply)
+    if chosen.has(ply) {
+      return Piece { ..piece, span: ply.span.hull(stretch), role: :across }
+    }
+
+    if start.passed_over.has(ply.id) { Piece { ..piece, role: :passed_over } } else { piece }
+  })
+}
