@@ -809,3 +809,46 @@ test "plies are extended from beneath a locked patch" with scenarios {
 
     """
 }
+
+test "a new ply goes above both pieces of a splice, so that they can be joined" with scenarios {
+  scenarios.run(main, autostart: false, files: [("blade", example.utf8_lossy())], () => {
+    expect run_command("set blade --from 1000 --to 5000 --count 8 --yes").exit_code == 0
+    raise = "set blade --from 1000 --to 5000 --count 11 --yes"
+    expect run_command(raise).stdout == """
+      Plies
+        extend  P08  BX/45   0..5450     was 0..1150
+        extend  P09  BX/-45  0..5300     was 0..1000
+        insert  P13  UD/0    1000..5150  above P12
+      Ply count
+        1000..1150  9 -> 11
+        1150..4850  8 -> 11
+        4850..5000  9 -> 12
+        5000..5150  10 -> 13
+        5150..5300  10 -> 12
+        5300..5450  10 -> 11
+      Notes
+        thickness at 3000     5.240 -> 7.240 mm
+        weight over 0..12000  79.866 -> 89.900 kg
+        weight                150.033 -> 160.067 kg
+      Weight: 150.033 -> 160.067 kg
+
+      """
+    expect run_command(raise).stderr == "Nothing to change.\n"
+
+    joined = run_command("join blade P09 P12 --yes")
+    expect (joined.exit_code, joined.stderr) == (0, "Saved.\n")
+    expect joined.stdout == """
+      Plies
+        extend  P09  BX/-45  0..6000     was 0..5300
+        remove  P12  BX/-45  5000..6000
+      Ply count
+        5000..5150  13 -> 12
+        5150..5300  12 -> 11
+      Notes
+        weight over 0..12000  89.900 -> 89.702 kg
+        weight                160.067 -> 159.869 kg
+      Weight: 160.067 -> 159.869 kg
+
+      """
+  })
+}
