@@ -125,6 +125,33 @@ fn expect_extended_if_all_fit(before: Layup, after: Layup, request: Request) {
   }
 }
 
+// A new ply lies beneath a later piece of a layer of the pattern only if the edit uses that piece
+// as a layer of its own, by running it over an earlier one from one handover to the next.
+fn expect_no_layer_parted(before: Layup, plan: Plan, stretch: Span) {
+  handovers = List
+    .filled_by(length, position => Position(position))
+    .filter(position => is_handover(before, stretch, position))
+  var layer = List<Span>(), lower: Size = 0, is_parted = false
+  for ply in plan.plies {
+    id = plan.split_from.get(ply.id) else ply.id
+    level = before.plies.find_where(other => other.id == id) else {
+      is_parted = true
+      continue
+    }
+
+    is_piece = level == lower or (level == lower + 1 and is_one_layer(before, lower, level))
+    if not is_piece { layer.clear() }
+    if is_parted and not layer.is_empty() and before.pattern.has(ply.kind) {
+      parts = stretch.split_at(handovers).filter(part => ply.span.holds(part))
+      expect parts.any(part => layer.any(earlier => earlier.holds(part)))
+    }
+
+    layer.push(ply.span)
+    lower = level
+    is_parted = false
+  }
+}
+
 fn expect_notes_right(before: Schedule, after: Schedule) {
   expect after.notes.size == before.notes.size
   for i, note in before.notes {
@@ -240,6 +267,7 @@ fn checked_edit(text: Str, request: Request) -> Text? {
   expect_only_tapers(after.layup, request)
   expect_no_needless_length(before.layup, proposal.plan, request.stretch)
   expect_extended_if_all_fit(before.layup, after.layup, request)
+  expect_no_layer_parted(before.layup, proposal.plan, request.stretch)
   expect_notes_right(before, after)
   for line in text.lines() {
     if line.cut('#').1 is some(comment) { expect proposal.text.contains("#{comment}\n") }
@@ -381,6 +409,22 @@ test "plies that all fit across the stretch are extended across it, whatever is 
   count = count_to_extend_all(schedule.parse(locked).layup, stretch) + rng.below(3)
   request = Request { stretch, count }
   if checked_edit(locked, request) is some(edited) {
+    expect checked_edit(edited, request) == edited
+  }
+}
+
+test "raising a count where plies were cut puts no new ply between their pieces" (
+  seed: u64,
+  has_limit: Bool,
+) {
+  var rng = random.new(seed)
+  build_up = Request { stretch: Span { start: 0, end: length }, count: 6 }
+  text = checked_edit(random_schedule(edit rng, true, has_limit), build_up) else return
+  gap = Span { start: 20 + rng.below(30), end: 70 + rng.below(30) }
+  cut = checked_edit(text, Request { stretch: gap, count: 3 + rng.below(3) }) else return
+  for stretch in [gap, random_span(edit rng)] {
+    request = Request { stretch, count: 6 + rng.below(4) }
+    edited = checked_edit(cut, request) else continue
     expect checked_edit(edited, request) == edited
   }
 }
