@@ -23,6 +23,7 @@ An edit is a `set` or a `join`. Only `set` has a stretch.
 14. A joined ply lies everywhere that either of the two did, and no other ply changes.
 15. A join never changes which of two plies lies on top.
 16. If my requirements are met, the unlocked plies in the stretch are separate layers that all share a position, and extending them all would pass the count nowhere, then a saved edit runs each of them right across the stretch, uncut, whatever is locked.
+17. No new ply comes between neighboring pieces of one layer of my pattern. A piece that the edit uses as a layer of its own is no longer one of those.
 
 ## Other rules that a user would notice
 - Ends are only ever extended, which puts the taper on the thinner side: outside a stretch that gains plies, and inside one that loses them. So cutting 10 plies over 2,850 mm, with a spacing of 150, leaves only 150 mm at the count.
@@ -42,6 +43,7 @@ An edit is a `set` or a `join`. Only `set` has a stretch.
 - Plies that make up one layer count once, and a spliced layer counts as running right through. The lowest is extended, and the others are cut back unless the pattern or a requirement calls for them. So putting cut plies back leaves a splice at an edge of the stretch.
 - The stack at the stretch's thickest place is the starting point if no other place has more of any kind, and extending every ply would skip more slots, or as many and pass the count. The other plies are then cut back, unless the pattern calls for them.
 - A new ply fills the lowest slot of the pattern that the stack skips, or else carries the pattern on above its top ply. The stack may begin at any slot.
+- A new ply that goes directly above a ply also goes above the other pieces of that layer that are listed straight after it, even locked ones and those outside the stretch. Layers are judged by the plies' spans before the edit.
 - The pattern ignores the skins, and plies of a kind that it doesn't name. Locking any other ply doesn't keep new ones from going above it.
 - If the stretch has no ply of the pattern, a new one goes above the pattern's top ply elsewhere. If there's none and no cover either, it goes beneath the top ply in the stretch, unless that's the schedule's first.
 - If the pattern's next ply already stops right at the edge of the stretch, it's extended in place of a new one.

@@ -201,3 +201,37 @@ pub fn start_across(layup: Layup, section: Section, count: Int) -> Start {
   ids = indexes.filter(index => not mains.has(index)).map(index => copy layup.plies[index].id)
   Start { layers: starting, passed_over: Set.of(ids) }
 }
+
+// Whether two pieces that are neighbors in the stack were one layer before the edit.
+fn were_one_layer(lower: Piece, upper: Piece, flat: [Span]) -> Bool {
+  (some(a), some(b)) = (lower.original, upper.original) else return false
+  a.id == b.id or (a.kind == b.kind and is_end_to_end(a.span, b.span, flat))
+}
+
+// Lifts each new ply above the other pieces of the layer that it lies on. This waits until the
+// whole stretch is laid, since the pattern may yet call for one of them as a layer of its own. It
+// comes before the stagger, so those are just the pieces that overlap in the stretch.
+pub fn keep_together(pieces: [Piece], layup: Layup, stretch: Span) -> List<Piece> {
+  flat = plateaus(layup.plies.map(Piece.of), layup)
+  var ordered = List<Piece>(), lifted = List<Piece>(), laid_over = List<Span>()
+  for piece in pieces {
+    if piece.original is none {
+      lifted.push(piece)
+      continue
+    }
+
+    goes_beneath = not lifted.is_empty()
+      and layup.pattern.has(piece.kind)
+      and (ordered.last() is some(lower) and were_one_layer(lower, piece, flat))
+      and laid_over.all(span => span.overlap(piece.span) == 0)
+    if not goes_beneath {
+      ordered.append(replace(edit lifted, []))
+      laid_over.clear()
+    }
+
+    ordered.push(piece)
+    if piece.span.shared(stretch) is some(span) { laid_over.push(span) }
+  }
+
+  ordered + lifted
+}

@@ -1,7 +1,7 @@
 // Gives a stretch exactly the count that was asked for, with no thought for the spacing of ends.
 import ./across { extend_first }
 import ./draft { Piece }
-import ./layers { Layer, starting_layers }
+import ./layers { Layer, keep_together, starting_layers }
 import ./layup { Direction, Kind, Layup, Pattern, Ply, Span }
 import ./pattern { Insertion, gaps_without_each, next_insertion }
 import ./sections { Section, divide }
@@ -181,7 +181,10 @@ pub fn preferred_plies(layers: [Layer], layup: Layup, section: Section, count: I
 
 pub fn recount(layup: Layup, stretch: Span, count: Int) -> List<Piece> {
   sections = divide(layup, stretch, count)
-  laid = level_sections(layup.plies.map(Piece.of), layup, sections, count)
-  extended = extend_first(laid, layup, sections, count) else return laid
-  level_sections(extended, layup, sections, count)
+  var laid = level_sections(layup.plies.map(Piece.of), layup, sections, count)
+  if extend_first(laid, layup, sections, count) is some(extended) {
+    laid = level_sections(extended, layup, sections, count)
+  }
+
+  keep_together(laid, layup, stretch)
 }

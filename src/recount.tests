@@ -122,3 +122,22 @@ test "a ply that's spliced to a locked one is extended over it only if all the p
   expect recounted(plies, 3).starts_with("A 0..4400, K 4400..9000, B 0..5000")
   expect recounted(plies, 4).starts_with("A 0..6000, K 4400..9000, B 0..6000")
 }
+
+const two_kinds = "UD/0 BX/45"
+
+test "a new ply goes above every piece of the layer beneath it, even outside the stretch" {
+  pieces = "ply A UD/0 0..7000; ply B UD/0 6900..8000{each("", " locked")}; ply C UD/0 8500..9000"
+  expect recounted("{pieces}; ply D UD/0 8400..9100", 2, two_kinds)
+    == "A 0..7000, B 6900..8000, C 8500..9000, BX/45 4000..6000, D 8400..9100"
+}
+
+test "it stays beneath a piece that the pattern calls for as a layer of its own" {
+  pieces = "ply A UD/0 0..5100; ply B UD/0 {each(5000, 6000)}..9000; ply C UD/0 9500..10000"
+  expect recounted(pieces, 4, two_kinds)
+    == "A 0..6000, BX/45 4000..6000, B 4000..9000, C 9500..10000, BX/45 4000..6000"
+}
+
+test "or that's called for only past a locked end" {
+  plies = "ply A UD/0 0..5500; ply B UD/0 6000..9000; ply L BX/90 0..5000 locked"
+  expect recounted(plies, 3, two_kinds) == "A 0..6000, BX/45 4000..6000, B 5000..9000, L 0..5000"
+}
