@@ -1,8 +1,9 @@
 # Notes
 
 ## Open questions about the spec
-- **May a join be saved if it leaves a fault that was already there?** Rules 1, 2 and 12 cover every edit, so it's now refused, and names the fault. So with two splices whose ends both bunch, one has to be mended some other way first. The other choice is to refuse only a join that makes things worse.
-- **May a ply be joined into the inner skin?** The skin wouldn't change, and the ply would just go. It's now refused, since by rule 11 a skin counts as a fabric of its own.
+- **Does rule 16 cover a ply that's spliced to a locked one?** It now does, since the rule says "whatever is locked": the unlocked plies only have to be separate layers from each other. So if they all fit, a ply that takes over from a locked one is run right across beside it, even if that skips a slot of the pattern. The other choice is to count the two as one layer, as happens when they don't all fit.
+- **Should a raise keep the second piece of a layer?** By the rule about layers, the lowest piece is extended and the others are cut back, or removed if they lie wholly in the stretch. That goes for pieces on either side of a locked end too, since layers are judged over the whole stretch.
+- **Should a raise keep a ply that the count has room for in only part of the stretch?** It isn't extended first, so it can still be spliced, cut back or replaced by a new ply that's carried on from the root side.
 
 ## Rules that must always hold
 An edit is a `set` or a `join`. Only `set` has a stretch.
@@ -64,11 +65,12 @@ An edit is a `set` or a `join`. Only `set` has a stretch.
 - Once the stretch has its count, a taper isn't shortened if the cut would leave a short piece in the stretch, and a ply that's long enough is cut only where it would be without the limit.
 - Pieces are measured as they're cut. Two that meet once they're lengthened are one ply again, which keeps their added length.
 - An offcut isn't listed as dropped if another piece of its ply grows back over all of it.
-- A join is refused if the later ply is locked, or the earlier one is locked and would grow. A locked ply that already lies wherever the later one does can take it in, unless it's a skin.
-- A join is refused if it would leave a requirement unmet, as when that counts on both plies where they overlap, or leave bunched ends or a short ply anywhere. One that mends the last such fault is made.
+- A join is refused if the later ply is locked, or the earlier one is locked and would grow. A locked ply that already lies wherever the later one does can take it in, unless it's a skin, which counts as a fabric of its own.
+- A join is refused if it would leave a requirement unmet, as when that counts on both plies where they overlap, or leave bunched ends or a short ply anywhere, even if that fault was already there. One that mends the last such fault is made.
 - A refused join gives one reason. Fabric and direction come first, then a ply in between, locks, skins, requirements, spacing and short plies.
 - Repeating a join exits with 2, since the later ply is gone.
 - New identifiers count on from the highest numbered ply, and skip any word that's in the file. A removed ply's line stays as a `# removed:` comment.
 - Notes are written to the micrometre and the gram. One whose value is already right keeps its spelling. Thickness at the tip is that just inside it.
 - Lines end with LF or CR LF. A file with text after any other line break, even in a comment, isn't read.
+- A file that was cut short isn't noticed, if what's left is a valid schedule.
 - If the file changes between being read and being approved, nothing is saved.

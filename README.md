@@ -101,6 +101,11 @@ cover. Skins still count toward the count, the requirements, the thickness and t
 - A skin that the rule doesn't find, such as a short or unlocked one, needs a fabric name of its
   own. Otherwise it's taken for a ply of the pattern, and new plies can go above it.
 - A crowded stretch may be refused, even though some way of staggering its ends exists.
+- An earlier edit's taper is extended before the pattern is followed, which can leave a direction
+  with fewer plies than the pattern gives.
+- Filling a thin place can remove a direction's only ply there, unless a `needs` line asks for it.
+- Raising a count over a splice can drop an offcut.
+- Joining two stacked plies removes a layer.
 - Saving replaces the file, so a second hard link to it keeps the old text.
 
 ## What's proved, and what's tested
@@ -123,6 +128,9 @@ without passing that check, and that passing it means that:
   end of an unlocked ply that crossed that edge
 - if you only ask for more plies, and the requirements were already met, a ply that ran right
   through the stretch still does
+- if the requirements were met, the unlocked plies in the stretch are separate layers that share a
+  position, and the count has room for them all, each runs right across the stretch, uncut. Telling
+  whether those conditions hold is only tested
 - no ply gains any length except in the stretch or near it
 - an inserted ply is unlocked, is of a kind that the pattern names, and reaches into the stretch
 - the skins that the rule above finds are still the bottom and the top of the stack, with no new
@@ -178,6 +186,11 @@ These are tested on generated schedules:
   everywhere, and adding plies to a tapering blade mustn't splice any. These tests have no
   requirements. With a real spacing, building up can skip a ply of the pattern, because an earlier
   edit's taper that reaches into the stretch is extended first.
+- **Extending before inserting.** On a blade that tapers both ways, an edit that inserts a ply has
+  to run as many old ones across the stretch as there's room for, by the root as by the tip. This
+  test has a spacing of 0 and no requirements.
+- **Keeping a layer together.** No new ply may come between neighboring pieces of one layer of the
+  pattern, unless the edit lays them as two layers.
 - **Ignoring the skins.** An edit has to be the same as if they had fabric names of their own, and
   the pattern's plies between them the same as with no skins. A schedule's first ply of the pattern
   has to lie directly beneath the cover.
