@@ -3,7 +3,7 @@
 ## Open questions about the spec
 - **Does rule 16 cover a ply that's spliced to a locked one?** It now does, since the rule says "whatever is locked": the unlocked plies only have to be separate layers from each other. So if they all fit, a ply that takes over from a locked one is run right across beside it, even if that skips a slot of the pattern. The other choice is to count the two as one layer, as happens when they don't all fit.
 - **Should a raise keep the second piece of a layer?** By the rule about layers, the lowest piece is extended and the others are cut back, or removed if they lie wholly in the stretch. That goes for pieces on either side of a locked end too, since layers are judged over the whole stretch.
-- **Should a raise keep a ply that the count has room for in only part of the stretch?** It isn't extended first, so it can still be spliced, cut back or replaced by a new ply that's carried on from the root side.
+- **Should a raise keep a ply that the count has room for in only part of the stretch?** It isn't extended first, so it can still be spliced, cut back or replaced by a new ply that's carried on from the root side. That happens where a locked patch takes its place elsewhere in the stretch.
 
 ## Rules that must always hold
 An edit is a `set` or a `join`. Only `set` has a stretch.

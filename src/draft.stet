@@ -29,6 +29,11 @@ pub fn Piece.is_offcut(self, layup: Layup, stretch: Span) -> Bool {
   @is_short(layup) and @span.overlap(stretch) == 0
 }
 
+// Whether it's unlocked, and touches the span or lies in it.
+pub fn Piece.can_extend_across(self, span: Span) -> Bool {
+  span.start <= @span.end and @span.start <= span.end and not @is_locked()
+}
+
 // Whether it's in the stretch, and is new or was extended from outside.
 pub fn Piece.is_added_to(self, stretch: Span) -> Bool {
   @span.overlap(stretch) > 0 and not (@original is some(ply) and ply.span.overlap(stretch) > 0)

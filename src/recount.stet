@@ -61,8 +61,7 @@ fn insert(
 
   for i in lowest..highest {
     edit piece = pieces[i]
-    touches = span.start <= piece.span.end and piece.span.start <= span.end
-    if touches and piece.kind == insertion.kind and not piece.is_locked() {
+    if piece.can_extend_across(span) and piece.kind == insertion.kind {
       piece.span = piece.span.hull(span)
       return stack.add(i, insertion.kind)
     }
@@ -165,8 +164,14 @@ pub fn preferred_plies(layers: [Layer], layup: Layup, section: Section, count: I
   var pieces = layup.plies.map(Piece.of)
   var stack = start_stack(edit pieces, layers, stretch)
 
-  // Each section makes up its own needs when it's laid.
-  fill(edit pieces, edit stack, pattern, Section { ..section, span: stretch, needs: Map() }, count)
+  // Filling is slow, and only shows which other old plies the pattern calls for. Each section makes
+  // up its own needs when it's laid.
+  used = stack.indexes.count(index => not pieces[index].is_locked())
+  if used < pieces.count(piece => piece.can_extend_across(stretch)) {
+    whole = Section { ..section, span: stretch, needs: Map() }
+    fill(edit pieces, edit stack, pattern, whole, count)
+  }
+
   var cut = List<Size>()
   while stack.indexes.size > count {
     level = choose_cut(pieces, pattern, stack, section)

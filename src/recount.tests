@@ -92,7 +92,7 @@ test "a ply at the far edge is extended past a locked start, in place of a new o
 
 const patch = "ply L BX/90 4600..4700 locked"
 
-test "past a locked patch, only the lowest piece of a layer is extended, unless more are called for" {
+test "past a locked patch, a layer's second piece is extended only if it's called for" {
   plies = "ply A UD/0 0..5100; ply B UD/0 5000..9000; {patch}"
   expect recounted(plies, 2, pattern: "UD/0 BX/45").contains("B 6000..9000")
   expect recounted(plies, 2, pattern: "UD/0 BX/45").starts_with("A 0..6000")
