@@ -1,10 +1,5 @@
 # Notes
 
-## Open questions about the spec
-- **Does rule 16 cover a ply that's spliced to a locked one?** It now does, since the rule says "whatever is locked": the unlocked plies only have to be separate layers from each other. So if they all fit, a ply that takes over from a locked one is run right across beside it, even if that skips a slot of the pattern. The other choice is to count the two as one layer, as happens when they don't all fit.
-- **Should a raise keep the second piece of a layer?** By the rule about layers, the lowest piece is extended and the others are cut back, or removed if they lie wholly in the stretch. That goes for pieces on either side of a locked end too, since layers are judged over the whole stretch.
-- **Should a raise keep a ply that the count has room for in only part of the stretch?** It isn't extended first, so it can still be spliced, cut back or replaced by a new ply that's carried on from the root side. That happens where a locked patch takes its place elsewhere in the stretch.
-
 ## Rules that must always hold
 An edit is a `set` or a `join`. Only `set` has a stretch.
 
@@ -38,10 +33,12 @@ An edit is a `set` or a `join`. Only `set` has a stretch.
 - A ply has one fiber direction. A stitched biaxial fabric counts toward the one that its line gives.
 - The count includes every ply: all directions, locked ones and skins.
 - Overlapping `needs` lines don't add up. The largest applies. -90 and 90 degrees are one direction.
-- A ply that ends inside the stretch is extended across it before any ply is inserted, and is cut back before any ply that runs right through.
-- Wherever locked plies start or end in the stretch, a ply that the count and the requirements have room for all along it is extended right across before any is inserted. For this, layers, the thickest place and a ply at the edge are judged over the whole stretch. An edit that adds no ply to the stretch is just laid part by part.
+- A ply that ends inside the stretch is cut back before any ply that runs right through.
+- Wherever locked plies start or end in the stretch, a ply that the count and the requirements have room for all along it is extended right across before any is inserted, apart from README.md's limit about plies that share no position. For this, layers, the thickest place and a ply at the edge are judged over the whole stretch. An edit that adds no ply to the stretch is just laid part by part.
 - If there's room for only some of those plies, they're chosen as for the part with the most locked plies. If no position has too many plies, none is run across at the cost of another layer's place in some part.
 - Plies that make up one layer count once, and a spliced layer counts as running right through. The lowest is extended, and the others are cut back unless the pattern or a requirement calls for them. So putting cut plies back leaves a splice at an edge of the stretch.
+- Under rule 16, the unlocked plies only have to be separate layers from each other. So one that's spliced to a locked ply is run right across beside it, even if that skips a slot of the pattern. If they don't all fit, the two count as one layer.
+- A raise extends a layer's lowest piece, and cuts back the others, or removes those that lie wholly in the stretch. That goes for pieces on either side of a locked end too.
 - The stack at the stretch's thickest place is the starting point if no other place has more of any kind, and extending every ply would skip more slots, or as many and pass the count. The other plies are then cut back, unless the pattern calls for them.
 - A new ply fills the lowest slot of the pattern that the stack skips, or else carries the pattern on above its top ply. The stack may begin at any slot.
 - A new ply that goes directly above a ply also goes above the other pieces of that layer that are listed straight after it, even locked ones and those outside the stretch. Layers are judged by the plies' spans before the edit.

@@ -104,6 +104,10 @@ cover. Skins still count toward the count, the requirements, the thickness and t
 - An earlier edit's taper is extended before the pattern is followed, which can leave a direction
   with fewer plies than the pattern gives.
 - Filling a thin place can remove a direction's only ply there, unless a `needs` line asks for it.
+- A raise can splice, cut back or replace a ply that the count has room for in only part of the
+  stretch.
+- Where plies share no position and compete for room, one may be left unextended though new plies
+  could have given way to it.
 - Raising a count over a splice can drop an offcut.
 - Joining two stacked plies removes a layer.
 - Saving replaces the file, so a second hard link to it keeps the old text.
