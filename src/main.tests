@@ -3,7 +3,7 @@ import server/scenarios {
   CommandResult, becomes_true, check_all_or_nothing, check_concurrent, read_file, run_command,
   start_command, write_file,
 }
-import ./samples { sample_text }
+import ./samples { light_fabrics, sample_text }
 
 // Runs a test's commands on a machine where the file `blade` holds a schedule with these
 // statements.
@@ -851,4 +851,130 @@ test "a new ply goes above both pieces of a splice, so that they can be joined" 
 
       """
   })
+}
+
+test "README.md's example lists its cuts, and leaves a sound file if it isn't approved"
+    with scenarios {
+  blade = example.utf8_lossy()
+  (ran, saved) = run_on(blade, "set blade --from 13000 --to 17000 --count 6", "n\n")
+  expect ran == CommandResult {
+    exit_code: 1,
+    stdout: """
+      Plies
+        shorten  P06  UD/0  0..13150      was 0..18000
+        split    P11  UD/0  17000..18000  from P06
+        shorten  P07  UD/0  0..13000      was 0..14100
+      Ply count
+        13000..13150  8 -> 7
+        13150..14100  8 -> 6
+        14100..17000  7 -> 6
+      Notes
+        weight  155.115 -> 149.918 kg
+      Weight: 155.115 -> 149.918 kg
+
+      """,
+    stderr: "Save these changes? [y/N] plies: not approved, so nothing was saved\n",
+  }
+
+  expect saved == blade
+  expect run_on(saved, "check blade").0 == CommandResult { stdout: "No problems.\n" }
+}
+
+test "a ply that's spliced to a locked one is run right across beside it" with scenarios {
+  plies = "ply P1 UD/0 0..10000 locked; ply P2 UD/0 9800..25000"
+  blade = sample_text(plies, "UD/0 BX/45", length: 30000, fabrics: light_fabrics)
+  (ran, saved) = run_on(blade, "set blade --from 5000 --to 15000 --count 2 --dry-run")
+  expect saved == blade
+  expect ran == CommandResult {
+    stdout: """
+      Plies
+        extend  P2  UD/0   5000..25000  was 9800..25000
+        insert  P3  BX/45  9900..15000  above P2
+      Ply count
+        5000..9800    1 -> 2
+        9800..9900    2 -> 2
+        9900..10000   2 -> 3
+        10000..15000  1 -> 2
+      Weight: 12.600 -> 16.275 kg
+
+      """,
+    stderr: "Dry run, so nothing was saved.\n",
+  }
+}
+
+test "a raise removes a layer's second piece, even past a locked patch" with scenarios {
+  plies = "ply P1 UD/0 0..29000; ply P2 BX/45 0..8000; ply P3 BX/45 12000..14000; "
+    + "ply P4 BX/90 9000..11000 locked"
+  blade = sample_text(plies, "UD/0 BX/45", length: 30000, fabrics: light_fabrics)
+  (listed, saved) = set_twice(blade, 5000, 15000, 3)
+  expect listed == """
+    Plies
+      extend  P2  BX/45  0..15100      was 0..8000
+      insert  P5  UD/0   10900..15000  above P2
+      insert  P6  UD/0   5000..9100    above P5
+      remove  P3  BX/45  12000..14000
+    Ply count
+      5000..8000    2 -> 3
+      8000..9000    1 -> 3
+      9000..9100    2 -> 4
+      9100..10900   2 -> 3
+      10900..11000  2 -> 4
+      11000..12000  1 -> 3
+      12000..14000  2 -> 3
+      14000..15000  1 -> 3
+      15000..15100  1 -> 2
+    Weight: 17.500 -> 22.875 kg
+
+    """
+  added = "ply P5 UD/0 10900..15000\nply P6 UD/0 5000..9100\n"
+  expect saved == blade.replace("0..8000\n", "0..15100\n{added}# removed: ")
+}
+
+test "new ends push their neighbors along, or run out to the root" with scenarios {
+  plies = "ply P1 UD/0 0..7000; ply P2 UD/0 0..6170; ply P3 UD/0 0..6050"
+  blade = sample_text(plies, "UD/0", length: 30000, fabrics: light_fabrics)
+  (listed, saved) = set_twice(blade, 50, 6000, 5)
+  expect listed == """
+    Plies
+      extend  P2  UD/0  0..6300   was 0..6170
+      extend  P3  UD/0  0..6200   was 0..6050
+      insert  P4  UD/0  0..6100   above P3
+      insert  P5  UD/0  50..6000  above P4
+    Ply count
+      0..50       3 -> 4
+      50..6000    3 -> 5
+      6000..6050  3 -> 4
+      6050..6100  2 -> 4
+      6100..6170  2 -> 3
+      6170..6200  1 -> 3
+      6200..6300  1 -> 2
+    Weight: 9.610 -> 15.775 kg
+
+    """
+  added = "ply P4 UD/0 0..6100\nply P5 UD/0 50..6000\n"
+  expect saved == blade.replace("6170", "6300").replace("6050", "6200") + added
+}
+
+test "a raise just past a locked end is refused if its new ply has no room to grow" with scenarios {
+  plies = "shortest 1000 mm; ply P1 UD/0 0..29000; ply P2 UD/0 0..10000 locked"
+  blade = sample_text(plies, "UD/0", length: 30000, fabrics: light_fabrics)
+  refusal = "lengthening plies to the shortest allowed would leave tapers that are too long; "
+    + "try another stretch"
+  expect run_on(blade, "set blade --from 5000 --to 10200 --count 3 --yes")
+    == (CommandResult { exit_code: 1, stderr: "plies: refused: {refusal}\n" }, blade)
+}
+
+test "a count has to leave room for the skins as well as the requirements" with scenarios {
+  blade = example.utf8_lossy()
+  refusal = "the requirements and locked plies at 3000 take a count of at least 8"
+  expect run_on(blade, "set blade --from 3000 --to 9000 --count 7 --yes")
+    == (CommandResult { exit_code: 1, stderr: "plies: refused: {refusal}\n" }, blade)
+}
+
+test "a schedule with a fabric that isn't declared is left as it is" with scenarios {
+  plies = "ply P1 UD/0 0..9000; ply P2 Carbon/0 0..8000"
+  blade = sample_text(plies, "UD/0", length: 30000, fabrics: light_fabrics)
+  complaint = "plies: blade: line 8: no `fabric` line declares `Carbon`\n"
+  expect run_on(blade, "set blade --from 2000 --to 4000 --count 3 --yes")
+    == (CommandResult { exit_code: 2, stderr: complaint }, blade)
 }

@@ -3,25 +3,40 @@ import ./draft { Piece }
 import ./layup { Layup }
 import ./schedule
 
-// The first six lines of a schedule.
-pub fn header(pattern: Str = "UD/0 UD/0 BX/45", spacing: Int = 100) -> Text {
+const usual_pattern = "UD/0 UD/0 BX/45"
+const usual_fabrics = "fabric UD 1 mm 2000 g/m2; fabric BX 0.5 mm 800 g/m2"
+pub const light_ud = "fabric UD 1 mm 1000 g/m2"
+pub const light_fabrics = "{light_ud}; fabric BX 0.5 mm 500 g/m2"
+
+// The first lines of a schedule. With two fabrics, there are six.
+pub fn header(
+  pattern: Str = usual_pattern,
+  spacing: Int = 100,
+  length: Int = 10000,
+  fabrics: Str = usual_fabrics,
+) -> Text {
   """
-    length 10000 mm
+    length {length} mm
     width 500 mm
     spacing {spacing} mm
-    fabric UD 1 mm 2000 g/m2
-    fabric BX 0.5 mm 800 g/m2
+    {fabrics.replace("; ", "\n")}
     pattern {pattern}
 
     """
 }
 
 // Makes a schedule from statements with `; ` between them.
-pub fn sample_text(statements: Str, pattern: Str = "UD/0 UD/0 BX/45", spacing: Int = 100) -> Text {
-  header(pattern, spacing) + statements.replace("; ", "\n") + "\n"
+pub fn sample_text(
+  statements: Str,
+  pattern: Str = usual_pattern,
+  spacing: Int = 100,
+  length: Int = 10000,
+  fabrics: Str = usual_fabrics,
+) -> Text {
+  header(pattern, spacing, length, fabrics) + statements.replace("; ", "\n") + "\n"
 }
 
-pub fn sample(statements: Str, pattern: Str = "UD/0 UD/0 BX/45", spacing: Int = 100) -> Layup {
+pub fn sample(statements: Str, pattern: Str = usual_pattern, spacing: Int = 100) -> Layup {
   schedule.parse(sample_text(statements, pattern, spacing)).layup
 }
 
