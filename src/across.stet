@@ -3,9 +3,10 @@
 // Sections are laid one at a time, and can't see the plies that lie beyond them. So a first layout
 // may have new plies where old ones had room, and it's then made again with those already extended.
 import ./draft { Piece }
-import ./layers { all_fit_across, start_across }
+import ./layers { start_across }
 import ./layup { Direction, Layup, Ply, Span, count_at }
 import ./recount { preferred_plies }
+import ./rules { all_fit_across }
 import ./sections { Section }
 
 // What a section has left for plies to run across it, beside those that it must keep.

@@ -1,5 +1,5 @@
 // The plies while an edit is being worked out, before new ones have identifiers.
-import ./layup { Kind, Layup, Ply, Span }
+import ./layup { Kind, Layup, Ply, Position, Span }
 
 // What was settled for a piece over the whole stretch, before its sections were laid.
 pub type Role =
@@ -72,4 +72,10 @@ pub fn Piece.core(self, layup: Layup, stretch: Span) -> Piece? {
 
 pub fn length_within(pieces: [Piece], span: Span) -> Int {
   pieces.sum(piece => piece.span.overlap(span))
+}
+
+pub fn ends_of_pieces(pieces: [Piece]) -> List<Position> {
+  var ends = List<Position>()
+  for piece in pieces { ends.extend([piece.span.start, piece.span.end]) }
+  ends
 }

@@ -1,10 +1,11 @@
 // Finds the layers in a section. Plies of one kind that lie end to end are one layer, such as the
 // halves of a splice, or what's left of a ply that was cut.
-import ./draft { Piece }
-import ./faults { is_only_thin }
+import ./draft { Piece, ends_of_pieces }
 import ./layup { Kind, Layup, Pattern, Span }
 import ./pattern { gaps_in }
+import ./rules { all_fit_across }
 import ./sections { Section }
+import ./splices { Splices }
 
 // A piece that's carried on from the section before counts as reaching a millimetre into this one.
 type Member { index: Size, span: Span, is_carried_on: Bool }
@@ -38,57 +39,11 @@ fn members_in(pieces: [Piece], section: Section) -> List<Member> {
   members
 }
 
-// The parts of the blade that have no ply end, and are too long to be a step of a stagger.
-fn plateaus(pieces: [Piece], layup: Layup) -> List<Span> {
-  ends = pieces.flat_map(piece => [piece.span.start, piece.span.end])
-  layup.whole().split_at(ends).filter(part => part.size() >= 3 * layup.spacing)
-}
-
-// A splice is short beside its plies. Staggering may draw it out, but leaves no plateau in it.
-fn is_end_to_end(a: Span, b: Span, flat: [Span]) -> Bool {
-  overlap = a.shared(b) else return true
-  shorter = min(a.size(), b.size())
-  10 * overlap.size() < shorter
-    or (2 * overlap.size() < shorter and not flat.any(plateau => overlap.holds(plateau)))
-}
-
-// Whether the requirements are met, the unlocked plies in the stretch are separate layers that all
-// share a position, and extending them all across it would pass the count nowhere.
-pub fn all_fit_across(layup: Layup, stretch: Span, count: Int) -> Bool {
-  plies = layup.plies
-  unlocked = List.filled_by(plies.size, i => i).filter(i => plies[i].is_unlocked_in(stretch))
-  var common = stretch, extended = copy layup
-  for i in unlocked {
-    common = common.shared(plies[i].span) else return false
-    extended.plies[i].span = plies[i].span.hull(stretch)
-  }
-
-  // They all overlap, so only neighbors among them can be one layer.
-  flat = plateaus(plies.map(Piece.of), layup)
-  for i in 1..unlocked.size {
-    (lower, upper) = (plies[unlocked[i - 1]], plies[unlocked[i]])
-    is_parted = plies[unlocked[i - 1] + 1..unlocked[i]].any(ply => {
-      ply.span.overlap(lower.span) > 0 and ply.span.overlap(upper.span) > 0
-    })
-
-    if lower.kind == upper.kind and not is_parted and is_end_to_end(lower.span, upper.span, flat) {
-      return false
-    }
-  }
-
-  is_only_thin(extended, stretch, count) and faults.shortfalls(layup).is_empty()
-}
-
 // The lowest layer of the piece's kind that's above everything that the piece lies on.
-fn layer_beside(layers: [Layer], piece: Piece, section: Span, flat: [Span]) -> Size? {
+fn layer_beside(layers: [Layer], piece: Piece, section: Span, splices: Splices) -> Size? {
   var lowest: Size? = none
   for level, layer in reverse layers {
-    lies_on = layer.members.any(member => {
-      (member.span.holds(section) and piece.span.holds(section))
-        or not is_end_to_end(member.span, piece.span, flat)
-    })
-
-    if lies_on { break }
+    if layer.members.any(member => splices.are_stacked(member.span, piece.span, section)) { break }
     if layer.kind == piece.kind { lowest = level }
   }
 
@@ -97,14 +52,14 @@ fn layer_beside(layers: [Layer], piece: Piece, section: Span, flat: [Span]) -> S
 
 // Two plies stay separate layers if their direction would otherwise be short.
 fn all_layers(pieces: [Piece], layup: Layup, section: Section) -> List<Layer> {
-  flat = plateaus(pieces, layup)
+  splices = Splices(ends_of_pieces(pieces), layup)
   present = members_in(pieces, section)
   var spare = section.spare(present.map(member => copy pieces[member.index].kind))
   var layers = List<Layer>()
   for member in present {
     piece = pieces[member.index]
     is_needed = spare.get(piece.kind.direction) is some(extra) and extra <= 0
-    beside = layer_beside(layers, piece, section.span, flat)
+    beside = layer_beside(layers, piece, section.span, splices)
     if is_needed or (beside is none and piece.role != :passed_over) {
       layers.push(Layer { kind: piece.kind, members: [member] })
     } else {
@@ -200,38 +155,4 @@ pub fn start_across(layup: Layup, section: Section, count: Int) -> Start {
   indexes = layers.flat_map(layer => layer.members.map(member => member.index))
   ids = indexes.filter(index => not mains.has(index)).map(index => copy layup.plies[index].id)
   Start { layers: starting, passed_over: Set.of(ids) }
-}
-
-// Whether two pieces that are neighbors in the stack were one layer before the edit.
-fn were_one_layer(lower: Piece, upper: Piece, flat: [Span]) -> Bool {
-  (some(a), some(b)) = (lower.original, upper.original) else return false
-  a.id == b.id or (a.kind == b.kind and is_end_to_end(a.span, b.span, flat))
-}
-
-// Lifts each new ply above the other pieces of the layer that it lies on. This waits until the
-// whole stretch is laid, since the pattern may yet call for one of them as a layer of its own. It
-// comes before the stagger, so those are just the pieces that overlap in the stretch.
-pub fn keep_together(pieces: [Piece], layup: Layup, stretch: Span) -> List<Piece> {
-  flat = plateaus(layup.plies.map(Piece.of), layup)
-  var ordered = List<Piece>(), lifted = List<Piece>(), laid_over = List<Span>()
-  for piece in pieces {
-    if piece.original is none {
-      lifted.push(piece)
-      continue
-    }
-
-    goes_beneath = not lifted.is_empty()
-      and layup.pattern.has(piece.kind)
-      and (ordered.last() is some(lower) and were_one_layer(lower, piece, flat))
-      and laid_over.all(span => span.overlap(piece.span) == 0)
-    if not goes_beneath {
-      ordered.append(replace(edit lifted, []))
-      laid_over.clear()
-    }
-
-    ordered.push(piece)
-    if piece.span.shared(stretch) is some(span) { laid_over.push(span) }
-  }
-
-  ordered + lifted
 }

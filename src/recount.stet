@@ -1,10 +1,11 @@
 // Gives a stretch exactly the count that was asked for, with no thought for the spacing of ends.
 import ./across { extend_first }
 import ./draft { Piece }
-import ./layers { Layer, keep_together, starting_layers }
-import ./layup { Direction, Kind, Layup, Pattern, Ply, Span }
+import ./layers { Layer, starting_layers }
+import ./layup { Direction, Kind, Layup, Pattern, Ply, Span, ends_of }
 import ./pattern { Insertion, gaps_without_each, next_insertion }
 import ./sections { Section, divide }
+import ./splices { Splices }
 
 // A requirement calls for more plies in a direction that the pattern doesn't have.
 pub data NotInPattern { direction: Direction }
@@ -182,6 +183,40 @@ pub fn preferred_plies(layers: [Layer], layup: Layup, section: Section, count: I
   (stack.indexes + cut.reversed())
     .filter_map(index => copy pieces[index].original)
     .filter(ply => not ply.is_locked)
+}
+
+// Whether two pieces that are neighbors in the stack were one layer before the edit.
+fn were_one_layer(lower: Piece, upper: Piece, splices: Splices) -> Bool {
+  (some(a), some(b)) = (lower.original, upper.original) else return false
+  a.id == b.id or splices.are_one_layer(a, b, between: [])
+}
+
+// Lifts each new ply above the other pieces of the layer that it lies on. This waits until the
+// whole stretch is laid, since the pattern may yet call for one of them as a layer of its own. It
+// comes before the stagger, so those are just the pieces that overlap in the stretch.
+fn keep_together(pieces: [Piece], layup: Layup, stretch: Span) -> List<Piece> {
+  splices = Splices(ends_of(layup.plies), layup)
+  var ordered = List<Piece>(), lifted = List<Piece>(), laid_over = List<Span>()
+  for piece in pieces {
+    if piece.original is none {
+      lifted.push(piece)
+      continue
+    }
+
+    goes_beneath = not lifted.is_empty()
+      and layup.pattern.has(piece.kind)
+      and (ordered.last() is some(lower) and were_one_layer(lower, piece, splices))
+      and laid_over.all(span => span.overlap(piece.span) == 0)
+    if not goes_beneath {
+      ordered.append(replace(edit lifted, []))
+      laid_over.clear()
+    }
+
+    ordered.push(piece)
+    if piece.span.shared(stretch) is some(span) { laid_over.push(span) }
+  }
+
+  ordered + lifted
 }
 
 pub fn recount(layup: Layup, stretch: Span, count: Int) -> List<Piece> {

@@ -2,10 +2,10 @@
 // planner isn't proved, so nothing that it proposes is shown or saved until it has passed this
 // check.
 import ./faults { first_thin_position }
-import ./layers { all_fit_across }
-import ./layup { Layup, Ply, Span }
+import ./layup { Layup, Ply, Span, ends_of }
 import ./plan { Plan, Request }
 import ./skins { cover, inner_skin }
+import ./splices { Splices }
 import ./tapers { exactness_holds, is_near }
 
 pub spec fn covers(ply: Ply, position: Int) -> Bool { ply.span.start <= position < ply.span.end }
@@ -160,6 +160,27 @@ fn keeps_continuity(before: Layup, plies: [Ply], request: Request) -> Bool {
 
 pub fn locks_hold(old_plies: [Ply], plies: [Ply]) -> Bool {
   old_plies.all(ply => not ply.is_locked or plies.has(ply))
+}
+
+// Whether the requirements are met, the unlocked plies in the stretch are separate layers that all
+// share a position, and extending them all across it would pass the count nowhere.
+pub fn all_fit_across(layup: Layup, stretch: Span, count: Int) -> Bool {
+  plies = layup.plies
+  unlocked = List.filled_by(plies.size, i => i).filter(i => plies[i].is_unlocked_in(stretch))
+  var common = stretch, extended = copy layup
+  for i in unlocked {
+    common = common.shared(plies[i].span) else return false
+    extended.plies[i].span = plies[i].span.hull(stretch)
+  }
+
+  // They all overlap, so only neighbors among them can be one layer.
+  splices = Splices(ends_of(plies), layup)
+  for i in 1..unlocked.size {
+    (lower, upper) = (unlocked[i - 1], unlocked[i])
+    if splices.are_one_layer(plies[lower], plies[upper], plies[lower + 1..upper]) { return false }
+  }
+
+  faults.is_only_thin(extended, stretch, count) and faults.shortfalls(layup).is_empty()
 }
 
 // If all the unlocked plies in the stretch fit across it, each runs right across it, uncut.
