@@ -3,11 +3,63 @@
 // Sections are laid one at a time, and can't see the plies that lie beyond them. So a first layout
 // may have new plies where old ones had room, and it's then made again with those already extended.
 import ./draft { Piece }
-import ./layers { start_across }
+import ./layers { Layer, Member, all_layers, best_start, separate_layers, thickest_stack }
 import ./layup { Direction, Layup, Ply, Span, count_at }
-import ./recount { preferred_plies }
 import ./rules { all_fit_across }
 import ./sections { Section }
+import ./stack { preferred_plies }
+
+// The stretch's layers as if this section's locked plies ran right across it, and there were no
+// others. A piece that's spliced to one of those doesn't count again.
+fn with_locks_of(layers: [Layer], pieces: [Piece], section: Section) -> List<Layer> {
+  var parted = List<Layer>()
+  for layer in layers {
+    locked = layer.members.filter(member => {
+      pieces[member.index].is_locked() and member.span.holds(section.span)
+    })
+
+    for member in locked {
+      parted.push(Layer { kind: layer.kind, members: [Member { ..member, span: section.stretch }] })
+    }
+
+    members = layer.members.filter(member => {
+      is_spliced = locked.any(other => layer.covers(member.span.hull(other.span)))
+      not pieces[member.index].is_locked()
+        and (member.span.holds(section.stretch) or not is_spliced)
+    })
+
+    if not members.is_empty() { parted.push(Layer { kind: layer.kind, members }) }
+  }
+
+  parted.sorted_by(layer => layer.members[0].index)
+}
+
+// `passed_over` has the identifiers of the plies that are cut back unless they're called for.
+type Start { layers: List<Layer>, passed_over: Set<Text> }
+
+// The layers to start from over the whole stretch, beside this section's locked plies.
+fn start_across(layup: Layup, section: Section, count: Int) -> Start {
+  (pattern, stretch) = (layup.pattern, section.stretch)
+  pieces = layup.plies.map(Piece.of)
+  whole = Section { ..section, span: stretch }
+  found = if all_fit_across(layup, stretch, count) {
+    separate_layers(pieces, whole)
+  } else {
+    all_layers(pieces, layup, whole)
+  }
+
+  // A thickest place has to stand out with the locked plies where they really lie, too.
+  layers = with_locks_of(found, pieces, section)
+  has_thickest = thickest_stack(found, pattern, stretch) is not none
+  starting = if has_thickest { best_start(layers, pattern, stretch, count) } else { copy layers }
+
+  // A layer that this section has no room for may still be of use in another.
+  usable = if starting.size < count { starting[..] } else { layers[..] }
+  mains = Set.of(usable.map(layer => layer.main_piece(stretch)))
+  indexes = layers.flat_map(layer => layer.members.map(member => member.index))
+  ids = indexes.filter(index => not mains.has(index)).map(index => copy layup.plies[index].id)
+  Start { layers: starting, passed_over: Set.of(ids) }
+}
 
 // What a section has left for plies to run across it, beside those that it must keep.
 type Room {

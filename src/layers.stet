@@ -1,18 +1,17 @@
-// Finds the layers in a section. Plies of one kind that lie end to end are one layer, such as the
-// halves of a splice, or what's left of a ply that was cut.
+// Groups the pieces in a section into layers, and picks the layers to start its stack from.
 import ./draft { Piece, ends_of_pieces }
 import ./layup { Kind, Layup, Pattern, Span }
 import ./pattern { gaps_in }
-import ./rules { all_fit_across }
 import ./sections { Section }
 import ./splices { Splices }
 
-// A piece that's carried on from the section before counts as reaching a millimetre into this one.
-type Member { index: Size, span: Span, is_carried_on: Bool }
-type Members = List<Member> where it.size > 0
+// A piece of a layer, by its index. It's carried on if it stops where the section before this one
+// does, and so has no length here yet.
+pub data Member { index: Size, span: Span, is_carried_on: Bool }
+pub type Members = List<Member> where it.size > 0
 
-// Its members are pieces, from the mold upward.
-pub type Layer { pub readonly kind: Kind, members: Members }
+// Its members go from the mold upward.
+pub data Layer { kind: Kind, members: Members }
 
 fn Layer.has(self, position: Int) -> Bool { @members.any(member => member.span.has(position)) }
 
@@ -27,6 +26,8 @@ pub fn Layer.main_piece(self, span: Span) -> Size {
   (main else panic("a layer has a member")).index
 }
 
+// A piece that's carried on is given the section's first millimetre. So it counts as a layer that's
+// there at the start, and is extended before a new ply is inserted, which would need a splice.
 fn members_in(pieces: [Piece], section: Section) -> List<Member> {
   var members = List<Member>()
   for index, piece in pieces {
@@ -51,7 +52,7 @@ fn layer_beside(layers: [Layer], piece: Piece, section: Span, splices: Splices) 
 }
 
 // Two plies stay separate layers if their direction would otherwise be short.
-fn all_layers(pieces: [Piece], layup: Layup, section: Section) -> List<Layer> {
+pub fn all_layers(pieces: [Piece], layup: Layup, section: Section) -> List<Layer> {
   splices = Splices(ends_of_pieces(pieces), layup)
   present = members_in(pieces, section)
   var spare = section.spare(present.map(member => copy pieces[member.index].kind))
@@ -71,9 +72,15 @@ fn all_layers(pieces: [Piece], layup: Layup, section: Section) -> List<Layer> {
   layers
 }
 
+// Takes each piece for a layer of its own.
+pub fn separate_layers(pieces: [Piece], section: Section) -> List<Layer> {
+  members_in(pieces, section)
+    .map(member => Layer { kind: pieces[member.index].kind, members: [member] })
+}
+
 // The layers at the thickest place, and any that the pattern doesn't name. Returns none if another
 // place has more plies of some kind.
-fn thickest_stack(layers: [Layer], pattern: Pattern, span: Span) -> List<Layer>? {
+pub fn thickest_stack(layers: [Layer], pattern: Pattern, span: Span) -> List<Layer>? {
   starts = layers.flat_map(layer => layer.members.map(member => member.span.start))
   places = span.split_at(starts).map(part => part.start)
   thickest = places.max_by(
@@ -93,7 +100,7 @@ fn thickest_stack(layers: [Layer], pattern: Pattern, span: Span) -> List<Layer>?
 
 // Layers from different places may skip slots of the pattern once they're brought together, or be
 // too many. Then it's better to start from a stack that the blade really has.
-fn best_start(layers: [Layer], pattern: Pattern, span: Span, count: Int) -> List<Layer> {
+pub fn best_start(layers: [Layer], pattern: Pattern, span: Span, count: Int) -> List<Layer> {
   stack = thickest_stack(layers, pattern, span) else return layers
   gaps = gaps_in(pattern, layers.map(layer => copy layer.kind))
   own_gaps = gaps_in(pattern, stack.map(layer => copy layer.kind))
@@ -102,57 +109,4 @@ fn best_start(layers: [Layer], pattern: Pattern, span: Span, count: Int) -> List
 
 pub fn starting_layers(pieces: [Piece], layup: Layup, section: Section, count: Int) -> List<Layer> {
   best_start(all_layers(pieces, layup, section), layup.pattern, section.span, count)
-}
-
-// The stretch's layers as if this section's locked plies ran right across it, and there were no
-// others. A piece that's spliced to one of those doesn't count again.
-fn with_locks_of(layers: [Layer], pieces: [Piece], section: Section) -> List<Layer> {
-  var parted = List<Layer>()
-  for layer in layers {
-    locked = layer.members.filter(member => {
-      pieces[member.index].is_locked() and member.span.holds(section.span)
-    })
-
-    for member in locked {
-      parted.push(Layer { kind: layer.kind, members: [Member { ..member, span: section.stretch }] })
-    }
-
-    members = layer.members.filter(member => {
-      is_spliced = locked.any(other => layer.covers(member.span.hull(other.span)))
-      not pieces[member.index].is_locked()
-        and (member.span.holds(section.stretch) or not is_spliced)
-    })
-
-    if not members.is_empty() { parted.push(Layer { kind: layer.kind, members }) }
-  }
-
-  parted.sorted_by(layer => layer.members[0].index)
-}
-
-// `passed_over` has the identifiers of the plies that are cut back unless they're called for.
-pub data Start { layers: List<Layer>, passed_over: Set<Text> }
-
-// The layers to start from over the whole stretch, beside this section's locked plies.
-pub fn start_across(layup: Layup, section: Section, count: Int) -> Start {
-  (pattern, stretch) = (layup.pattern, section.stretch)
-  pieces = layup.plies.map(Piece.of)
-  whole = Section { ..section, span: stretch }
-  found = if all_fit_across(layup, stretch, count) {
-    members_in(pieces, whole)
-      .map(member => Layer { kind: pieces[member.index].kind, members: [member] })
-  } else {
-    all_layers(pieces, layup, whole)
-  }
-
-  // A thickest place has to stand out with the locked plies where they really lie, too.
-  layers = with_locks_of(found, pieces, section)
-  has_thickest = thickest_stack(found, pattern, stretch) is not none
-  starting = if has_thickest { best_start(layers, pattern, stretch, count) } else { copy layers }
-
-  // A layer that this section has no room for may still be of use in another.
-  usable = if starting.size < count { starting[..] } else { layers[..] }
-  mains = Set.of(usable.map(layer => layer.main_piece(stretch)))
-  indexes = layers.flat_map(layer => layer.members.map(member => member.index))
-  ids = indexes.filter(index => not mains.has(index)).map(index => copy layup.plies[index].id)
-  Start { layers: starting, passed_over: Set.of(ids) }
 }

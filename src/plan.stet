@@ -3,11 +3,12 @@ import ./draft { Piece, length_within }
 import ./faults { Bunch, ShortPly, Shortfall }
 import ./ids { Namer }
 import ./layup { Layup, Ply, Requirement, Span }
-import ./recount { NotInPattern, recount }
+import ./recount { recount }
 import ./schedule { Schedule }
 import ./scraps { drop_offcuts, keep_required_ends, lengthen, undo_short_cuts }
 import ./sections { CountTooLow }
 import ./skins
+import ./stack { NotInPattern }
 import ./stagger { rejoin, stagger, tidy }
 import ./tapers
 

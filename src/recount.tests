@@ -1,4 +1,5 @@
 import ./samples { listed, sample }
+import ./stack { NotInPattern }
 
 // Sets the count over 4000..6000.
 fn recounted(statements: Str, count: Int, pattern: Str = "UD/0 UD/0 BX/45") -> Text {
