@@ -1,8 +1,9 @@
 // Finds the plies to extend right across the stretch before any is inserted.
 //
-// Sections are laid one at a time, and can't see the plies that lie beyond them. So a first layout
-// may have new plies where old ones had room, and it's then made again with those already extended.
-import ./draft { Piece }
+// Sections are laid one at a time, and can't see the plies that lie beyond them. So laying them is
+// at first only a trial. If that has new plies where old ones had room, they're laid again with
+// those already extended.
+import ./draft { Piece, Role }
 import ./layers { Layer, Member, all_layers, best_start, separate_layers, thickest_stack }
 import ./layup { Direction, Layup, Ply, Span, count_at }
 import ./rules { all_fit_across }
@@ -34,8 +35,8 @@ fn with_locks_of(layers: [Layer], pieces: [Piece], section: Section) -> List<Lay
   parted.sorted_by(layer => layer.members[0].index)
 }
 
-// `passed_over` has the identifiers of the plies that are cut back unless they're called for.
-type Start { layers: List<Layer>, passed_over: Set<Text> }
+// `roles` says which plies are passed over, by their identifiers.
+type Start { layers: List<Layer>, roles: Map<Text, Role> }
 
 // The layers to start from over the whole stretch, beside this section's locked plies.
 fn start_across(layup: Layup, section: Section, count: Int) -> Start {
@@ -57,37 +58,38 @@ fn start_across(layup: Layup, section: Section, count: Int) -> Start {
   usable = if starting.size < count { starting[..] } else { layers[..] }
   mains = Set.of(usable.map(layer => layer.main_piece(stretch)))
   indexes = layers.flat_map(layer => layer.members.map(member => member.index))
-  ids = indexes.filter(index => not mains.has(index)).map(index => copy layup.plies[index].id)
-  Start { layers: starting, passed_over: Set.of(ids) }
+  others = indexes.filter(index => not mains.has(index))
+  roles = Map.of(others, index => (copy layup.plies[index].id, Role.passed_over))
+  Start { layers: starting, roles }
 }
 
 // What a section has left for plies to run across it, beside those that it must keep.
 type Room {
   reserved: Map<Direction, Int>,  // places for the directions that it needs
-  free: Int,  // places for any direction
-  settled: Set<Text>,  // the plies of the stretch's layers that the first layout has here
-  vacant: Int,  // how many others can come in without displacing one of those
+  free: Int,                      // places for any direction
+  settled: Set<Text>,             // the plies of the stretch's layers that the trial has here
+  vacant: Int,                    // how many others can come in without displacing one of those
 }
 
 fn Room.new(
   section: Section,
-  laid: [Piece],
+  trial: [Piece],
   layup: Layup,
-  passed_over: Set<Text>,
+  roles: Map<Text, Role>,
   count: Int,
 ) -> Room {
   kept = layup.plies.filter(ply => section.must_keep(ply) and ply.span.holds(section.span))
   spare = section.spare(kept.map(ply => copy ply.kind))
 
   // An edit that has to cut plies anyway may displace any of them.
-  settled = laid
+  settled = trial
     .filter(
       piece => section.only_adds
         and piece.span.holds(section.span)
         and not piece.is_added_to(section.stretch)
     )
     .filter_map(piece => piece.original?.id)
-    .filter(id => not passed_over.has(id))
+    .filter(id => roles.get(id) != :passed_over)
   Room {
     reserved: Map.of_pairs(spare.map((direction, extra) => (direction, -extra))),
     free: count - section.fewest_plies(),
@@ -123,7 +125,7 @@ fn with_room(plies: [Ply], take rooms: List<Room>) -> List<Ply> {
   kept
 }
 
-// Whether the first layout runs fewer plies across than were chosen, or has room for another of
+// Whether the trial runs fewer plies across than were chosen, or has room for another of
 // them that lay in the stretch. Otherwise its own choice does just as well.
 fn misses_any(across: [Ply], chosen: [Ply], rooms: List<Room>, stretch: Span) -> Bool {
   inside = across.filter(ply => ply.is_unlocked_in(stretch))
@@ -131,10 +133,10 @@ fn misses_any(across: [Ply], chosen: [Ply], rooms: List<Room>, stretch: Span) ->
   across.size < chosen.size or with_room(inside + missed, rooms).size > inside.size
 }
 
-// Returns the pieces to start again from, or none if the first layout, `laid`, can stand.
-pub fn extend_first(laid: [Piece], layup: Layup, sections: [Section], count: Int) -> List<Piece>? {
+// Returns the pieces to start again from, or none if the trial can stand.
+pub fn extend_first(trial: [Piece], layup: Layup, sections: [Section], count: Int) -> List<Piece>? {
   stretch = sections[0].stretch
-  if not laid.any(piece => piece.is_added_to(stretch)) { return none }
+  if not trial.any(piece => piece.is_added_to(stretch)) { return none }
   locked = layup.plies.filter(ply => ply.is_locked)
   has_locked_end = locked.any(ply => 0 < ply.span.overlap(stretch) < stretch.size())
   if not has_locked_end and not all_fit_across(layup, stretch, count) { return none }
@@ -143,25 +145,24 @@ pub fn extend_first(laid: [Piece], layup: Layup, sections: [Section], count: Int
     section => (count_at(locked, section.span.start), section.fewest_plies())
   ) else panic("a stretch has a section")
   start = start_across(layup, tightest, count)
-  rooms = sections.map(section => Room(section, laid, layup, start.passed_over, count))
+  rooms = sections.map(section => Room(section, trial, layup, start.roles, count))
 
   // A ply that only stops at an edge of the stretch comes after those that lie in it.
   candidates = preferred_plies(start.layers, layup, tightest, count)
     .filter(ply => not tightest.must_keep(ply))
     .sorted_by(ply => ply.span.overlap(stretch) == 0)
   chosen = with_room(candidates, rooms)
-  across = laid
+  across = trial
     .filter(piece => piece.span.holds(stretch))
     .filter_map(piece => copy piece.original)
     .filter(ply => not tightest.must_keep(ply))
   if not misses_any(across, chosen, rooms, stretch) { return none }
 
+  var roles = take start.roles
+  for ply in chosen { roles[ply.id] = :across }
   layup.plies.map(ply => {
-    piece = Piece.of(ply)
-    if chosen.has(ply) {
-      return Piece { ..piece, span: ply.span.hull(stretch), role: :across }
-    }
-
-    if start.passed_over.has(ply.id) { Piece { ..piece, role: :passed_over } } else { piece }
+    role = roles.get(ply.id)
+    span = if role == :across { ply.span.hull(stretch) } else { ply.span }
+    Piece { ..Piece.of(ply), span, role }
   })
 }
