@@ -1,16 +1,5 @@
-// Works out the plies after an edit, or why there can't be one.
-import ./draft { Piece, length_within }
-import ./faults { Bunch, ShortPly, Shortfall }
-import ./ids { Namer }
-import ./layup { Layup, Ply, Requirement, Span }
-import ./recount { recount }
-import ./schedule { Schedule }
-import ./scraps { drop_offcuts, keep_required_ends, lengthen, undo_short_cuts }
-import ./sections { CountTooLow }
-import ./skins
-import ./stack { NotInPattern }
-import ./stagger { rejoin, stagger, tidy }
-import ./tapers
+// What an edit is asked to do, and what it does.
+import ./layup { Ply, Span }
 
 // The stretch has to lie on the blade.
 pub data Request { stretch: Span, count: Size }
@@ -18,209 +7,3 @@ pub data Request { stretch: Span, count: Size }
 // `split_from` gives, for each new ply that's a piece of an old one, the old one's identifier.
 // `dropped` has each offcut that's lost, as its old ply with the offcut's span.
 pub data Plan { plies: List<Ply>, split_from: Map<Text, Text> = Map(), dropped: List<Ply> = [] }
-
-pub type Refusal =
-  | locked_bunch(Bunch)
-  | distant_bunch(Bunch)
-  | distant_shortfall(Shortfall)
-  | distant_short_ply(ShortPly)
-  | count_too_low(CountTooLow)
-  | not_in_pattern(NotInPattern)
-  | no_room
-  | long_tapers
-  | no_room_to_lengthen
-
-pub Refusal is Shown {
-  fn text(self) -> Text {
-    match self {
-      :locked_bunch(bunch) => "{bunch}, and both are locked"
-      :distant_bunch(bunch) => "{bunch}, too far from the stretch for this edit to move them"
-      :distant_shortfall(shortfall) => "{shortfall}, and it's outside the stretch"
-      :distant_short_ply(short) => "{short}, and it's outside the stretch"
-      :count_too_low(low) =>
-        "the requirements and locked plies at {low.position} take a count of at least {low.fewest}"
-      :not_in_pattern(missing) =>
-        "more plies are needed at {missing.direction} deg, but the pattern has none"
-      :no_room => "spacing the ply ends would leave no part of the stretch at that count; try a longer stretch"
-      :long_tapers =>
-        "spacing the ply ends would leave extra plies well beyond the tapers; try another stretch"
-      :no_room_to_lengthen => "lengthening plies to the shortest allowed would leave tapers that are too long; try another stretch"
-    }
-  }
-}
-
-// Looks for a fault that the layup already has, and that an edit of this stretch can't mend.
-fn standing_fault(layup: Layup, stretch: Span) -> Refusal? {
-  outside = Layup { ..layup, plies: layup.plies.filter(ply => ply.span.overlap(stretch) == 0) }
-  if faults.short_plies(outside).first() is some(short) { return :distant_short_ply(short) }
-
-  locked = Layup { ..layup, plies: layup.plies.filter(ply => ply.is_locked) }
-  if faults.bunches(locked).first() is some(bunch) { return :locked_bunch(bunch) }
-
-  for bunch in faults.bunches(layup) {
-    distance = max(stretch.start - bunch.second.position, bunch.first.position - stretch.end)
-    if distance >= layup.spacing { return :distant_bunch(bunch) }
-  }
-
-  requirements = layup.requirements.flat_map(requirement => {
-    requirement.span.without(stretch).map(span => Requirement { ..requirement, span })
-  })
-
-  :distant_shortfall(try faults.shortfalls(Layup { ..layup, requirements }).first())
-}
-
-// Of a ply's pieces, the one nearest the root keeps the identifier.
-fn name_pieces(pieces: [Piece], take namer: Namer) -> Plan {
-  var plan = Plan { plies: [] }, kept_ids = Set<Text>()
-  for piece in pieces {
-    if piece.original is some(ply) and not kept_ids.has(ply.id) {
-      kept_ids.add(ply.id)
-      plan.plies.push(Ply { ..skins.unmarked(ply), span: piece.span })
-    } else {
-      id = namer.next()
-      if piece.original is some(ply) { plan.split_from[id] = ply.id }
-      plan.plies.push(Ply { id, kind: piece.kind, span: piece.span })
-    }
-  }
-
-  plan
-}
-
-// An offcut isn't lost if another piece of its ply has grown back over all of it.
-fn lost_offcuts(pieces: [Piece], layup: Layup, stretch: Span) -> List<Ply> {
-  layup.plies
-    .flat_map(ply => ply.span.without(stretch).map(span => Ply { ..ply, span }))
-    .filter(part => {
-      layup.is_short(part)
-        and not pieces.any(piece => piece.span.holds(part.span) and piece.original?.id == part.id)
-    })
-}
-
-// Whether the layup is already an answer to the request, and is sound apart from any short plies.
-fn already_answers(layup: Layup, request: Request) -> Bool {
-  Request { stretch, count } = request
-  faults.first_thin_position(layup.plies, stretch, count) is none
-    and faults.first_thin_position(layup.plies, stretch, count + 1) is not none
-    and tapers.is_exact(layup, request)
-    and faults.bunches(layup).is_empty()
-    and faults.shortfalls(layup).is_empty()
-}
-
-fn choose(layup: Layup, request: Request) -> List<Piece> {
-  recount(layup, request.stretch, request.count) catch e {
-    match e {
-      CountTooLow(low) => fail Refusal.count_too_low(low)
-      NotInPattern(missing) => fail Refusal.not_in_pattern(missing)
-    }
-  }
-}
-
-// Makes the chosen pieces fit to lay. Returns none if there's no room for the tapers.
-fn lay_out(take chosen: List<Piece>, layup: Layup, request: Request) -> List<Piece>? {
-  Request { stretch, count } = request
-  stagger(lengthen(drop_offcuts(chosen, layup, stretch), layup, stretch), layup, stretch, count)
-}
-
-// The layup as if the pieces were its plies, each named by its index.
-fn as_layup(pieces: [Piece], layup: Layup) -> Layup {
-  plies = List.filled_by(pieces.size, i => {
-    Ply { id: "{i}", kind: pieces[i].kind, span: pieces[i].span, is_locked: pieces[i].is_locked() }
-  })
-
-  Layup { ..layup, plies }
-}
-
-// Whether a new layout of the same plies leaves less surplus in the stretch. A taper that's a
-// little long does less harm than a hole in a continuous ply.
-fn is_better(again: [Piece], standing: [Piece], stretch: Span) -> Bool {
-  if length_within(again, stretch) >= length_within(standing, stretch) { return false }
-
-  continuous = again.filter(piece => piece.span.holds(stretch))
-  uncut_ids = Set.of(continuous.filter_map(piece => piece.original?.id))
-  not standing.any(piece => {
-    piece.original is some(ply) and ply.span.holds(stretch) and not uncut_ids.has(ply.id)
-  })
-}
-
-// A stretch that already has its count keeps its plies. The short ones are lengthened where they
-// lie, unless cutting them out is better. Returns none if there's no room for the tapers.
-fn first_layout(layup: Layup, request: Request) -> List<Piece>? {
-  if not already_answers(layup, request) { return lay_out(choose(layup, request), layup, request) }
-  standing = layup.plies.map(Piece.of)
-  if faults.short_plies(layup).is_empty() { return standing }
-
-  afresh = lay_out(choose(layup, request), layup, request)
-  in_place = lay_out(standing, layup, request) else return afresh
-  if not tapers.is_exact(as_layup(in_place, layup), request) { return afresh }
-  if afresh is some(again) and is_better(again, in_place, request.stretch) { return again }
-  in_place
-}
-
-// Lays out a stretch that already has its count. Returns none unless that's better, as when one
-// ply's taper has made another ply needless. The limit only matters if some piece `is_scrap`.
-fn lay_out_again(layup: Layup, request: Request, is_scrap: fn(Piece) -> Bool) -> List<Piece>? {
-  Request { stretch, count } = request
-  standing = layup.plies.map(Piece.of)
-  chosen = choose(layup, request)
-
-  // It has to be better without the limit too, or a ply would be cut just to make an offcut of it.
-  unlimited = try stagger(chosen, layup, stretch, count)
-  if not is_better(unlimited, standing, stretch) { return none }
-  if not chosen.any(is_scrap) and not unlimited.any(is_scrap) { return unlimited }
-
-  // A lengthened ply would creep along the blade if it were cut back and lengthened again.
-  again = try lay_out(undo_short_cuts(chosen, layup, stretch), layup, request)
-  if is_better(again, standing, stretch) { again } else { none }
-}
-
-// Traces a piece of `as_layup(earlier)` back to the schedule's own ply.
-fn traced(piece: Piece, earlier: [Piece]) -> Piece {
-  ply = piece.original else return piece
-  earlier[ply.id.to_int() else panic("each ply is named by its index")].laid_as(piece)
-}
-
-// Returns none only if repeating the request on these pieces would change nothing.
-fn improve(pieces: [Piece], layup: Layup, request: Request) -> List<Piece>? {
-  current = as_layup(pieces, layup)
-  for marked in [current] + skins.next_markings(layup, current) {
-    again = lay_out_again(marked, request, piece => {
-      piece.is_short(layup) and not traced(piece, pieces).is_overhang(request.stretch)
-    }) else continue
-
-    return again.map(piece => traced(piece, pieces))
-  }
-
-  none
-}
-
-// It goes on until nothing improves, so a request that's repeated changes nothing more.
-fn work_out(schedule: Schedule, request: Request) -> Plan {
-  // These stay skins for the whole edit, whichever plies it removes.
-  layup = skins.marked(schedule.layup)
-  if standing_fault(layup, request.stretch) is some(refusal) { fail refusal }
-
-  var pieces = first_layout(layup, request) else fail Refusal.no_room
-  while improve(pieces, layup, request) is some(better) {
-    kept =
-      keep_required_ends(rejoin(better, better), layup, request.stretch) else fail Refusal.no_room
-    pieces = tidy(kept, layup, request.stretch)
-  }
-
-  plan = name_pieces(pieces, Namer(schedule))
-
-  // Cuts that staggering closed again can leave more plies than a taper accounts for.
-  if not tapers.is_exact(Layup { ..layup, plies: plan.plies }, request) { fail Refusal.long_tapers }
-  Plan { ..plan, dropped: lost_offcuts(pieces, layup, request.stretch) }
-}
-
-pub fn make(schedule: Schedule, request: Request) -> Plan {
-  require request.stretch.end <= schedule.layup.length
-
-  work_out(schedule, request) catch refusal {
-    if schedule.layup.shortest == 0 or refusal is not :no_room | :long_tapers { fail refusal }
-
-    // The limit is only to blame if the edit can be made without it.
-    _ = work_out(Schedule { ..schedule, layup: Layup { ..schedule.layup, shortest: 0 } }, request)
-    fail Refusal.no_room_to_lengthen
-  }
-}
