@@ -1,5 +1,9 @@
 // Makes identifiers for new plies, in the style of the engineer's own.
+import ./draft { Piece }
+import ./layup { Ply }
+import ./plan { Plan }
 import ./schedule { Schedule }
+import ./skins
 import ./words { name_characters }
 
 const digits = ascii_set("0123456789")
@@ -32,4 +36,21 @@ pub fn Namer.next(edit self) -> Text {
     id = "{@prefix}{@number.zero_pad(@width)}"
     if not @used.has(id) { return id }
   }
+}
+
+// Of a ply's pieces, the one nearest the root keeps the identifier.
+pub fn name_pieces(pieces: [Piece], take namer: Namer) -> Plan {
+  var plan = Plan { plies: [] }, kept_ids = Set<Text>()
+  for piece in pieces {
+    if piece.original is some(ply) and not kept_ids.has(ply.id) {
+      kept_ids.add(ply.id)
+      plan.plies.push(Ply { ..skins.unmarked(ply), span: piece.span })
+    } else {
+      id = namer.next()
+      if piece.original is some(ply) { plan.split_from[id] = ply.id }
+      plan.plies.push(Ply { id, kind: piece.kind, span: piece.span })
+    }
+  }
+
+  plan
 }

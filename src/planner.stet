@@ -1,94 +1,18 @@
 // Works out the plies after an edit, or why there can't be one.
 import ./draft { Piece, length_within }
-import ./faults { Bunch, ShortPly, Shortfall }
-import ./ids { Namer }
-import ./layup { Layup, Ply, Requirement, Span }
+import ./faults
+import ./ids { Namer, name_pieces }
+import ./layup { Layup, Ply, Span }
 import ./plan { Plan, Request }
 import ./recount { recount }
+import ./refusals { Refusal, standing_fault }
 import ./schedule { Schedule }
-import ./scraps { drop_offcuts, keep_required_ends, lengthen, undo_short_cuts }
+import ./scraps { drop_offcuts, keep_required_ends, lengthen, lost_offcuts, undo_short_cuts }
 import ./sections { CountTooLow }
 import ./skins
 import ./stack { NotInPattern }
 import ./stagger { rejoin, stagger, tidy }
 import ./tapers
-
-pub type Refusal =
-  | locked_bunch(Bunch)
-  | distant_bunch(Bunch)
-  | distant_shortfall(Shortfall)
-  | distant_short_ply(ShortPly)
-  | count_too_low(CountTooLow)
-  | not_in_pattern(NotInPattern)
-  | no_room
-  | long_tapers
-  | no_room_to_lengthen
-
-pub Refusal is Shown {
-  fn text(self) -> Text {
-    match self {
-      :locked_bunch(bunch) => "{bunch}, and both are locked"
-      :distant_bunch(bunch) => "{bunch}, too far from the stretch for this edit to move them"
-      :distant_shortfall(shortfall) => "{shortfall}, and it's outside the stretch"
-      :distant_short_ply(short) => "{short}, and it's outside the stretch"
-      :count_too_low(low) =>
-        "the requirements and locked plies at {low.position} take a count of at least {low.fewest}"
-      :not_in_pattern(missing) =>
-        "more plies are needed at {missing.direction} deg, but the pattern has none"
-      :no_room => "spacing the ply ends would leave no part of the stretch at that count; try a longer stretch"
-      :long_tapers =>
-        "spacing the ply ends would leave extra plies well beyond the tapers; try another stretch"
-      :no_room_to_lengthen => "lengthening plies to the shortest allowed would leave tapers that are too long; try another stretch"
-    }
-  }
-}
-
-// Looks for a fault that the layup already has, and that an edit of this stretch can't mend.
-fn standing_fault(layup: Layup, stretch: Span) -> Refusal? {
-  outside = Layup { ..layup, plies: layup.plies.filter(ply => ply.span.overlap(stretch) == 0) }
-  if faults.short_plies(outside).first() is some(short) { return :distant_short_ply(short) }
-
-  locked = Layup { ..layup, plies: layup.plies.filter(ply => ply.is_locked) }
-  if faults.bunches(locked).first() is some(bunch) { return :locked_bunch(bunch) }
-
-  for bunch in faults.bunches(layup) {
-    distance = max(stretch.start - bunch.second.position, bunch.first.position - stretch.end)
-    if distance >= layup.spacing { return :distant_bunch(bunch) }
-  }
-
-  requirements = layup.requirements.flat_map(requirement => {
-    requirement.span.without(stretch).map(span => Requirement { ..requirement, span })
-  })
-
-  :distant_shortfall(try faults.shortfalls(Layup { ..layup, requirements }).first())
-}
-
-// Of a ply's pieces, the one nearest the root keeps the identifier.
-fn name_pieces(pieces: [Piece], take namer: Namer) -> Plan {
-  var plan = Plan { plies: [] }, kept_ids = Set<Text>()
-  for piece in pieces {
-    if piece.original is some(ply) and not kept_ids.has(ply.id) {
-      kept_ids.add(ply.id)
-      plan.plies.push(Ply { ..skins.unmarked(ply), span: piece.span })
-    } else {
-      id = namer.next()
-      if piece.original is some(ply) { plan.split_from[id] = ply.id }
-      plan.plies.push(Ply { id, kind: piece.kind, span: piece.span })
-    }
-  }
-
-  plan
-}
-
-// An offcut isn't lost if another piece of its ply has grown back over all of it.
-fn lost_offcuts(pieces: [Piece], layup: Layup, stretch: Span) -> List<Ply> {
-  layup.plies
-    .flat_map(ply => ply.span.without(stretch).map(span => Ply { ..ply, span }))
-    .filter(part => {
-      layup.is_short(part)
-        and not pieces.any(piece => piece.span.holds(part.span) and piece.original?.id == part.id)
-    })
-}
 
 // Whether the layup is already an answer to the request, and is sound apart from any short plies.
 fn already_answers(layup: Layup, request: Request) -> Bool {

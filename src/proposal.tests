@@ -5,8 +5,8 @@ import ./generated {
   random_request, random_schedule, random_span, with_skins,
 }
 import ./layup { Direction, Ply, Position, Span }
-import ./planner { Refusal }
 import ./recount { recount }
+import ./refusals { Refusal }
 import ./samples { sample_text }
 import ./skins
 

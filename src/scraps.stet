@@ -1,6 +1,6 @@
 // Deals with the pieces that are too short to lay.
 import ./draft { Piece }
-import ./layup { Direction, Layup, Span }
+import ./layup { Direction, Layup, Ply, Span }
 import ./stagger { rejoin }
 
 // How many more pieces there are than a requirement needs, over a span in which none ends.
@@ -39,6 +39,16 @@ pub fn drop_offcuts(take pieces: List<Piece>, layup: Layup, stretch: Span) -> Li
   }
 
   kept.reversed()
+}
+
+// An offcut isn't lost if another piece of its ply has grown back over all of it.
+pub fn lost_offcuts(pieces: [Piece], layup: Layup, stretch: Span) -> List<Ply> {
+  layup.plies
+    .flat_map(ply => ply.span.without(stretch).map(span => Ply { ..ply, span }))
+    .filter(part => {
+      layup.is_short(part)
+        and not pieces.any(piece => piece.span.holds(part.span) and piece.original?.id == part.id)
+    })
 }
 
 // An offcut grows away from the stretch, and only enters it for lack of blade.
