@@ -3,9 +3,9 @@
 // Sections are laid one at a time, and can't see the plies that lie beyond them. So laying them is
 // at first only a trial. If that has new plies where old ones had room, they're laid again with
 // those already extended.
-import ./draft { Piece, Role }
+import ./draft { Original, Piece, Role, pieces_of }
 import ./layers { Layer, Member, all_layers, best_start, separate_layers, thickest_stack }
-import ./layup { Direction, Layup, Ply, Span, count_at }
+import ./layup { Direction, Layup, Span, count_at }
 import ./rules { all_fit_across }
 import ./sections { Section }
 import ./stack { preferred_plies }
@@ -35,13 +35,13 @@ fn with_locks_of(layers: [Layer], pieces: [Piece], section: Section) -> List<Lay
   parted.sorted_by(layer => layer.members[0].index)
 }
 
-// `roles` says which plies are passed over, by their identifiers.
-type Start { layers: List<Layer>, roles: Map<Text, Role> }
+// `roles` says which plies are passed over, by their indexes.
+type Start { layers: List<Layer>, roles: Map<Size, Role> }
 
 // The layers to start from over the whole stretch, beside this section's locked plies.
 fn start_across(layup: Layup, section: Section, count: Int) -> Start {
   (pattern, stretch) = (layup.pattern, section.stretch)
-  pieces = layup.plies.map(Piece.of)
+  pieces = pieces_of(layup)
   whole = Section { ..section, span: stretch }
   found = if all_fit_across(layup, stretch, count) {
     separate_layers(pieces, whole)
@@ -59,7 +59,7 @@ fn start_across(layup: Layup, section: Section, count: Int) -> Start {
   mains = Set.of(usable.map(layer => layer.main_piece(stretch)))
   indexes = layers.flat_map(layer => layer.members.map(member => member.index))
   others = indexes.filter(index => not mains.has(index))
-  roles = Map.of(others, index => (copy layup.plies[index].id, Role.passed_over))
+  roles = Map.of(others, index => (index, Role.passed_over))
   Start { layers: starting, roles }
 }
 
@@ -67,7 +67,7 @@ fn start_across(layup: Layup, section: Section, count: Int) -> Start {
 type Room {
   reserved: Map<Direction, Int>,  // places for the directions that it needs
   free: Int,                      // places for any direction
-  settled: Set<Text>,             // the plies of the stretch's layers that the trial has here
+  settled: Set<Size>,             // the plies of the stretch's layers that the trial has here
   vacant: Int,                    // how many others can come in without displacing one of those
 }
 
@@ -75,7 +75,7 @@ fn Room.new(
   section: Section,
   trial: [Piece],
   layup: Layup,
-  roles: Map<Text, Role>,
+  roles: Map<Size, Role>,
   count: Int,
 ) -> Room {
   kept = layup.plies.filter(ply => section.must_keep(ply) and ply.span.holds(section.span))
@@ -88,8 +88,8 @@ fn Room.new(
         and piece.span.holds(section.span)
         and not piece.is_added_to(section.stretch)
     )
-    .filter_map(piece => piece.original?.id)
-    .filter(id => roles.get(id) != :passed_over)
+    .filter_map(piece => piece.original?.index)
+    .filter(index => roles.get(index) != :passed_over)
   Room {
     reserved: Map.of_pairs(spare.map((direction, extra) => (direction, -extra))),
     free: count - section.fewest_plies(),
@@ -98,28 +98,28 @@ fn Room.new(
   }
 }
 
-fn Room.admits(self, ply: Ply) -> Bool {
-  (@free > 0 or (@reserved.get(ply.kind.direction) is some(left) and left > 0))
-    and (@vacant > 0 or @settled.has(ply.id))
+fn Room.admits(self, original: Original) -> Bool {
+  (@free > 0 or (@reserved.get(original.ply.kind.direction) is some(left) and left > 0))
+    and (@vacant > 0 or @settled.has(original.index))
 }
 
-fn Room.add(edit self, ply: Ply) {
-  if edit @reserved.get(ply.kind.direction) is some(left) and left > 0 {
+fn Room.add(edit self, original: Original) {
+  if edit @reserved.get(original.ply.kind.direction) is some(left) and left > 0 {
     left -= 1
   } else {
     @free -= 1
   }
 
-  if not @settled.has(ply.id) { @vacant -= 1 }
+  if not @settled.has(original.index) { @vacant -= 1 }
 }
 
 // Takes the plies in turn, and keeps each that every section still has room for.
-fn with_room(plies: [Ply], take rooms: List<Room>) -> List<Ply> {
-  var kept = List<Ply>()
-  for ply in plies {
-    if not rooms.all(room => room.admits(ply)) { continue }
-    for edit room in rooms { room.add(ply) }
-    kept.push(ply)
+fn with_room(candidates: [Original], take rooms: List<Room>) -> List<Original> {
+  var kept = List<Original>()
+  for original in candidates {
+    if not rooms.all(room => room.admits(original)) { continue }
+    for edit room in rooms { room.add(original) }
+    kept.push(original)
   }
 
   kept
@@ -127,9 +127,10 @@ fn with_room(plies: [Ply], take rooms: List<Room>) -> List<Ply> {
 
 // Whether the trial runs fewer plies across than were chosen, or has room for another of
 // them that lay in the stretch. Otherwise its own choice does just as well.
-fn misses_any(across: [Ply], chosen: [Ply], rooms: List<Room>, stretch: Span) -> Bool {
-  inside = across.filter(ply => ply.is_unlocked_in(stretch))
-  missed = chosen.filter(ply => ply.is_unlocked_in(stretch) and not across.has(ply))
+fn misses_any(across: [Original], chosen: [Original], rooms: List<Room>, stretch: Span) -> Bool {
+  inside = across.filter(original => original.ply.is_unlocked_in(stretch))
+  missed =
+    chosen.filter(original => original.ply.is_unlocked_in(stretch) and not across.has(original))
   across.size < chosen.size or with_room(inside + missed, rooms).size > inside.size
 }
 
@@ -149,20 +150,22 @@ pub fn extend_first(trial: [Piece], layup: Layup, sections: [Section], count: In
 
   // A ply that only stops at an edge of the stretch comes after those that lie in it.
   candidates = preferred_plies(start.layers, layup, tightest, count)
-    .filter(ply => not tightest.must_keep(ply))
-    .sorted_by(ply => ply.span.overlap(stretch) == 0)
+    .filter(original => not tightest.must_keep(original.ply))
+    .sorted_by(original => original.ply.span.overlap(stretch) == 0)
   chosen = with_room(candidates, rooms)
   across = trial
     .filter(piece => piece.span.holds(stretch))
     .filter_map(piece => copy piece.original)
-    .filter(ply => not tightest.must_keep(ply))
+    .filter(original => not tightest.must_keep(original.ply))
   if not misses_any(across, chosen, rooms, stretch) { return none }
 
-  var roles = take start.roles
-  for ply in chosen { roles[ply.id] = :across }
-  layup.plies.map(ply => {
-    role = roles.get(ply.id)
-    span = if role == :across { ply.span.hull(stretch) } else { ply.span }
-    Piece { ..Piece.of(ply), span, role }
-  })
+  var pieces = pieces_of(layup)
+  for index, role in start.roles { pieces[index].role = role }
+  for original in chosen {
+    edit piece = pieces[original.index]
+    piece.span = piece.span.hull(stretch)
+    piece.role = :across
+  }
+
+  pieces
 }

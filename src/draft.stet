@@ -6,19 +6,29 @@ pub type Role =
   | across       // It runs right across, and no section may cut it.
   | passed_over  // It's cut back, unless the pattern or a requirement calls for it.
 
+// A ply that was there before, and its index in the ply list. The planner tells plies apart by
+// that, since it also works on its own results, whose plies have no identifiers yet.
+pub data Original { index: Size, ply: Ply }
+
 // `original` is the ply that it's all or part of, and is none if it was inserted.
 // `least_span` is one that tidying has to leave it, such as the one that it was lengthened to.
 pub data Piece {
-  original: Ply?,
+  original: Original?,
   kind: Kind,
   span: Span,
   least_span: Span? = none,
   role: Role? = none,
 }
 
-pub fn Piece.of(ply: Ply) -> Piece { Piece { original: ply, kind: ply.kind, span: ply.span } }
+// Each ply as a piece that nothing has changed yet.
+pub fn pieces_of(layup: Layup) -> List<Piece> {
+  List.filled_by(layup.plies.size, index => {
+    ply = layup.plies[index]
+    Piece { original: Original { index, ply }, kind: ply.kind, span: ply.span }
+  })
+}
 
-pub fn Piece.is_locked(self) -> Bool { @original is some(ply) and ply.is_locked }
+pub fn Piece.is_locked(self) -> Bool { @original?.ply is some(ply) and ply.is_locked }
 
 pub fn Piece.is_short(self, layup: Layup) -> Bool {
   @span.size() < layup.shortest and not @is_locked()
@@ -36,13 +46,13 @@ pub fn Piece.can_extend_across(self, span: Span) -> Bool {
 
 // Whether it's in the stretch, and is new or was extended from outside.
 pub fn Piece.is_added_to(self, stretch: Span) -> Bool {
-  @span.overlap(stretch) > 0 and not (@original is some(ply) and ply.span.overlap(stretch) > 0)
+  @span.overlap(stretch) > 0 and not (@original?.ply is some(ply) and ply.span.overlap(stretch) > 0)
 }
 
 // Whether both are pieces of one ply, with no gap between them.
 pub fn Piece.meets(self, other: Piece) -> Bool {
-  @original is some(ply)
-    and ply.id == other.original?.id
+  @original is some(original)
+    and original.index == other.original?.index
     and @span.start <= other.span.end
     and other.span.start <= @span.end
 }
@@ -55,14 +65,14 @@ pub fn Piece.laid_as(self, later: Piece) -> Piece {
 
 // Whether it's only what a stagger added outside the stretch, which tidying takes away.
 pub fn Piece.is_overhang(self, stretch: Span) -> Bool {
-  @span.overlap(stretch) == 0 and @span.overlap(@original?.span else stretch) == 0
+  @span.overlap(stretch) == 0 and @span.overlap(@original?.ply.span else stretch) == 0
 }
 
 // The piece without the ends that stick out of the stretch, its original ply and its least span, as
 // far as that leaves it long enough. It's none for an overhang.
 pub fn Piece.core(self, layup: Layup, stretch: Span) -> Piece? {
   in_stretch = @span.shared(stretch)
-  in_original = @span.shared(@original?.span else stretch)
+  in_original = @span.shared(@original?.ply.span else stretch)
   span = try (in_stretch else in_original)
   least = @span.shared(@least_span else span) else span
   core = Piece { ..self, span: span.hull(in_original else span).hull(least) }

@@ -42,12 +42,12 @@ pub fn Namer.next(edit self) -> Text {
 pub fn name_pieces(pieces: [Piece], take namer: Namer) -> Plan {
   var plan = Plan { plies: [] }, kept_ids = Set<Text>()
   for piece in pieces {
-    if piece.original is some(ply) and not kept_ids.has(ply.id) {
+    if piece.original?.ply is some(ply) and not kept_ids.has(ply.id) {
       kept_ids.add(ply.id)
       plan.plies.push(Ply { ..skins.unmarked(ply), span: piece.span })
     } else {
       id = namer.next()
-      if piece.original is some(ply) { plan.split_from[id] = ply.id }
+      if piece.original?.ply is some(ply) { plan.split_from[id] = ply.id }
       plan.plies.push(Ply { id, kind: piece.kind, span: piece.span })
     }
   }

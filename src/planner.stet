@@ -1,5 +1,5 @@
 // Works out the plies after an edit, or why there can't be one.
-import ./draft { Piece, length_within }
+import ./draft { Piece, length_within, pieces_of }
 import ./faults
 import ./ids { Namer, name_pieces }
 import ./layup { Layup, Ply, Span }
@@ -39,10 +39,10 @@ fn lay_out(take chosen: List<Piece>, layup: Layup, request: Request) -> List<Pie
   stagger(lengthen(drop_offcuts(chosen, layup, stretch), layup, stretch), layup, stretch, count)
 }
 
-// The layup as if the pieces were its plies, each named by its index.
+// The layup as if the pieces were its plies, in the same order and with no identifiers.
 fn as_layup(pieces: [Piece], layup: Layup) -> Layup {
-  plies = List.filled_by(pieces.size, i => {
-    Ply { id: "{i}", kind: pieces[i].kind, span: pieces[i].span, is_locked: pieces[i].is_locked() }
+  plies = pieces.map(piece => {
+    Ply { id: "", kind: piece.kind, span: piece.span, is_locked: piece.is_locked() }
   })
 
   Layup { ..layup, plies }
@@ -54,9 +54,9 @@ fn is_better(again: [Piece], standing: [Piece], stretch: Span) -> Bool {
   if length_within(again, stretch) >= length_within(standing, stretch) { return false }
 
   continuous = again.filter(piece => piece.span.holds(stretch))
-  uncut_ids = Set.of(continuous.filter_map(piece => piece.original?.id))
+  uncut = Set.of(continuous.filter_map(piece => piece.original?.index))
   not standing.any(piece => {
-    piece.original is some(ply) and ply.span.holds(stretch) and not uncut_ids.has(ply.id)
+    piece.original is some(was) and was.ply.span.holds(stretch) and not uncut.has(was.index)
   })
 }
 
@@ -64,7 +64,7 @@ fn is_better(again: [Piece], standing: [Piece], stretch: Span) -> Bool {
 // lie, unless cutting them out is better. Returns none if there's no room for the tapers.
 fn first_layout(layup: Layup, request: Request) -> List<Piece>? {
   if not already_answers(layup, request) { return lay_out(choose(layup, request), layup, request) }
-  standing = layup.plies.map(Piece.of)
+  standing = pieces_of(layup)
   if faults.short_plies(layup).is_empty() { return standing }
 
   afresh = lay_out(choose(layup, request), layup, request)
@@ -78,7 +78,7 @@ fn first_layout(layup: Layup, request: Request) -> List<Piece>? {
 // ply's taper has made another ply needless. The limit only matters if some piece `is_scrap`.
 fn lay_out_again(layup: Layup, request: Request, is_scrap: fn(Piece) -> Bool) -> List<Piece>? {
   Request { stretch, count } = request
-  standing = layup.plies.map(Piece.of)
+  standing = pieces_of(layup)
   chosen = choose(layup, request)
 
   // It has to be better without the limit too, or a ply would be cut just to make an offcut of it.
@@ -93,8 +93,8 @@ fn lay_out_again(layup: Layup, request: Request, is_scrap: fn(Piece) -> Bool) ->
 
 // Traces a piece of `as_layup(earlier)` back to the schedule's own ply.
 fn traced(piece: Piece, earlier: [Piece]) -> Piece {
-  ply = piece.original else return piece
-  earlier[ply.id.to_int() else panic("each ply is named by its index")].laid_as(piece)
+  original = piece.original else return piece
+  earlier[original.index].laid_as(piece)
 }
 
 // Returns none only if repeating the request on these pieces would change nothing.

@@ -1,6 +1,6 @@
 // Gives a stretch exactly the count that was asked for, with no thought for the spacing of ends.
 import ./across { extend_first }
-import ./draft { Piece }
+import ./draft { Piece, pieces_of }
 import ./layup { Layup, Span, ends_of }
 import ./sections { Section, divide }
 import ./splices { Splices }
@@ -19,7 +19,7 @@ fn level_sections(
 // Whether two pieces that are neighbors in the stack were one layer before the edit.
 fn were_one_layer(lower: Piece, upper: Piece, splices: Splices) -> Bool {
   (some(a), some(b)) = (lower.original, upper.original) else return false
-  a.id == b.id or splices.are_one_layer(a, b, between: [])
+  a.index == b.index or splices.are_one_layer(a.ply, b.ply, between: [])
 }
 
 // Lifts each new ply above the other pieces of the layer that it lies on. This waits until the
@@ -52,7 +52,7 @@ fn keep_together(pieces: [Piece], layup: Layup, stretch: Span) -> List<Piece> {
 
 pub fn recount(layup: Layup, stretch: Span, count: Int) -> List<Piece> {
   sections = divide(layup, stretch, count)
-  var laid = level_sections(layup.plies.map(Piece.of), layup, sections, count)
+  var laid = level_sections(pieces_of(layup), layup, sections, count)
   if extend_first(laid, layup, sections, count) is some(extended) {
     laid = level_sections(extended, layup, sections, count)
   }

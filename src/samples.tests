@@ -42,5 +42,5 @@ pub fn sample(statements: Str, pattern: Str = usual_pattern, spacing: Int = 100)
 
 // Names each piece by its ply, or by its kind if it's new.
 pub fn listed(pieces: [Piece]) -> Text {
-  pieces.map(piece => "{piece.original?.id else "{piece.kind}"} {piece.span}").join(", ")
+  pieces.map(piece => "{piece.original?.ply.id else "{piece.kind}"} {piece.span}").join(", ")
 }

@@ -47,7 +47,9 @@ pub fn lost_offcuts(pieces: [Piece], layup: Layup, stretch: Span) -> List<Ply> {
     .flat_map(ply => ply.span.without(stretch).map(span => Ply { ..ply, span }))
     .filter(part => {
       layup.is_short(part)
-        and not pieces.any(piece => piece.span.holds(part.span) and piece.original?.id == part.id)
+        and not pieces.any(
+          piece => piece.span.holds(part.span) and piece.original?.ply.id == part.id
+        )
     })
 }
 
@@ -78,7 +80,9 @@ pub fn lengthen(take pieces: List<Piece>, layup: Layup, stretch: Span) -> List<P
 // Gives each short piece in the stretch all of its old ply back.
 pub fn undo_short_cuts(take pieces: List<Piece>, layup: Layup, stretch: Span) -> List<Piece> {
   for edit piece in pieces {
-    if piece.is_short(layup) and piece.span.overlap(stretch) > 0 and piece.original is some(ply) {
+    if piece.is_short(layup)
+        and piece.span.overlap(stretch) > 0
+        and piece.original?.ply is some(ply) {
       piece.span = piece.span.hull(ply.span)
     }
   }

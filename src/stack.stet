@@ -1,8 +1,8 @@
 // Chooses the stack of pieces that runs across one section, by inserting and cutting as the pattern
 // says.
-import ./draft { Piece }
+import ./draft { Original, Piece, pieces_of }
 import ./layers { Layer, starting_layers }
-import ./layup { Direction, Kind, Layup, Pattern, Ply, Span }
+import ./layup { Direction, Kind, Layup, Pattern, Span }
 import ./pattern { Insertion, gaps_without_each, next_insertion }
 import ./sections { Section }
 
@@ -108,7 +108,7 @@ fn choose_cut(pieces: [Piece], pattern: Pattern, stack: Stack, section: Section)
     is_needed = spare.get(piece.kind.direction) is some(extra) and extra <= 0
     not is_needed
       and piece.role != :across
-      and not (piece.original is some(ply) and section.must_keep(ply))
+      and not (piece.original?.ply is some(ply) and section.must_keep(ply))
   })
 
   chosen = candidates.min_by(level => {
@@ -167,9 +167,14 @@ pub fn level_section(edit pieces: List<Piece>, layup: Layup, section: Section, c
 
 // The old, unlocked plies that this section would use if all of these layers reached it.
 // Those that it would keep come first, and then the rest, ending with the first that it would cut.
-pub fn preferred_plies(layers: [Layer], layup: Layup, section: Section, count: Int) -> List<Ply> {
+pub fn preferred_plies(
+  layers: [Layer],
+  layup: Layup,
+  section: Section,
+  count: Int,
+) -> List<Original> {
   (pattern, stretch) = (layup.pattern, section.stretch)
-  var pieces = layup.plies.map(Piece.of)
+  var pieces = pieces_of(layup)
   var stack = start_stack(edit pieces, layers, stretch)
 
   // Filling is slow, and only shows which other old plies the pattern calls for. Each section makes
@@ -183,5 +188,5 @@ pub fn preferred_plies(layers: [Layer], layup: Layup, section: Section, count: I
   cut = cut_down(pieces, edit stack, pattern, section, count)
   (stack.indexes + cut.reversed())
     .filter_map(index => copy pieces[index].original)
-    .filter(ply => not ply.is_locked)
+    .filter(original => not original.ply.is_locked)
 }

@@ -23,7 +23,7 @@ fn movable_ends(pieces: [Piece], layup: Layup) -> List<End> {
   for i, piece in pieces {
     if piece.is_locked() { continue }
     Span { start, end } = piece.span
-    was = piece.original?.span
+    was = piece.original?.ply.span
     ends.push(End { piece: i, side: :root, position: start, is_untouched: was?.start == start })
     ends.push(End { piece: i, side: :tip, position: end, is_untouched: was?.end == end })
   }

@@ -1,3 +1,4 @@
+import ./draft { pieces_of }
 import ./recount { recount }
 import ./samples { listed, sample }
 
@@ -60,7 +61,7 @@ test "a cut that isn't made pushes no other end along" {
 
 test "tidying goes on until no end can move back" {
   layup = sample("ply A UD/0 0..3500")
-  needless = Piece { ..Piece.of(layup.plies[0]), span: Span { start: 0, end: 3950 } }
+  needless = Piece { ..pieces_of(layup)[0], span: Span { start: 0, end: 3950 } }
   blocked = Piece { ..needless, original: none, span: Span { start: 3850, end: 6000 } }
   expect listed(tidy([needless, blocked], layup, Span { start: 4000, end: 6000 }))
     == "A 0..3500, UD/0 4000..6000"
