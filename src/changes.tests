@@ -3,7 +3,7 @@ import ./generated {
   all_pairs, grams_over, length, plies_at, possible_offcuts, random_request, random_schedule,
 }
 import ./plan { Request }
-import ./planner
+import ./planner { plan_set }
 import ./proposal { propose, propose_join }
 import ./samples { sample_text }
 import ./words
@@ -11,7 +11,7 @@ import ./words
 fn listing(statements: Str, count: Size) -> Text {
   before = schedule.parse(sample_text(statements))
   stretch = Span { start: 4000, end: 6000 }
-  list(before, planner.make(before, Request { stretch, count }), stretch)
+  list(before, plan_set(before, Request { stretch, count }), stretch)
 }
 
 test "added plies are listed with the counts and notes that they change" {

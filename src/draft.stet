@@ -28,6 +28,15 @@ pub fn pieces_of(layup: Layup) -> List<Piece> {
   })
 }
 
+// The layup as if the pieces were its plies, in the same order and with no identifiers.
+pub fn as_layup(pieces: [Piece], layup: Layup) -> Layup {
+  plies = pieces.map(piece => {
+    Ply { id: "", kind: piece.kind, span: piece.span, is_locked: piece.is_locked() }
+  })
+
+  Layup { ..layup, plies }
+}
+
 pub fn Piece.is_locked(self) -> Bool { @original?.ply is some(ply) and ply.is_locked }
 
 pub fn Piece.is_short(self, layup: Layup) -> Bool {

@@ -1,11 +1,11 @@
 import random
-import ./layup { Kind, Position }
+import ./layup { Kind, Ply, Position, Span }
 import ./samples { sample, sample_text }
 
 // Sets the count over a stretch, and returns the plies or the reason for refusing.
 fn planned(statements: Str, count: Size, start: Position = 4000, end: Position = 6000) -> Text {
   request = Request { stretch: Span { start, end }, count }
-  plan = make(schedule.parse(sample_text(statements)), request) catch e { return "{e}" }
+  plan = plan_set(schedule.parse(sample_text(statements)), request) catch e { return "{e}" }
   plan.plies.map(ply => "{ply.id} {ply.span}").join(", ")
 }
 
@@ -70,7 +70,7 @@ test "an edit that would leave extra plies beyond its tapers is refused" {
     + "ply L BX/45 9550..9940 locked; ply D BX/-45 9370..10000; ply E BX/-45 9460..10000"
   before = schedule.parse(sample_text(plies, pattern: "BX/-45 BX/-45 BX/45", spacing: 90))
   request = Request { stretch: Span { start: 9400, end: 10000 }, count: 2 }
-  expect make(before, request) fails :long_tapers
+  expect plan_set(before, request) fails :long_tapers
 }
 
 const kinds: List<Text> = ["UD/0", "BX/45", "BX/-45", "BX/90"]
@@ -89,7 +89,7 @@ fn random_stack(edit rng: random.Rng) -> Schedule {
 fn mid_stretch(plies: [Ply]) -> List<Ply> { plies.filter(ply => ply.span.has(5000)) }
 
 fn stack_after(before: Schedule, count: Size) -> List<Ply> {
-  mid_stretch(make(before, Request { stretch: Span { start: 4000, end: 6000 }, count }).plies)
+  mid_stretch(plan_set(before, Request { stretch: Span { start: 4000, end: 6000 }, count }).plies)
 }
 
 // The slots of the repeating pattern, from the stack's first ply to its last. Those that the stack
@@ -192,7 +192,7 @@ test "skins of any kind leave the pattern to the plies between them" (seed: u64)
   // With nothing of the pattern to follow, the new plies lie directly beneath the cover.
   if bare.layup.plies.any(ply => pattern.has(ply.kind)) { return }
   request = Request { stretch: Span { start: 4000, end: 6000 }, count: stack.size }
-  plies = make(skinned, request).plies
+  plies = plan_set(skinned, request).plies
   added = between.filter(ply => pattern.has(ply.kind))
   expect plies.ends_with(added + outer)
 }
@@ -209,8 +209,8 @@ test "plies that run right through are cut if, and only if, their ends fit in th
   plies = List.filled_by(kept + cut, i => "ply P{i} UD/0 0..10000").join("; ")
   before = schedule.parse(sample_text(plies, spacing: spacing))
   end = 3000 + (2 * cut - 1) * spacing
-  expect make(before, Request { stretch: Span { start: 3000, end }, count: kept }) succeeds
-  expect make(before, Request {
+  expect plan_set(before, Request { stretch: Span { start: 3000, end }, count: kept }) succeeds
+  expect plan_set(before, Request {
     stretch: Span { start: 3000, end: end - 1 },
     count: kept,
   }) fails :no_room
@@ -220,7 +220,7 @@ test "plies that run right through are cut if, and only if, their ends fit in th
 fn kinds_after(statements: Str, edits: [(Position, Position, Size)]) -> Text {
   var parsed = schedule.parse(sample_text(statements, pattern: "UD/0 BX/45 BX/-45"))
   for (start, end, count) in edits {
-    parsed.layup.plies = make(parsed, Request { stretch: Span { start, end }, count }).plies
+    parsed.layup.plies = plan_set(parsed, Request { stretch: Span { start, end }, count }).plies
   }
 
   mid_stretch(parsed.layup.plies).map(ply => "{ply.kind}").join(" ")
@@ -294,7 +294,7 @@ test "a blade that's only ever been built up has the start of the pattern everyw
     stretch = Span { start: 500 * first, end: 500 * (first + 1 + rng.below(20 - first)) }
     counts = positions.filter(at => stretch.has(at)).map(at => kinds_at(blade.layup.plies, at).size)
     count = (counts.max() else panic("a stretch has a position")) + rng.below(4)
-    blade.layup.plies = make(blade, Request { stretch, count }).plies
+    blade.layup.plies = plan_set(blade, Request { stretch, count }).plies
     for position in positions {
       stack = kinds_at(blade.layup.plies, position)
       expect stack == List.filled_by(stack.size, level => copy pattern[level % pattern.size])
@@ -309,7 +309,7 @@ test "a ply that ends in the stretch is extended across it, even past a locked e
 
 test "new plies aren't spliced where a locked ply ends" {
   before = schedule.parse(sample_text("ply L UD/0 0..5000 locked", pattern: "UD/0 BX/45 BX/-45"))
-  plan = make(before, Request { stretch: Span { start: 4000, end: 6000 }, count: 3 })
+  plan = plan_set(before, Request { stretch: Span { start: 4000, end: 6000 }, count: 3 })
   expect plan.plies.map(ply => "{ply.kind}").sorted() == ["BX/-45", "BX/45", "UD/0", "UD/0"]
 }
 
@@ -322,7 +322,7 @@ test "as plies are added to a tapering blade, none but a locked one ends in the 
   for edit ply in blade.layup.plies { ply.span = Span { start: 0, end: 3500 + rng.below(3000) } }
   stretch = Span { start: 4000, end: 6000 }
   count = kinds_at(blade.layup.plies, stretch.start).size + rng.below(6)
-  for ply in make(blade, Request { stretch, count }).plies {
+  for ply in plan_set(blade, Request { stretch, count }).plies {
     expect ply.is_locked or not (stretch.start < ply.span.end < stretch.end)
   }
 }
@@ -342,7 +342,7 @@ test "as many plies as there's room for are extended, by the root as by the tip"
   count = locked.size + rng.below(plies.size + 2)
   room = min(count, plies.size) - locked.count(ply => not ply.span.holds(root))
   for stretch in [root, tip] {
-    plan = make(blade, Request { stretch, count })
+    plan = plan_set(blade, Request { stretch, count })
     kept = plan.plies.filter(ply => plies.any(other => other.id == ply.id))
     has_inserted = plan.plies.size > kept.size + plan.split_from.size
     expect not has_inserted or kept.count(ply => ply.span.holds(stretch)) == room
@@ -412,7 +412,7 @@ test "what a stagger adds outside the stretch isn't taken for an offcut" {
   pattern =
     each("BX/45 BX/-45", "UD/0", "UD/0 BX/45 BX/-45", "BX/45 UD/0 BX/-45", "BX/45 BX/-45 UD/0 UD/0")
   plans = [plies, "shortest 1200 mm; {plies}"].map(statements => {
-    make(schedule.parse(sample_text(statements, pattern, spacing: 700)), request)
+    plan_set(schedule.parse(sample_text(statements, pattern, spacing: 700)), request)
   })
 
   expect plans[0] == plans[1]

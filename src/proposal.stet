@@ -3,7 +3,7 @@ import ./join { Pair }
 import ./layup { Layup }
 import ./notes { corrections, notes_hold }
 import ./plan { Plan, Request }
-import ./planner
+import ./planner { plan_set }
 import ./rewrite
 import ./rules
 import ./schedule { Schedule }
@@ -43,7 +43,7 @@ pub fn propose(before: Schedule, request: Request) -> Proposal {
     carries_out(before, result.plan, schedule.parse(result.text))
   }
 
-  proposal = write_out(before, planner.make(before, request))
+  proposal = write_out(before, plan_set(before, request))
   if rules.broken_rule(before.layup, proposal.plan, request) is some(rule) {
     panic("the planned edit breaks the rule about {rule.name}")
   }

@@ -229,7 +229,7 @@ fn expect_fair_refusal(before: Schedule, request: Request, refusal: Refusal) {
     }
     :no_room => expect not roomy_parts(layup, request).has(true)
     :long_tapers => expect roomy_parts(layup, request).has(false)
-    :no_room_to_lengthen => expect planner.make(without_limit(before), request) succeeds
+    :no_room_to_lengthen => expect plan_set(without_limit(before), request) succeeds
     :locked_bunch(_) => {
       locked = layup.plies.filter(ply => ply.is_locked)
       expect not is_sound(Layup { ..layup, plies: locked, requirements: [] })

@@ -1,12 +1,12 @@
 import ./layup { Span }
 import ./plan { Request }
-import ./planner
+import ./planner { plan_set }
 import ./samples { header }
 
 // Sets the count over 4000..6000.
 fn edited(text: Str, count: Size) -> Text {
   parsed = schedule.parse(text)
-  apply(parsed, planner.make(parsed, Request { stretch: Span { start: 4000, end: 6000 }, count }))
+  apply(parsed, plan_set(parsed, Request { stretch: Span { start: 4000, end: 6000 }, count }))
 }
 
 const annotated = """

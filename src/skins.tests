@@ -1,7 +1,7 @@
 import random
 import ./generated { random_request, random_schedule, with_skins }
 import ./plan { Request }
-import ./planner
+import ./planner { plan_set }
 import ./samples { sample }
 import ./schedule { Schedule }
 
@@ -48,7 +48,7 @@ fn with_skins_renamed(before: Schedule, is_name_shared: Bool) -> Schedule {
 
 // All that an edit decides, apart from the fabrics of plies that were there before.
 fn outcome(before: Schedule, request: Request) -> Text {
-  planned = planner.make(before, request) catch refusal { return "{refusal}" }
+  planned = plan_set(before, request) catch refusal { return "{refusal}" }
   old_ids = before.layup.plies.map(ply => copy ply.id)
   rows = planned.plies.map(ply => {
     "{ply.id} {ply.span} {if old_ids.has(ply.id) { "" } else { "{ply.kind}" }}"
