@@ -1,7 +1,7 @@
 // Deals with the pieces that are too short to lay.
 import ./draft { Piece }
 import ./layup { Direction, Layup, Ply, Span }
-import ./stagger { rejoin }
+import ./stagger { merge_touching }
 
 // How many more pieces there are than a requirement needs, over a span in which none ends.
 type Margin { direction: Direction, span: Span, spare: Int }
@@ -87,7 +87,7 @@ pub fn undo_short_cuts(take pieces: List<Piece>, layup: Layup, stretch: Span) ->
     }
   }
 
-  rejoin(pieces, pieces)
+  merge_touching(pieces)
 }
 
 // A later layout may drop an offcut because a staggered end has come to cover for it. This keeps

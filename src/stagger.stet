@@ -81,36 +81,39 @@ fn spread(take pieces: List<Piece>, layup: Layup, order: Order) -> List<Piece> {
   pieces
 }
 
-fn join(edit pieces: List<Piece>, earlier: Size, later: Size) {
+fn merge_pieces(edit pieces: List<Piece>, earlier: Size, later: Size) {
   removed = pieces.remove(later)
   pieces[earlier].span = pieces[earlier].span.hull(removed.span)
 }
 
 // If two pieces of a ply meet once they're extended, the ply needn't be cut there at all.
-// `extended` has an item for each of `pieces`.
-pub fn rejoin(pieces: [Piece], extended: [Piece]) -> List<Piece> {
-  var joined = List<Piece>(), grown = List<Piece>()
+// `extended` has an item for each of `pieces`, and only decides which of them are merged.
+fn close_cuts(pieces: [Piece], extended: [Piece]) -> List<Piece> {
+  var merged = List<Piece>(), grown = List<Piece>()
   for i, piece in pieces {
-    joined.push(piece)
+    merged.push(piece)
     grown.push(extended[i])
     var index = grown.size - 1
     while grown[..index].find_last_where(other => other.meets(grown[index])) is some(earlier) {
-      join(edit joined, earlier, index)
-      join(edit grown, earlier, index)
+      merge_pieces(edit merged, earlier, index)
+      merge_pieces(edit grown, earlier, index)
       index = earlier
     }
   }
 
-  joined
+  merged
 }
+
+// Merges the pieces of a ply that already meet as they lie, with no end extended.
+pub fn merge_touching(pieces: [Piece]) -> List<Piece> { close_cuts(pieces, extended: pieces) }
 
 // The ends of a cut that's closed may have pushed others along, so those are spread again.
 fn settle(take pieces: List<Piece>, layup: Layup, order: Order) -> List<Piece> {
   loop {
     extended = spread(pieces, layup, order)
-    joined = rejoin(pieces, extended)
-    if joined.size == pieces.size { return extended }
-    pieces = joined
+    merged = close_cuts(pieces, extended)
+    if merged.size == pieces.size { return extended }
+    pieces = merged
   }
 }
 
@@ -132,7 +135,7 @@ pub fn stagger(pieces: List<Piece>, layup: Layup, stretch: Span, count: Int) -> 
 
 // When staggered pieces are laid out again, what the first stagger added outside the stretch stays
 // there, even if the reason for it has gone. This takes back as much of it as the spacing allows.
-// Pieces that meet have to be rejoined first.
+// Pieces that meet have to be merged first.
 pub fn tidy(staggered: [Piece], layup: Layup, stretch: Span) -> List<Piece> {
   var pieces = staggered.filter(piece => piece.core(layup, stretch) is not none)
   cores = pieces.filter_map(piece => piece.core(layup, stretch))

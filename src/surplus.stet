@@ -7,7 +7,7 @@ import ./plan { Request }
 import ./refusals { Refusal }
 import ./scraps { keep_required_ends, undo_short_cuts }
 import ./skins
-import ./stagger { rejoin, stagger, tidy }
+import ./stagger { merge_touching, stagger, tidy }
 
 // Lays out a stretch that already has its count. Returns none unless that's better, as when one
 // ply's taper has made another ply needless. The limit only matters if some piece `is_scrap`.
@@ -49,7 +49,7 @@ fn trim_once(pieces: [Piece], layup: Layup, request: Request) -> List<Piece>? {
 pub fn trim_surplus(take pieces: List<Piece>, layup: Layup, request: Request) -> List<Piece> {
   stretch = request.stretch
   while trim_once(pieces, layup, request) is some(trimmed) {
-    kept = keep_required_ends(rejoin(trimmed, trimmed), layup, stretch) else fail Refusal.no_room
+    kept = keep_required_ends(merge_touching(trimmed), layup, stretch) else fail Refusal.no_room
     pieces = tidy(kept, layup, stretch)
   }
 
