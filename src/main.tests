@@ -3,7 +3,7 @@ import server/scenarios {
   CommandResult, becomes_true, check_all_or_nothing, check_concurrent, read_file, run_command,
   start_command, write_file,
 }
-import ./samples { light_fabrics, sample_text }
+import ./samples { example, light_fabrics, light_ud, sample_text }
 
 // Runs a test's commands on a machine where the file `blade` holds a schedule with these
 // statements.
@@ -169,20 +169,14 @@ test "whatever fails, the schedule is the old one or the new one" with scenarios
   with_blade(one_ply, () => check_all_or_nothing("{add_ply} -y"))
 }
 
-const biaxial_header = """
-  length 10000 mm
-  width 500 mm
-  spacing 100 mm
-  fabric UD 1 mm 1000 g/m2
-  fabric BX 0.5 mm 500 g/m2
-  pattern UD/0 UD/0 BX/45 BX/-45
-
-  """
+fn biaxial(statements: Str) -> Text {
+  sample_text(statements, "UD/0 UD/0 BX/45 BX/-45", fabrics: light_fabrics)
+}
 
 // Sets the count over 2000..4000, and returns the list of changes and the saved file's plies.
 fn set_on_biaxial(statements: Str, count: Int) -> (Text, Text) {
   var outcome: (Text, Text) = ("", "")
-  text = biaxial_header + statements.replace("; ", "\n") + "\n"
+  text = biaxial(statements)
   scenarios.run(main, autostart: false, files: [("blade", text)], () => {
     ran = run_command("set blade --from 2000 --to 4000 --count {count} --yes")
     expect (ran.exit_code, ran.stderr) == (0, "Saved.\n")
@@ -334,17 +328,7 @@ test "a direction that's short is made up between the skins" with scenarios {
 
 // A schedule whose shortest ply is 500 mm, with one ply from root to tip and then these statements.
 fn limited(statements: Str) -> Text {
-  header = """
-    length 10000 mm
-    width 500 mm
-    spacing 100 mm
-    shortest 500 mm
-    fabric UD 1 mm 1000 g/m2
-    pattern UD/0
-    ply P1 UD/0 0..10000
-
-    """
-  header + statements.replace("; ", "\n") + "\n"
+  sample_text("shortest 500 mm; ply P1 UD/0 0..10000; {statements}", "UD/0", fabrics: light_ud)
 }
 
 // Runs one command where `blade` holds this text, and returns its result and the file's new text.
@@ -395,8 +379,6 @@ fn set_twice(text: Str, from: Int, to: Int, count: Int) -> (Text, Text) {
 
   outcome
 }
-
-const example: [u8] = embed "../examples/spar-cap.plies"
 
 test "lowering a count that was raised leaves just the old plies" with scenarios {
   added = [
@@ -580,18 +562,14 @@ test "two joins mend the splices that lowering a count and putting it back left"
   })
 }
 
-// Runs a join that mustn't save, on a schedule with one ply from root to tip and then these.
-fn unsaved_join(statements: Str, arguments: Str, input: Str = "") -> CommandResult {
-  header = """
-    length 10000 mm
-    width 500 mm
-    spacing 100 mm
-    fabric UD 1 mm 1000 g/m2
-    pattern UD/0 UD/45
-    ply P1 UD/0 0..10000
+// A schedule with one ply from root to tip, and then these statements.
+fn above_one_ply(statements: Str) -> Text {
+  sample_text("ply P1 UD/0 0..10000; {statements}", "UD/0 UD/45", fabrics: light_ud)
+}
 
-    """
-  text = header + statements.replace("; ", "\n") + "\n"
+// Runs a join that mustn't save.
+fn unsaved_join(statements: Str, arguments: Str, input: Str = "") -> CommandResult {
+  text = above_one_ply(statements)
   (ran, saved) = run_on(text, "join blade {arguments}", input)
   expect saved == text
   ran
@@ -688,26 +666,18 @@ test "whatever fails, a join is saved completely or not at all" with scenarios {
   with_blade(spliced_ply, () => check_all_or_nothing(join_splice))
 }
 
-// A blade of 30 m with one long ply, and then these statements.
+// A blade of 30 m.
 fn long_blade(statements: Str, pattern: Str = "UD/0") -> Text {
-  header = """
-    length 30000 mm
-    width 500 mm
-    spacing 100 mm
-    fabric UD 1 mm 1000 g/m2
-    pattern {pattern}
-    ply P1 UD/0 1000..29000
-
-    """
-  header + statements.replace("; ", "\n") + "\n"
+  sample_text(statements, pattern, length: 30000, fabrics: light_fabrics)
 }
 
+const long_ply = "ply P1 UD/0 1000..29000"
+
 test "a raise past two locked starts neither removes a ply nor cuts it" with scenarios {
-  blade = long_blade(
-    "ply P2 UD/0 2000..27000 locked; ply P3 UD/0 4000..26000 locked; ply P4 UD/0 5000..20000"
-  )
+  plies = "{long_ply}; ply P2 UD/0 2000..27000 locked; ply P3 UD/0 4000..26000 locked; "
+    + "ply P4 UD/0 5000..20000"
   to = each(20000, 13000)
-  expect set_twice(blade, 1000, to, 4).0 == """
+  expect set_twice(long_blade(plies), 1000, to, 4).0 == """
     Plies
       extend  P4  UD/0  700..20000  was 5000..20000
       insert  P5  UD/0  800..4100   above P4
@@ -727,7 +697,7 @@ test "a raise past two locked starts neither removes a ply nor cuts it" with sce
     """
 }
 
-const one_locked = "ply P2 UD/0 4000..26000 locked; ply P3 UD/0 5000..25000"
+const one_locked = "{long_ply}; ply P2 UD/0 4000..26000 locked; ply P3 UD/0 5000..25000"
 
 test "a raise past a locked start extends a ply, and doesn't splice it" with scenarios {
   expect set_twice(long_blade(one_locked), 1000, 15000, 3).0 == """
@@ -764,7 +734,7 @@ test "so does its mirror image, past a locked end" with scenarios {
 }
 
 test "a new ply fills the slot beneath one that's extended past a locked start" with scenarios {
-  plies = "fabric BX 0.5 mm 500 g/m2; ply P2 BX/45 4000..26000 locked; ply P3 UD/0 5000..25000"
+  plies = "{long_ply}; ply P2 BX/45 4000..26000 locked; ply P3 UD/0 5000..25000"
   expect set_twice(long_blade(plies, "UD/0 BX/45"), 1000, 15000, 3).0 == """
     Plies
       insert  P4  BX/45  800..4100   above P1
@@ -782,10 +752,9 @@ test "a new ply fills the slot beneath one that's extended past a locked start" 
 }
 
 test "plies are extended from beneath a locked patch" with scenarios {
-  plies = "ply P2 UD/0 7000..27000; ply P3 UD/0 15000..26000; ply P4 UD/0 16000..19000; "
-    + "fabric Patch 1 mm 1000 g/m2; ply P5 Patch/0 6500..22000 locked"
-  blade = long_blade(plies).replace("1000..29000", "3000..29000")
-  expect set_twice(blade, 500, 20500, 5).0 == """
+  plies = "ply P1 UD/0 3000..29000; ply P2 UD/0 7000..27000; ply P3 UD/0 15000..26000; "
+    + "ply P4 UD/0 16000..19000; fabric Patch 1 mm 1000 g/m2; ply P5 Patch/0 6500..22000 locked"
+  expect set_twice(long_blade(plies), 500, 20500, 5).0 == """
     Plies
       extend  P1  UD/0  100..29000  was 3000..29000
       extend  P2  UD/0  200..27000  was 7000..27000
@@ -882,7 +851,7 @@ test "README.md's example lists its cuts, and leaves a sound file if it isn't ap
 
 test "a ply that's spliced to a locked one is run right across beside it" with scenarios {
   plies = "ply P1 UD/0 0..10000 locked; ply P2 UD/0 9800..25000"
-  blade = sample_text(plies, "UD/0 BX/45", length: 30000, fabrics: light_fabrics)
+  blade = long_blade(plies, "UD/0 BX/45")
   (ran, saved) = run_on(blade, "set blade --from 5000 --to 15000 --count 2 --dry-run")
   expect saved == blade
   expect ran == CommandResult {
@@ -905,7 +874,7 @@ test "a ply that's spliced to a locked one is run right across beside it" with s
 test "a raise removes a layer's second piece, even past a locked patch" with scenarios {
   plies = "ply P1 UD/0 0..29000; ply P2 BX/45 0..8000; ply P3 BX/45 12000..14000; "
     + "ply P4 BX/90 9000..11000 locked"
-  blade = sample_text(plies, "UD/0 BX/45", length: 30000, fabrics: light_fabrics)
+  blade = long_blade(plies, "UD/0 BX/45")
   (listed, saved) = set_twice(blade, 5000, 15000, 3)
   expect listed == """
     Plies
@@ -932,7 +901,7 @@ test "a raise removes a layer's second piece, even past a locked patch" with sce
 
 test "new ends push their neighbors along, or run out to the root" with scenarios {
   plies = "ply P1 UD/0 0..7000; ply P2 UD/0 0..6170; ply P3 UD/0 0..6050"
-  blade = sample_text(plies, "UD/0", length: 30000, fabrics: light_fabrics)
+  blade = long_blade(plies)
   (listed, saved) = set_twice(blade, 50, 6000, 5)
   expect listed == """
     Plies
@@ -957,7 +926,7 @@ test "new ends push their neighbors along, or run out to the root" with scenario
 
 test "a raise just past a locked end is refused if its new ply has no room to grow" with scenarios {
   plies = "shortest 1000 mm; ply P1 UD/0 0..29000; ply P2 UD/0 0..10000 locked"
-  blade = sample_text(plies, "UD/0", length: 30000, fabrics: light_fabrics)
+  blade = long_blade(plies)
   refusal = "lengthening plies to the shortest allowed would leave tapers that are too long; "
     + "try another stretch"
   expect run_on(blade, "set blade --from 5000 --to 10200 --count 3 --yes")
@@ -973,7 +942,7 @@ test "a count has to leave room for the skins as well as the requirements" with 
 
 test "a schedule with a fabric that isn't declared is left as it is" with scenarios {
   plies = "ply P1 UD/0 0..9000; ply P2 Carbon/0 0..8000"
-  blade = sample_text(plies, "UD/0", length: 30000, fabrics: light_fabrics)
+  blade = long_blade(plies)
   complaint = "plies: blade: line 8: no `fabric` line declares `Carbon`\n"
   expect run_on(blade, "set blade --from 2000 --to 4000 --count 3 --yes")
     == (CommandResult { exit_code: 2, stderr: complaint }, blade)

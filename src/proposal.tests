@@ -7,7 +7,7 @@ import ./generated {
 import ./layup { Direction, Ply, Position, Span }
 import ./recount { recount }
 import ./refusals { Refusal }
-import ./samples { sample_text }
+import ./samples { example, sample_text }
 import ./skins
 
 fn expect_rules_kept(before: Layup, after: Layup, dropped: [Ply], request: Request) {
@@ -326,7 +326,7 @@ test "a limit that no ply or piece falls short of changes nothing" (seed: u64) {
 
 // Makes an edit on a blade of the generated length, and then asks again.
 fn settled(statements: Str, pattern: Str, spacing: Int, stretch: Span, count: Size) -> Text {
-  text = sample_text(statements, pattern, spacing).replace("length 10000", "length {length}")
+  text = sample_text(statements, pattern, spacing, length)
   request = Request { stretch, count }
   edited = checked_edit(text, request) else panic("there's room for the edit")
   expect checked_edit(edited, request) == edited
@@ -446,8 +446,6 @@ test "few edits are refused for lack of room" {
 
   expect made >= 898 and refused <= 19
 }
-
-const example: [u8] = embed "../examples/spar-cap.plies"
 
 // Changes one byte of the example, or cuts the file off there. `propose` checks its own result.
 test "a damaged schedule is edited or refused, and never crashes" (position: u16, new_byte: u8?) {

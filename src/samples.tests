@@ -3,6 +3,8 @@ import ./draft { Piece }
 import ./layup { Layup }
 import ./schedule
 
+pub const example: [u8] = embed "../examples/spar-cap.plies"
+
 const usual_pattern = "UD/0 UD/0 BX/45"
 const usual_fabrics = "fabric UD 1 mm 2000 g/m2; fabric BX 0.5 mm 800 g/m2"
 pub const light_ud = "fabric UD 1 mm 1000 g/m2"
