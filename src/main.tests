@@ -5,14 +5,24 @@ import server/scenarios {
 }
 import ./samples { example, light_fabrics, light_ud, sample_text }
 
-// Runs a test's commands on a machine where the file `blade` holds a schedule with these
-// statements.
-fn with_blade(statements: Str, scene: fn()) {
-  scenarios.run(main, autostart: false, files: [("blade", sample_text(statements))], scene)
+// Runs a test's commands on a machine where the file `blade` holds this text.
+fn with_blade(text: Str, scene: fn()) {
+  scenarios.run(main, autostart: false, files: [("blade", text)], scene)
+}
+
+fn blade_text() -> Text { read_file("blade") else panic("the file is still there") }
+
+// Returns the list of changes of a `set` that has to be saved, and to change nothing if repeated.
+fn set_count(from: Int, to: Int, count: Int) -> Text {
+  command = "set blade --from {from} --to {to} --count {count} --yes"
+  ran = run_command(command)
+  expect (ran.exit_code, ran.stderr) == (0, "Saved.\n")
+  expect run_command(command).stderr == "Nothing to change.\n"
+  ran.stdout
 }
 
 test "show prints the counts between each two ply ends" with scenarios {
-  with_blade("ply A UD/0 0..8000; ply B BX/45 2000..5000", () => {
+  with_blade(sample_text("ply A UD/0 0..8000; ply B BX/45 2000..5000"), () => {
     expect run_command("show blade") == CommandResult {
       stdout: """
         from     to  plies     mm  0 deg  45 deg
@@ -29,7 +39,7 @@ test "show prints the counts between each two ply ends" with scenarios {
 }
 
 test "a schedule that can't be read exits with 2" with scenarios {
-  with_blade("ply A UD/0 9..3", () => {
+  with_blade(sample_text("ply A UD/0 9..3"), () => {
     expect run_command("show blade") == CommandResult {
       exit_code: 2,
       stderr: "plies: blade: line 7: expected a span that starts before it ends, but found `9..3`\n",
@@ -42,7 +52,8 @@ test "a schedule that can't be read exits with 2" with scenarios {
 
 test "check lists every problem, and exits with 1" with scenarios {
   plies = "ply A UD/0 0..8000; ply B BX/45 0..7950"
-  with_blade("needs 2 at 0 deg over 0..500; {plies}; note thickness at 0 = 2 mm", () => {
+  blade = sample_text("needs 2 at 0 deg over 0..500; {plies}; note thickness at 0 = 2 mm")
+  with_blade(blade, () => {
     expect run_command("check blade") == CommandResult {
       exit_code: 1,
       stdout: """
@@ -58,7 +69,8 @@ test "check lists every problem, and exits with 1" with scenarios {
 
 test "check passes a schedule that only just keeps its rules" with scenarios {
   plies = "ply A UD/0 0..8000; ply B BX/45 0..7900"
-  with_blade("needs 1 at 0 deg over 0..8000; {plies}; note thickness at 0 = 1.5 mm", () => {
+  blade = sample_text("needs 1 at 0 deg over 0..8000; {plies}; note thickness at 0 = 1.5 mm")
+  with_blade(blade, () => {
     expect run_command("check blade") == CommandResult { stdout: "No problems.\n" }
   })
 }
@@ -78,48 +90,46 @@ const listing = """
 
   """
 
-fn blade_is(statements: Str) -> Bool { read_file("blade") == sample_text(statements) }
-
 test "set lists the changes, and saves them once they're approved" with scenarios {
-  with_blade(one_ply, () => {
+  with_blade(sample_text(one_ply), () => {
     expect run_command(add_ply, input: each("y\n", " YES\r\n"))
       == CommandResult { stdout: listing, stderr: "Save these changes? [y/N] Saved.\n" }
-    expect blade_is(two_plies)
+    expect blade_text() == sample_text(two_plies)
     expect run_command(add_ply).stderr == "Nothing to change.\n"
   })
 }
 
 test "any other answer, or none, saves nothing" with scenarios {
-  with_blade(one_ply, () => {
+  with_blade(sample_text(one_ply), () => {
     expect run_command(add_ply, input: each("", "\n", "n\n", "yes, but\n")) == CommandResult {
       exit_code: 1,
       stdout: listing,
       stderr: "Save these changes? [y/N] plies: not approved, so nothing was saved\n",
     }
 
-    expect blade_is(one_ply)
+    expect blade_text() == sample_text(one_ply)
   })
 }
 
 test "--yes saves without asking, unless it's a dry run" with scenarios {
-  with_blade(one_ply, () => {
+  with_blade(sample_text(one_ply), () => {
     expect run_command("{add_ply} --yes --dry-run")
       == CommandResult { stdout: listing, stderr: "Dry run, so nothing was saved.\n" }
-    expect blade_is(one_ply)
+    expect blade_text() == sample_text(one_ply)
     expect run_command("{add_ply} --yes") == CommandResult { stdout: listing, stderr: "Saved.\n" }
-    expect blade_is(two_plies)
+    expect blade_text() == sample_text(two_plies)
   })
 }
 
 test "stale notes are refreshed even if no ply changes" with scenarios {
-  with_blade(two_plies.replace("11.000", "?"), () => {
+  with_blade(sample_text(two_plies.replace("11.000", "?")), () => {
     expect run_command("{add_ply} -y").exit_code == 0
-    expect blade_is(two_plies)
+    expect blade_text() == sample_text(two_plies)
   })
 }
 
 test "a refusal exits with 1, and a bad request with 2" with scenarios {
-  with_blade(one_ply, () => {
+  with_blade(sample_text(one_ply), () => {
     expect run_command("set blade --from 0 --to 500 --count 0 -y") == CommandResult {
       exit_code: 1,
       stderr: "plies: refused: the requirements and locked plies at 0 take a count of at least 1\n",
@@ -134,12 +144,12 @@ test "a refusal exits with 1, and a bad request with 2" with scenarios {
       expect run_command("set blade {options} -y").exit_code == 2
     }
 
-    expect blade_is(one_ply)
+    expect blade_text() == sample_text(one_ply)
   })
 }
 
 test "a requirement isn't lost behind a comment that ends with a carriage return" with scenarios {
-  with_blade("# Loads\r{one_ply}", () => {
+  with_blade(sample_text("# Loads\r{one_ply}"), () => {
     expect run_command("set blade --from 0 --to 500 --count 0 -y") == CommandResult {
       exit_code: 2,
       stderr: "plies: blade: line 7: it has a line break that isn't LF or CR LF\n",
@@ -148,182 +158,180 @@ test "a requirement isn't lost behind a comment that ends with a carriage return
 }
 
 test "a change made while the question is open isn't overwritten" with scenarios {
-  with_blade(one_ply, () => {
+  with_blade(sample_text(one_ply), () => {
     process = start_command(add_ply, has_terminal: true)
     expect becomes_true(1s, () => process.terminal_output().contains("[y/N]"))
     write_file("blade", sample_text("{one_ply}; # mine"))
     process.type_text("y\r")
     expect process.wait_for_exit(1m) == 3
-    expect blade_is("{one_ply}; # mine")
+    expect blade_text() == sample_text("{one_ply}; # mine")
   })
 }
 
 test "two edits at once act as if one ran after the other" with scenarios {
   other = each("set blade --from 1000 --to 2000 --count 3 -y", "show blade")
-  with_blade(one_ply, () => check_concurrent("{add_ply} -y", other, busy: [
+  with_blade(sample_text(one_ply), () => check_concurrent("{add_ply} -y", other, busy: [
     "changed after it was read",
   ]))
 }
 
 test "whatever fails, the schedule is the old one or the new one" with scenarios {
-  with_blade(one_ply, () => check_all_or_nothing("{add_ply} -y"))
+  with_blade(sample_text(one_ply), () => check_all_or_nothing("{add_ply} -y"))
 }
 
 fn biaxial(statements: Str) -> Text {
   sample_text(statements, "UD/0 UD/0 BX/45 BX/-45", fabrics: light_fabrics)
 }
 
-// Sets the count over 2000..4000, and returns the list of changes and the saved file's plies.
-fn set_on_biaxial(statements: Str, count: Int) -> (Text, Text) {
-  var outcome: (Text, Text) = ("", "")
-  text = biaxial(statements)
-  scenarios.run(main, autostart: false, files: [("blade", text)], () => {
-    ran = run_command("set blade --from 2000 --to 4000 --count {count} --yes")
-    expect (ran.exit_code, ran.stderr) == (0, "Saved.\n")
-    saved = schedule.parse(read_file("blade") else panic("the file is still there"))
-    outcome = (ran.stdout, saved.layup.plies.map(ply => copy ply.id).join(" "))
-  })
-
-  outcome
+fn ply_order() -> Text {
+  schedule.parse(blade_text()).layup.plies.map(ply => copy ply.id).join(" ")
 }
 
 test "new plies go between skins that are of the pattern's fabric" with scenarios {
-  blade = "ply S1 BX/45 0..10000 locked; ply P1 UD/0 0..8000; ply P2 UD/0 0..7000; "
+  plies = "ply S1 BX/45 0..10000 locked; ply P1 UD/0 0..8000; ply P2 UD/0 0..7000; "
     + "ply S2 BX/45 0..10000 locked"
-  (listed, order) = set_on_biaxial(blade, 7)
-  expect order == "S1 P1 P2 P3 P4 P5 S2"
-  expect listed == """
-    Plies
-      insert  P3  BX/45   1800..4200  above P2
-      insert  P4  BX/-45  1900..4100  above P3
-      insert  P5  UD/0    2000..4000  above P4
-    Ply count
-      1800..1900  4 -> 5
-      1900..2000  4 -> 6
-      2000..4000  4 -> 7
-      4000..4100  4 -> 6
-      4100..4200  4 -> 5
-    Weight: 12.500 -> 14.650 kg
+  with_blade(biaxial(plies), () => {
+    expect set_count(2000, 4000, 7) == """
+      Plies
+        insert  P3  BX/45   1800..4200  above P2
+        insert  P4  BX/-45  1900..4100  above P3
+        insert  P5  UD/0    2000..4000  above P4
+      Ply count
+        1800..1900  4 -> 5
+        1900..2000  4 -> 6
+        2000..4000  4 -> 7
+        4000..4100  4 -> 6
+        4100..4200  4 -> 5
+      Weight: 12.500 -> 14.650 kg
 
-    """
+      """
+    expect ply_order() == "S1 P1 P2 P3 P4 P5 S2"
+  })
 }
 
 test "a skin may have several plies, and they count toward the notes" with scenarios {
-  blade = "ply S1 BX/45 0..10000 locked; ply S2 BX/-45 0..10000 locked; ply P1 UD/0 0..8000; "
+  plies = "ply S1 BX/45 0..10000 locked; ply S2 BX/-45 0..10000 locked; ply P1 UD/0 0..8000; "
     + "ply P2 UD/0 0..7000; ply P3 BX/45 0..6000; ply S3 BX/-45 0..10000 locked; "
     + "ply S4 BX/45 0..10000 locked; note thickness at 3000 = 4.500 mm; note weight = ? kg"
-  (listed, order) = set_on_biaxial(blade, 9)
-  expect order == "S1 S2 P1 P2 P3 S5 S6 S3 S4"
-  expect listed == """
-    Plies
-      insert  S5  BX/-45  1900..4100  above P3
-      insert  S6  UD/0    2000..4000  above S5
-    Ply count
-      1900..2000  7 -> 8
-      2000..4000  7 -> 9
-      4000..4100  7 -> 8
-    Notes
-      thickness at 3000  4.500 -> 6.000 mm
-      weight             ? -> 20.550 kg
-    Weight: 19.000 -> 20.550 kg
+  with_blade(biaxial(plies), () => {
+    expect set_count(2000, 4000, 9) == """
+      Plies
+        insert  S5  BX/-45  1900..4100  above P3
+        insert  S6  UD/0    2000..4000  above S5
+      Ply count
+        1900..2000  7 -> 8
+        2000..4000  7 -> 9
+        4000..4100  7 -> 8
+      Notes
+        thickness at 3000  4.500 -> 6.000 mm
+        weight             ? -> 20.550 kg
+      Weight: 19.000 -> 20.550 kg
 
-    """
+      """
+    expect ply_order() == "S1 S2 P1 P2 P3 S5 S6 S3 S4"
+  })
 }
 
 test "skins count toward a requirement, and don't sway which ply is cut" with scenarios {
-  blade = "needs 2 at 0 deg over 0..5000; needs 2 at -45 deg over 0..5000; "
+  plies = "needs 2 at 0 deg over 0..5000; needs 2 at -45 deg over 0..5000; "
     + "ply S1 BX/-45 0..10000 locked; ply P1 UD/0 0..8000; ply P2 UD/0 0..7000; "
     + "ply P3 BX/45 0..6000; ply P4 BX/-45 0..5000; ply S2 BX/-45 0..10000 locked"
-  (listed, order) = set_on_biaxial(blade, 5)
-  expect order == "S1 P1 P2 P3 P4 P5 S2"
-  expect listed == """
-    Plies
-      shorten  P4  BX/-45  0..2000     was 0..5000
-      split    P5  BX/-45  4000..5000  from P4
-    Ply count
-      2000..4000  6 -> 5
-    Weight: 15.250 -> 14.750 kg
+  with_blade(biaxial(plies), () => {
+    expect set_count(2000, 4000, 5) == """
+      Plies
+        shorten  P4  BX/-45  0..2000     was 0..5000
+        split    P5  BX/-45  4000..5000  from P4
+      Ply count
+        2000..4000  6 -> 5
+      Weight: 15.250 -> 14.750 kg
 
-    """
+      """
+    expect ply_order() == "S1 P1 P2 P3 P4 P5 S2"
+  })
 }
 
 test "the first plies between two skins start the pattern" with scenarios {
-  blade = "ply S1 BX/45 0..10000 locked; ply S2 BX/45 0..10000 locked"
-  (listed, order) = set_on_biaxial(blade, 4)
-  expect order == "S1 S3 S4 S2"
-  expect listed == """
-    Plies
-      insert  S3  UD/0  1900..4100  above S1
-      insert  S4  UD/0  2000..4000  above S3
-    Ply count
-      1900..2000  2 -> 3
-      2000..4000  2 -> 4
-      4000..4100  2 -> 3
-    Weight: 5.000 -> 7.100 kg
+  plies = "ply S1 BX/45 0..10000 locked; ply S2 BX/45 0..10000 locked"
+  with_blade(biaxial(plies), () => {
+    expect set_count(2000, 4000, 4) == """
+      Plies
+        insert  S3  UD/0  1900..4100  above S1
+        insert  S4  UD/0  2000..4000  above S3
+      Ply count
+        1900..2000  2 -> 3
+        2000..4000  2 -> 4
+        4000..4100  2 -> 3
+      Weight: 5.000 -> 7.100 kg
 
-    """
+      """
+    expect ply_order() == "S1 S3 S4 S2"
+  })
 }
 
 test "the first ply goes directly beneath the whole cover" with scenarios {
-  blade = "fabric Core 20 mm 2000 g/m2; ply S1 BX/45 0..10000 locked; "
+  plies = "fabric Core 20 mm 2000 g/m2; ply S1 BX/45 0..10000 locked; "
     + "ply C1 Core/0 1000..9000; ply S2 BX/-45 0..10000 locked; "
     + "ply S3 BX/45 0..10000 locked"
-  (listed, order) = set_on_biaxial(blade, 5)
-  expect order == "S1 C1 S4 S2 S3"
-  expect listed == """
-    Plies
-      insert  S4  UD/0  2000..4000  above C1
-    Ply count
-      2000..4000  4 -> 5
-    Weight: 15.500 -> 16.500 kg
+  with_blade(biaxial(plies), () => {
+    expect set_count(2000, 4000, 5) == """
+      Plies
+        insert  S4  UD/0  2000..4000  above C1
+      Ply count
+        2000..4000  4 -> 5
+      Weight: 15.500 -> 16.500 kg
 
-    """
+      """
+    expect ply_order() == "S1 C1 S4 S2 S3"
+  })
 }
 
 test "a whole ply of a fabric that the cover lacks is no inner skin" with scenarios {
-  blade = "ply P1 UD/0 0..10000 locked; ply P2 UD/0 0..7000; ply S1 BX/45 0..10000 locked"
-  (listed, order) = set_on_biaxial(blade, 5)
-  expect order == "P1 P2 P3 P4 S1"
-  expect listed == """
-    Plies
-      insert  P3  BX/45   1900..4100  above P2
-      insert  P4  BX/-45  2000..4000  above P3
-    Ply count
-      1900..2000  3 -> 4
-      2000..4000  3 -> 5
-      4000..4100  3 -> 4
-    Weight: 11.000 -> 12.050 kg
+  plies = "ply P1 UD/0 0..10000 locked; ply P2 UD/0 0..7000; ply S1 BX/45 0..10000 locked"
+  with_blade(biaxial(plies), () => {
+    expect set_count(2000, 4000, 5) == """
+      Plies
+        insert  P3  BX/45   1900..4100  above P2
+        insert  P4  BX/-45  2000..4000  above P3
+      Ply count
+        1900..2000  3 -> 4
+        2000..4000  3 -> 5
+        4000..4100  3 -> 4
+      Weight: 11.000 -> 12.050 kg
 
-    """
+      """
+    expect ply_order() == "P1 P2 P3 P4 S1"
+  })
 }
 
 test "a short locked ply is no cover" with scenarios {
-  blade = "ply P1 UD/0 0..8000; ply P2 UD/0 0..7000; ply P3 BX/45 0..6000 locked"
-  (listed, order) = set_on_biaxial(blade, 4)
-  expect order == "P1 P2 P3 P4"
-  expect listed == """
-    Plies
-      insert  P4  BX/-45  2000..4000  above P3
-    Ply count
-      2000..4000  3 -> 4
-    Weight: 9.000 -> 9.500 kg
+  plies = "ply P1 UD/0 0..8000; ply P2 UD/0 0..7000; ply P3 BX/45 0..6000 locked"
+  with_blade(biaxial(plies), () => {
+    expect set_count(2000, 4000, 4) == """
+      Plies
+        insert  P4  BX/-45  2000..4000  above P3
+      Ply count
+        2000..4000  3 -> 4
+      Weight: 9.000 -> 9.500 kg
 
-    """
+      """
+    expect ply_order() == "P1 P2 P3 P4"
+  })
 }
 
 test "a direction that's short is made up between the skins" with scenarios {
-  blade = "needs 3 at 45 deg over 2000..4000; ply S1 BX/45 0..10000 locked; "
+  plies = "needs 3 at 45 deg over 2000..4000; ply S1 BX/45 0..10000 locked; "
     + "ply P1 UD/0 0..8000; ply P2 UD/0 0..7000; ply S2 BX/45 0..10000 locked"
-  (listed, order) = set_on_biaxial(blade, 5)
-  expect order == "S1 P1 P2 P3 S2"
-  expect listed == """
-    Plies
-      insert  P3  BX/45  2000..4000  above P2
-    Ply count
-      2000..4000  4 -> 5
-    Weight: 12.500 -> 13.000 kg
+  with_blade(biaxial(plies), () => {
+    expect set_count(2000, 4000, 5) == """
+      Plies
+        insert  P3  BX/45  2000..4000  above P2
+      Ply count
+        2000..4000  4 -> 5
+      Weight: 12.500 -> 13.000 kg
 
-    """
+      """
+    expect ply_order() == "S1 P1 P2 P3 S2"
+  })
 }
 
 // A schedule whose shortest ply is 500 mm, with one ply from root to tip and then these statements.
@@ -331,53 +339,33 @@ fn limited(statements: Str) -> Text {
   sample_text("shortest 500 mm; ply P1 UD/0 0..10000; {statements}", "UD/0", fabrics: light_ud)
 }
 
-// Runs one command where `blade` holds this text, and returns its result and the file's new text.
-fn run_on(text: Str, command: Str, input: Str = "") -> (CommandResult, Text) {
-  var outcome: (CommandResult, Text) = (CommandResult {}, "")
-  scenarios.run(main, autostart: false, files: [("blade", text)], () => {
-    ran = run_command(command, input: input)
-    outcome = (ran, read_file("blade") else panic("the file is still there"))
-  })
-
-  outcome
-}
-
 test "check lists short plies in stack order, between bunched ends and notes" with scenarios {
-  blade = "ply P2 UD/0 5000..5499; ply P3 UD/0 0..300; ply P4 UD/0 350..850; "
+  plies = "ply P2 UD/0 5000..5499; ply P3 UD/0 0..300; ply P4 UD/0 350..850; "
     + "ply P5 UD/0 7000..7200 locked; note thickness at 100 = 1.000 mm"
-  expect run_on(limited(blade), "check blade").0 == CommandResult {
-    exit_code: 1,
-    stdout: """
-      the ends of P3 at 300 and P4 at 350 are less than 100 mm apart
-      ply P2 is 499 mm long, but the shortest allowed is 500 mm
-      ply P3 is 300 mm long, but the shortest allowed is 500 mm
-      line 12: the thickness at 100 is 2.000 mm, not 1.000
+  with_blade(limited(plies), () => {
+    expect run_command("check blade") == CommandResult {
+      exit_code: 1,
+      stdout: """
+        the ends of P3 at 300 and P4 at 350 are less than 100 mm apart
+        ply P2 is 499 mm long, but the shortest allowed is 500 mm
+        ply P3 is 300 mm long, but the shortest allowed is 500 mm
+        line 12: the thickness at 100 is 2.000 mm, not 1.000
 
-      """,
-    stderr: "plies: found 4 problems\n",
-  }
+        """,
+      stderr: "plies: found 4 problems\n",
+    }
+  })
 }
 
 test "a short ply with no length in the stretch refuses the edit" with scenarios {
   blade = limited("ply P2 UD/0 {each("7000..7300", "4000..4300", "1700..2000")}")
   refusal =
     "ply P2 is 300 mm long, but the shortest allowed is 500 mm, and it's outside the stretch"
-  expect run_on(blade, "set blade --from 2000 --to 4000 --count 2 --yes")
-    == (CommandResult { exit_code: 1, stderr: "plies: refused: {refusal}\n" }, blade)
-}
-
-// Returns an edit's list of changes and the saved text, which a repeat has to leave alone.
-fn set_twice(text: Str, from: Int, to: Int, count: Int) -> (Text, Text) {
-  command = "set blade --from {from} --to {to} --count {count} --yes"
-  var outcome: (Text, Text) = ("", "")
-  scenarios.run(main, autostart: false, files: [("blade", text)], () => {
-    ran = run_command(command)
-    expect (ran.exit_code, ran.stderr) == (0, "Saved.\n")
-    expect run_command(command).stderr == "Nothing to change.\n"
-    outcome = (ran.stdout, read_file("blade") else panic("the file is still there"))
+  with_blade(blade, () => {
+    expect run_command("set blade --from 2000 --to 4000 --count 2 --yes")
+      == CommandResult { exit_code: 1, stderr: "plies: refused: {refusal}\n" }
+    expect blade_text() == blade
   })
-
-  outcome
 }
 
 test "lowering a count that was raised leaves just the old plies" with scenarios {
@@ -391,108 +379,120 @@ test "lowering a count that was raised leaves just the old plies" with scenarios
     .replace("ply P09", added.join("") + "ply P09")
     .replace("84.948", "91.179")
     .replace("155.115", "161.346")
-  (listed, saved) = set_twice(raised, 7000, 9000, 9)
-  expect saved
-    == blade.replace("ply P09", added.map(line => "# removed: {line}").join("") + "ply P09")
-  expect listed == """
-    Plies
-      remove  P11  BX/-45  6700..9300
-      remove  P12  UD/0    6850..9150
-      remove  P13  UD/0    7000..9000
-    Offcuts dropped
-      P11  BX/-45  6700..7000  300 mm
-      P11  BX/-45  9000..9300  300 mm
-      P12  UD/0    6850..7000  150 mm
-      P12  UD/0    9000..9150  150 mm
-    Ply count
-      6700..6850  10 -> 9
-      6850..7000  11 -> 9
-      7000..9000  12 -> 9
-      9000..9150  11 -> 9
-      9150..9300  10 -> 9
-    Notes
-      weight over 0..12000  91.179 -> 84.948 kg
-      weight                161.346 -> 155.115 kg
-    Weight: 161.346 -> 155.115 kg
+  with_blade(raised, () => {
+    listed = set_count(7000, 9000, 9)
+    expect blade_text()
+      == blade.replace("ply P09", added.map(line => "# removed: {line}").join("") + "ply P09")
+    expect listed == """
+      Plies
+        remove  P11  BX/-45  6700..9300
+        remove  P12  UD/0    6850..9150
+        remove  P13  UD/0    7000..9000
+      Offcuts dropped
+        P11  BX/-45  6700..7000  300 mm
+        P11  BX/-45  9000..9300  300 mm
+        P12  UD/0    6850..7000  150 mm
+        P12  UD/0    9000..9150  150 mm
+      Ply count
+        6700..6850  10 -> 9
+        6850..7000  11 -> 9
+        7000..9000  12 -> 9
+        9000..9150  11 -> 9
+        9150..9300  10 -> 9
+      Notes
+        weight over 0..12000  91.179 -> 84.948 kg
+        weight                161.346 -> 155.115 kg
+      Weight: 161.346 -> 155.115 kg
 
-    """
+      """
+  })
 }
 
 test "the tip piece keeps the identifier if the root piece is dropped" with scenarios {
   blade = limited("ply P2 UD/0 1501..4500; note thickness at 1800 = 2.000 mm")
-  expect set_twice(blade, 2000, 4000, 1).0 == """
-    Plies
-      shorten  P2  UD/0  4000..4500  was 1501..4500
-    Offcuts dropped
-      P2  UD/0  1501..2000  499 mm
-    Ply count
-      1501..4000  2 -> 1
-    Notes
-      thickness at 1800  2.000 -> 1.000 mm
-    Weight: 6.500 -> 5.250 kg
+  with_blade(blade, () => {
+    expect set_count(2000, 4000, 1) == """
+      Plies
+        shorten  P2  UD/0  4000..4500  was 1501..4500
+      Offcuts dropped
+        P2  UD/0  1501..2000  499 mm
+      Ply count
+        1501..4000  2 -> 1
+      Notes
+        thickness at 1800  2.000 -> 1.000 mm
+      Weight: 6.500 -> 5.250 kg
 
-    """
+      """
+  })
 }
 
 test "an offcut that's needed grows away from the stretch" with scenarios {
   blade = limited("ply P2 UD/0 0..4300; ply P3 UD/0 0..4200; needs 2 at 0 deg over 4000..4200")
-  expect set_twice(blade, 2000, 4000, 1).0 == """
-    Plies
-      shorten  P2  UD/0  0..2100     was 0..4300
-      split    P4  UD/0  4000..4500  from P2
-      shorten  P3  UD/0  0..2000     was 0..4200
-    Offcuts dropped
-      P3  UD/0  4000..4200  200 mm
-    Ply count
-      2000..2100  3 -> 2
-      2100..4000  3 -> 1
-      4000..4200  3 -> 2
-      4300..4500  1 -> 2
-    Weight: 9.250 -> 7.300 kg
+  with_blade(blade, () => {
+    expect set_count(2000, 4000, 1) == """
+      Plies
+        shorten  P2  UD/0  0..2100     was 0..4300
+        split    P4  UD/0  4000..4500  from P2
+        shorten  P3  UD/0  0..2000     was 0..4200
+      Offcuts dropped
+        P3  UD/0  4000..4200  200 mm
+      Ply count
+        2000..2100  3 -> 2
+        2100..4000  3 -> 1
+        4000..4200  3 -> 2
+        4300..4500  1 -> 2
+      Weight: 9.250 -> 7.300 kg
 
-    """
+      """
+  })
 }
 
 test "new plies are lengthened at both ends, and then staggered" with scenarios {
   blade = limited("")
-  expect set_twice(blade, 2000, 2201, 3).0 == """
-    Plies
-      insert  P2  UD/0  1751..2451  above P1
-      insert  P3  UD/0  1851..2351  above P2
-    Ply count
-      1751..1851  1 -> 2
-      1851..2351  1 -> 3
-      2351..2451  1 -> 2
-    Weight: 5.000 -> 5.600 kg
+  with_blade(blade, () => {
+    expect set_count(2000, 2201, 3) == """
+      Plies
+        insert  P2  UD/0  1751..2451  above P1
+        insert  P3  UD/0  1851..2351  above P2
+      Ply count
+        1751..1851  1 -> 2
+        1851..2351  1 -> 3
+        2351..2451  1 -> 2
+      Weight: 5.000 -> 5.600 kg
 
-    """
+      """
+  })
 }
 
 test "length that would pass the root goes toward the tip" with scenarios {
   blade = limited("ply P2 UD/0 550..800 locked")
-  expect set_twice(blade, 100, 300, 2).0 == """
-    Plies
-      insert  P3  UD/0  0..650  above P1
-    Ply count
-      0..550    1 -> 2
-      550..650  2 -> 3
-    Weight: 5.125 -> 5.450 kg
+  with_blade(blade, () => {
+    expect set_count(100, 300, 2) == """
+      Plies
+        insert  P3  UD/0  0..650  above P1
+      Ply count
+        0..550    1 -> 2
+        550..650  2 -> 3
+      Weight: 5.125 -> 5.450 kg
 
-    """
+      """
+  })
 }
 
 test "a short ply is lengthened even if the stretch has its count" with scenarios {
   blade = limited("ply P2 UD/0 2000..2300")
-  expect set_twice(blade, 2000, 2300, 2).0 == """
-    Plies
-      extend  P2  UD/0  1900..2400  was 2000..2300
-    Ply count
-      1900..2000  1 -> 2
-      2000..2300  2 -> 2
-      2300..2400  1 -> 2
-    Weight: 5.150 -> 5.250 kg
+  with_blade(blade, () => {
+    expect set_count(2000, 2300, 2) == """
+      Plies
+        extend  P2  UD/0  1900..2400  was 2000..2300
+      Ply count
+        1900..2000  1 -> 2
+        2000..2300  2 -> 2
+        2300..2400  1 -> 2
+      Weight: 5.150 -> 5.250 kg
 
-    """
+      """
+  })
 }
 
 test "two joins mend the splices that lowering a count and putting it back left" with scenarios {
@@ -506,7 +506,7 @@ test "two joins mend the splices that lowering a count and putting it back left"
     .replace("0..6000\n", "0..5150\n{p12}")
     .replace("84.948", "85.344")
     .replace("155.115", "155.511")
-  scenarios.run(main, autostart: false, files: [("blade", spliced)], () => {
+  with_blade(spliced, () => {
     first = run_command("join blade P08 P11 --yes")
     expect (first.exit_code, first.stderr) == (0, "Saved.\n")
     expect first.stdout == """
@@ -539,7 +539,7 @@ test "two joins mend the splices that lowering a count and putting it back left"
 
       """
 
-    expect read_file("blade") == whole
+    expect blade_text() == whole
       .replace("0..11000\n", "0..11000\n# removed: {p11}")
       .replace("0..6000\n", "0..6000\n# removed: {p12}")
     expect run_command("show blade") == CommandResult {
@@ -567,88 +567,105 @@ fn above_one_ply(statements: Str) -> Text {
   sample_text("ply P1 UD/0 0..10000; {statements}", "UD/0 UD/45", fabrics: light_ud)
 }
 
-// Runs a join that mustn't save.
-fn unsaved_join(statements: Str, arguments: Str, input: Str = "") -> CommandResult {
-  text = above_one_ply(statements)
-  (ran, saved) = run_on(text, "join blade {arguments}", input)
-  expect saved == text
-  ran
-}
-
 test "a dry run lists the gap that a join would fill" with scenarios {
-  blade = "ply P2 UD/0 6000..9000; ply P3 UD/45 4000..8000; ply P4 UD/0 1000..3000; "
+  plies = "ply P2 UD/0 6000..9000; ply P3 UD/45 4000..8000; ply P4 UD/0 1000..3000; "
     + "note thickness at 3500 = 1.000 mm; note weight = ? kg"
-  expect unsaved_join(blade, each("P2 P4 --dry-run", "P4 P2 -y -n")) == CommandResult {
-    stdout: """
-      Plies
-        extend  P2  UD/0  1000..9000  was 6000..9000
-        remove  P4  UD/0  1000..3000
-      Ply count
-        3000..4000  1 -> 2
-        4000..6000  2 -> 3
-      Notes
-        thickness at 3500  1.000 -> 2.000 mm
-        weight             ? -> 11.000 kg
-      Weight: 9.500 -> 11.000 kg
+  blade = above_one_ply(plies)
+  with_blade(blade, () => {
+    expect run_command("join blade {each("P2 P4 --dry-run", "P4 P2 -y -n")}") == CommandResult {
+      stdout: """
+        Plies
+          extend  P2  UD/0  1000..9000  was 6000..9000
+          remove  P4  UD/0  1000..3000
+        Ply count
+          3000..4000  1 -> 2
+          4000..6000  2 -> 3
+        Notes
+          thickness at 3500  1.000 -> 2.000 mm
+          weight             ? -> 11.000 kg
+        Weight: 9.500 -> 11.000 kg
 
-      """,
-    stderr: "Dry run, so nothing was saved.\n",
-  }
+        """,
+      stderr: "Dry run, so nothing was saved.\n",
+    }
+
+    expect blade_text() == blade
+  })
 }
 
 test "a ply that doesn't grow has no row, and a join needs approval" with scenarios {
-  blade = "ply P2 UD/45 1000..6000; ply P3 UD/45 2000..3000"
-  expect unsaved_join(blade, "P2 P3", input: each("n\n", "")) == CommandResult {
-    exit_code: 1,
-    stdout: """
-      Plies
-        remove  P3  UD/45  2000..3000
-      Ply count
-        2000..3000  3 -> 2
-      Weight: 8.000 -> 7.500 kg
+  blade = above_one_ply("ply P2 UD/45 1000..6000; ply P3 UD/45 2000..3000")
+  with_blade(blade, () => {
+    expect run_command("join blade P2 P3", input: each("n\n", "")) == CommandResult {
+      exit_code: 1,
+      stdout: """
+        Plies
+          remove  P3  UD/45  2000..3000
+        Ply count
+          2000..3000  3 -> 2
+        Weight: 8.000 -> 7.500 kg
 
-      """,
-    stderr: "Save these changes? [y/N] plies: not approved, so nothing was saved\n",
-  }
+        """,
+      stderr: "Save these changes? [y/N] plies: not approved, so nothing was saved\n",
+    }
+
+    expect blade_text() == blade
+  })
 }
 
 test "a join that changes no count lists none" with scenarios {
-  expect unsaved_join("ply P2 UD/0 0..4000; ply P3 UD/0 4000..8000", "P2 P3 -n").stdout == """
-    Plies
-      extend  P2  UD/0  0..8000     was 0..4000
-      remove  P3  UD/0  4000..8000
-    Weight: 9.000 -> 9.000 kg
+  blade = above_one_ply("ply P2 UD/0 0..4000; ply P3 UD/0 4000..8000")
+  with_blade(blade, () => {
+    expect run_command("join blade P2 P3 -n").stdout == """
+      Plies
+        extend  P2  UD/0  0..8000     was 0..4000
+        remove  P3  UD/0  4000..8000
+      Weight: 9.000 -> 9.000 kg
 
-    """
+      """
+    expect blade_text() == blade
+  })
 }
 
 const crossed = "ply P2 UD/0 0..4000; ply P3 UD/45 6000..7000; ply P4 UD/0 3800..8000"
 
 test "a refused join exits with 1, and names the plies at fault" with scenarios {
-  expect unsaved_join("ply P2 UD/0 0..4000; ply P3 UD/45 3800..8000", "P2 P3 --yes")
-    == CommandResult { exit_code: 1, stderr: "plies: refused: P2 is UD/0, but P3 is UD/45\n" }
-
-  refusal = "P3 is listed between them and overlaps P4, so it would end up on top"
-  expect unsaved_join(crossed, "P2 P4 --yes")
-    == CommandResult { exit_code: 1, stderr: "plies: refused: {refusal}\n" }
+  for (plies, pair, refusal) in [
+    ("ply P2 UD/0 0..4000; ply P3 UD/45 3800..8000", "P2 P3", "P2 is UD/0, but P3 is UD/45"),
+    (crossed, "P2 P4", "P3 is listed between them and overlaps P4, so it would end up on top"),
+  ] {
+    blade = above_one_ply(plies)
+    with_blade(blade, () => {
+      expect run_command("join blade {pair} --yes")
+        == CommandResult { exit_code: 1, stderr: "plies: refused: {refusal}\n" }
+      expect blade_text() == blade
+    })
+  }
 }
 
 test "a join with a bad identifier exits with 2, and names it" with scenarios {
-  expect unsaved_join(crossed, each("P2 P9 --yes", "P9 P2 --yes"))
-    == CommandResult { exit_code: 2, stderr: "plies: blade: there's no ply `P9`\n" }
-  expect unsaved_join(crossed, "P2 P2 --yes")
-    == CommandResult { exit_code: 2, stderr: "plies: blade: ply `P2` can't be joined to itself\n" }
-  expect unsaved_join(crossed, each("P2 --yes", "P1 P2 P4 --yes")).exit_code == 2
+  blade = above_one_ply(crossed)
+  with_blade(blade, () => {
+    expect run_command("join blade {each("P2 P9 --yes", "P9 P2 --yes")}")
+      == CommandResult { exit_code: 2, stderr: "plies: blade: there's no ply `P9`\n" }
+    expect run_command("join blade P2 P2 --yes") == CommandResult {
+      exit_code: 2,
+      stderr: "plies: blade: ply `P2` can't be joined to itself\n",
+    }
+
+    expect run_command("join blade {each("P2 --yes", "P1 P2 P4 --yes")}").exit_code == 2
+    expect blade_text() == blade
+  })
 }
 
 const spliced_ply = "ply P1 UD/0 0..5000; ply P2 UD/0 4800..9000; note weight = 9.200 kg"
 const join_splice = "join blade P1 P2 -y"
 
 test "repeating a join changes nothing more" with scenarios {
-  with_blade(spliced_ply, () => {
+  with_blade(sample_text(spliced_ply), () => {
     for exit_code in [0, 2] {
       expect run_command(join_splice).exit_code == exit_code
-      expect blade_is(
+      expect blade_text() == sample_text(
         "ply P1 UD/0 0..9000; # removed: ply P2 UD/0 4800..9000; note weight = 9.000 kg"
       )
     }
@@ -657,13 +674,13 @@ test "repeating a join changes nothing more" with scenarios {
 
 test "a join and another edit at once act as if one ran after the other" with scenarios {
   other = each("set blade --from 1000 --to 2000 --count 3 -y", "join blade P2 P1 -y")
-  with_blade(spliced_ply, () => check_concurrent(join_splice, other, busy: [
+  with_blade(sample_text(spliced_ply), () => check_concurrent(join_splice, other, busy: [
     "changed after it was read",
   ]))
 }
 
 test "whatever fails, a join is saved completely or not at all" with scenarios {
-  with_blade(spliced_ply, () => check_all_or_nothing(join_splice))
+  with_blade(sample_text(spliced_ply), () => check_all_or_nothing(join_splice))
 }
 
 // A blade of 30 m.
@@ -677,113 +694,122 @@ test "a raise past two locked starts neither removes a ply nor cuts it" with sce
   plies = "{long_ply}; ply P2 UD/0 2000..27000 locked; ply P3 UD/0 4000..26000 locked; "
     + "ply P4 UD/0 5000..20000"
   to = each(20000, 13000)
-  expect set_twice(long_blade(plies), 1000, to, 4).0 == """
-    Plies
-      extend  P4  UD/0  700..20000  was 5000..20000
-      insert  P5  UD/0  800..4100   above P4
-      insert  P6  UD/0  900..2100   above P5
-    Ply count
-      700..800     0 -> 1
-      800..900     0 -> 2
-      900..1000    0 -> 3
-      1000..2000   1 -> 4
-      2000..2100   2 -> 5
-      2100..4000   2 -> 4
-      4000..4100   3 -> 5
-      4100..5000   3 -> 4
-      5000..{to}  4 -> 4
-    Weight: 45.000 -> 49.400 kg
+  with_blade(long_blade(plies), () => {
+    expect set_count(1000, to, 4) == """
+      Plies
+        extend  P4  UD/0  700..20000  was 5000..20000
+        insert  P5  UD/0  800..4100   above P4
+        insert  P6  UD/0  900..2100   above P5
+      Ply count
+        700..800     0 -> 1
+        800..900     0 -> 2
+        900..1000    0 -> 3
+        1000..2000   1 -> 4
+        2000..2100   2 -> 5
+        2100..4000   2 -> 4
+        4000..4100   3 -> 5
+        4100..5000   3 -> 4
+        5000..{to}  4 -> 4
+      Weight: 45.000 -> 49.400 kg
 
-    """
+      """
+  })
 }
 
 const one_locked = "{long_ply}; ply P2 UD/0 4000..26000 locked; ply P3 UD/0 5000..25000"
 
 test "a raise past a locked start extends a ply, and doesn't splice it" with scenarios {
-  expect set_twice(long_blade(one_locked), 1000, 15000, 3).0 == """
-    Plies
-      extend  P3  UD/0  800..25000  was 5000..25000
-      insert  P4  UD/0  900..4100   above P3
-    Ply count
-      800..900     0 -> 1
-      900..1000    0 -> 2
-      1000..4000   1 -> 3
-      4000..4100   2 -> 4
-      4100..5000   2 -> 3
-      5000..15000  3 -> 3
-    Weight: 35.000 -> 38.700 kg
+  with_blade(long_blade(one_locked), () => {
+    expect set_count(1000, 15000, 3) == """
+      Plies
+        extend  P3  UD/0  800..25000  was 5000..25000
+        insert  P4  UD/0  900..4100   above P3
+      Ply count
+        800..900     0 -> 1
+        900..1000    0 -> 2
+        1000..4000   1 -> 3
+        4000..4100   2 -> 4
+        4100..5000   2 -> 3
+        5000..15000  3 -> 3
+      Weight: 35.000 -> 38.700 kg
 
-    """
+      """
+  })
 }
 
 test "so does its mirror image, past a locked end" with scenarios {
-  expect set_twice(long_blade(one_locked), 15000, 29000, 3).0 == """
-    Plies
-      extend  P3  UD/0  5000..29200   was 5000..25000
-      insert  P4  UD/0  25900..29100  above P3
-    Ply count
-      15000..25000  3 -> 3
-      25000..25900  2 -> 3
-      25900..26000  2 -> 4
-      26000..29000  1 -> 3
-      29000..29100  0 -> 2
-      29100..29200  0 -> 1
-    Weight: 35.000 -> 38.700 kg
+  with_blade(long_blade(one_locked), () => {
+    expect set_count(15000, 29000, 3) == """
+      Plies
+        extend  P3  UD/0  5000..29200   was 5000..25000
+        insert  P4  UD/0  25900..29100  above P3
+      Ply count
+        15000..25000  3 -> 3
+        25000..25900  2 -> 3
+        25900..26000  2 -> 4
+        26000..29000  1 -> 3
+        29000..29100  0 -> 2
+        29100..29200  0 -> 1
+      Weight: 35.000 -> 38.700 kg
 
-    """
+      """
+  })
 }
 
 test "a new ply fills the slot beneath one that's extended past a locked start" with scenarios {
   plies = "{long_ply}; ply P2 BX/45 4000..26000 locked; ply P3 UD/0 5000..25000"
-  expect set_twice(long_blade(plies, "UD/0 BX/45"), 1000, 15000, 3).0 == """
-    Plies
-      insert  P4  BX/45  800..4100   above P1
-      extend  P3  UD/0   900..25000  was 5000..25000
-    Ply count
-      800..900     0 -> 1
-      900..1000    0 -> 2
-      1000..4000   1 -> 3
-      4000..4100   2 -> 4
-      4100..5000   2 -> 3
-      5000..15000  3 -> 3
-    Weight: 29.500 -> 32.375 kg
+  with_blade(long_blade(plies, "UD/0 BX/45"), () => {
+    expect set_count(1000, 15000, 3) == """
+      Plies
+        insert  P4  BX/45  800..4100   above P1
+        extend  P3  UD/0   900..25000  was 5000..25000
+      Ply count
+        800..900     0 -> 1
+        900..1000    0 -> 2
+        1000..4000   1 -> 3
+        4000..4100   2 -> 4
+        4100..5000   2 -> 3
+        5000..15000  3 -> 3
+      Weight: 29.500 -> 32.375 kg
 
-    """
+      """
+  })
 }
 
 test "plies are extended from beneath a locked patch" with scenarios {
   plies = "ply P1 UD/0 3000..29000; ply P2 UD/0 7000..27000; ply P3 UD/0 15000..26000; "
     + "ply P4 UD/0 16000..19000; fabric Patch 1 mm 1000 g/m2; ply P5 Patch/0 6500..22000 locked"
-  expect set_twice(long_blade(plies), 500, 20500, 5).0 == """
-    Plies
-      extend  P1  UD/0  100..29000  was 3000..29000
-      extend  P2  UD/0  200..27000  was 7000..27000
-      extend  P3  UD/0  300..26000  was 15000..26000
-      extend  P4  UD/0  400..20500  was 16000..19000
-      insert  P6  UD/0  500..6600   above P4
-    Ply count
-      100..200      0 -> 1
-      200..300      0 -> 2
-      300..400      0 -> 3
-      400..500      0 -> 4
-      500..3000     0 -> 5
-      3000..6500    1 -> 5
-      6500..6600    2 -> 6
-      6600..7000    2 -> 5
-      7000..15000   3 -> 5
-      15000..16000  4 -> 5
-      16000..19000  5 -> 5
-      19000..20500  4 -> 5
-    Weight: 37.750 -> 61.550 kg
+  with_blade(long_blade(plies), () => {
+    expect set_count(500, 20500, 5) == """
+      Plies
+        extend  P1  UD/0  100..29000  was 3000..29000
+        extend  P2  UD/0  200..27000  was 7000..27000
+        extend  P3  UD/0  300..26000  was 15000..26000
+        extend  P4  UD/0  400..20500  was 16000..19000
+        insert  P6  UD/0  500..6600   above P4
+      Ply count
+        100..200      0 -> 1
+        200..300      0 -> 2
+        300..400      0 -> 3
+        400..500      0 -> 4
+        500..3000     0 -> 5
+        3000..6500    1 -> 5
+        6500..6600    2 -> 6
+        6600..7000    2 -> 5
+        7000..15000   3 -> 5
+        15000..16000  4 -> 5
+        16000..19000  5 -> 5
+        19000..20500  4 -> 5
+      Weight: 37.750 -> 61.550 kg
 
-    """
+      """
+  })
 }
 
 test "a new ply goes above both pieces of a splice, so that they can be joined" with scenarios {
-  scenarios.run(main, autostart: false, files: [("blade", example.utf8_lossy())], () => {
+  with_blade(example.utf8_lossy(), () => {
     expect run_command("set blade --from 1000 --to 5000 --count 8 --yes").exit_code == 0
-    raise = "set blade --from 1000 --to 5000 --count 11 --yes"
-    expect run_command(raise).stdout == """
+    expect set_count(1000, 5000, 11) == """
       Plies
         extend  P08  BX/45   0..5450     was 0..1150
         extend  P09  BX/-45  0..5300     was 0..1000
@@ -802,7 +828,6 @@ test "a new ply goes above both pieces of a splice, so that they can be joined" 
       Weight: 150.033 -> 160.067 kg
 
       """
-    expect run_command(raise).stderr == "Nothing to change.\n"
 
     joined = run_command("join blade P09 P12 --yes")
     expect (joined.exit_code, joined.stderr) == (0, "Saved.\n")
@@ -825,103 +850,109 @@ test "a new ply goes above both pieces of a splice, so that they can be joined" 
 test "README.md's example lists its cuts, and leaves a sound file if it isn't approved"
     with scenarios {
   blade = example.utf8_lossy()
-  (ran, saved) = run_on(blade, "set blade --from 13000 --to 17000 --count 6", "n\n")
-  expect ran == CommandResult {
-    exit_code: 1,
-    stdout: """
-      Plies
-        shorten  P06  UD/0  0..13150      was 0..18000
-        split    P11  UD/0  17000..18000  from P06
-        shorten  P07  UD/0  0..13000      was 0..14100
-      Ply count
-        13000..13150  8 -> 7
-        13150..14100  8 -> 6
-        14100..17000  7 -> 6
-      Notes
-        weight  155.115 -> 149.918 kg
-      Weight: 155.115 -> 149.918 kg
+  with_blade(blade, () => {
+    ran = run_command("set blade --from 13000 --to 17000 --count 6", input: "n\n")
+    expect ran == CommandResult {
+      exit_code: 1,
+      stdout: """
+        Plies
+          shorten  P06  UD/0  0..13150      was 0..18000
+          split    P11  UD/0  17000..18000  from P06
+          shorten  P07  UD/0  0..13000      was 0..14100
+        Ply count
+          13000..13150  8 -> 7
+          13150..14100  8 -> 6
+          14100..17000  7 -> 6
+        Notes
+          weight  155.115 -> 149.918 kg
+        Weight: 155.115 -> 149.918 kg
 
-      """,
-    stderr: "Save these changes? [y/N] plies: not approved, so nothing was saved\n",
-  }
+        """,
+      stderr: "Save these changes? [y/N] plies: not approved, so nothing was saved\n",
+    }
 
-  expect saved == blade
-  expect run_on(saved, "check blade").0 == CommandResult { stdout: "No problems.\n" }
+    expect blade_text() == blade
+    expect run_command("check blade") == CommandResult { stdout: "No problems.\n" }
+  })
 }
 
 test "a ply that's spliced to a locked one is run right across beside it" with scenarios {
   plies = "ply P1 UD/0 0..10000 locked; ply P2 UD/0 9800..25000"
   blade = long_blade(plies, "UD/0 BX/45")
-  (ran, saved) = run_on(blade, "set blade --from 5000 --to 15000 --count 2 --dry-run")
-  expect saved == blade
-  expect ran == CommandResult {
-    stdout: """
-      Plies
-        extend  P2  UD/0   5000..25000  was 9800..25000
-        insert  P3  BX/45  9900..15000  above P2
-      Ply count
-        5000..9800    1 -> 2
-        9800..9900    2 -> 2
-        9900..10000   2 -> 3
-        10000..15000  1 -> 2
-      Weight: 12.600 -> 16.275 kg
+  with_blade(blade, () => {
+    ran = run_command("set blade --from 5000 --to 15000 --count 2 --dry-run")
+    expect blade_text() == blade
+    expect ran == CommandResult {
+      stdout: """
+        Plies
+          extend  P2  UD/0   5000..25000  was 9800..25000
+          insert  P3  BX/45  9900..15000  above P2
+        Ply count
+          5000..9800    1 -> 2
+          9800..9900    2 -> 2
+          9900..10000   2 -> 3
+          10000..15000  1 -> 2
+        Weight: 12.600 -> 16.275 kg
 
-      """,
-    stderr: "Dry run, so nothing was saved.\n",
-  }
+        """,
+      stderr: "Dry run, so nothing was saved.\n",
+    }
+  })
 }
 
 test "a raise removes a layer's second piece, even past a locked patch" with scenarios {
   plies = "ply P1 UD/0 0..29000; ply P2 BX/45 0..8000; ply P3 BX/45 12000..14000; "
     + "ply P4 BX/90 9000..11000 locked"
   blade = long_blade(plies, "UD/0 BX/45")
-  (listed, saved) = set_twice(blade, 5000, 15000, 3)
-  expect listed == """
-    Plies
-      extend  P2  BX/45  0..15100      was 0..8000
-      insert  P5  UD/0   10900..15000  above P2
-      insert  P6  UD/0   5000..9100    above P5
-      remove  P3  BX/45  12000..14000
-    Ply count
-      5000..8000    2 -> 3
-      8000..9000    1 -> 3
-      9000..9100    2 -> 4
-      9100..10900   2 -> 3
-      10900..11000  2 -> 4
-      11000..12000  1 -> 3
-      12000..14000  2 -> 3
-      14000..15000  1 -> 3
-      15000..15100  1 -> 2
-    Weight: 17.500 -> 22.875 kg
+  with_blade(blade, () => {
+    expect set_count(5000, 15000, 3) == """
+      Plies
+        extend  P2  BX/45  0..15100      was 0..8000
+        insert  P5  UD/0   10900..15000  above P2
+        insert  P6  UD/0   5000..9100    above P5
+        remove  P3  BX/45  12000..14000
+      Ply count
+        5000..8000    2 -> 3
+        8000..9000    1 -> 3
+        9000..9100    2 -> 4
+        9100..10900   2 -> 3
+        10900..11000  2 -> 4
+        11000..12000  1 -> 3
+        12000..14000  2 -> 3
+        14000..15000  1 -> 3
+        15000..15100  1 -> 2
+      Weight: 17.500 -> 22.875 kg
 
-    """
-  added = "ply P5 UD/0 10900..15000\nply P6 UD/0 5000..9100\n"
-  expect saved == blade.replace("0..8000\n", "0..15100\n{added}# removed: ")
+      """
+    added = "ply P5 UD/0 10900..15000\nply P6 UD/0 5000..9100\n"
+    expect blade_text() == blade.replace("0..8000\n", "0..15100\n{added}# removed: ")
+  })
 }
 
 test "new ends push their neighbors along, or run out to the root" with scenarios {
   plies = "ply P1 UD/0 0..7000; ply P2 UD/0 0..6170; ply P3 UD/0 0..6050"
   blade = long_blade(plies)
-  (listed, saved) = set_twice(blade, 50, 6000, 5)
-  expect listed == """
-    Plies
-      extend  P2  UD/0  0..6300   was 0..6170
-      extend  P3  UD/0  0..6200   was 0..6050
-      insert  P4  UD/0  0..6100   above P3
-      insert  P5  UD/0  50..6000  above P4
-    Ply count
-      0..50       3 -> 4
-      50..6000    3 -> 5
-      6000..6050  3 -> 4
-      6050..6100  2 -> 4
-      6100..6170  2 -> 3
-      6170..6200  1 -> 3
-      6200..6300  1 -> 2
-    Weight: 9.610 -> 15.775 kg
+  with_blade(blade, () => {
+    expect set_count(50, 6000, 5) == """
+      Plies
+        extend  P2  UD/0  0..6300   was 0..6170
+        extend  P3  UD/0  0..6200   was 0..6050
+        insert  P4  UD/0  0..6100   above P3
+        insert  P5  UD/0  50..6000  above P4
+      Ply count
+        0..50       3 -> 4
+        50..6000    3 -> 5
+        6000..6050  3 -> 4
+        6050..6100  2 -> 4
+        6100..6170  2 -> 3
+        6170..6200  1 -> 3
+        6200..6300  1 -> 2
+      Weight: 9.610 -> 15.775 kg
 
-    """
-  added = "ply P4 UD/0 0..6100\nply P5 UD/0 50..6000\n"
-  expect saved == blade.replace("6170", "6300").replace("6050", "6200") + added
+      """
+    added = "ply P4 UD/0 0..6100\nply P5 UD/0 50..6000\n"
+    expect blade_text() == blade.replace("6170", "6300").replace("6050", "6200") + added
+  })
 }
 
 test "a raise just past a locked end is refused if its new ply has no room to grow" with scenarios {
@@ -929,21 +960,30 @@ test "a raise just past a locked end is refused if its new ply has no room to gr
   blade = long_blade(plies)
   refusal = "lengthening plies to the shortest allowed would leave tapers that are too long; "
     + "try another stretch"
-  expect run_on(blade, "set blade --from 5000 --to 10200 --count 3 --yes")
-    == (CommandResult { exit_code: 1, stderr: "plies: refused: {refusal}\n" }, blade)
+  with_blade(blade, () => {
+    expect run_command("set blade --from 5000 --to 10200 --count 3 --yes")
+      == CommandResult { exit_code: 1, stderr: "plies: refused: {refusal}\n" }
+    expect blade_text() == blade
+  })
 }
 
 test "a count has to leave room for the skins as well as the requirements" with scenarios {
   blade = example.utf8_lossy()
   refusal = "the requirements and locked plies at 3000 take a count of at least 8"
-  expect run_on(blade, "set blade --from 3000 --to 9000 --count 7 --yes")
-    == (CommandResult { exit_code: 1, stderr: "plies: refused: {refusal}\n" }, blade)
+  with_blade(blade, () => {
+    expect run_command("set blade --from 3000 --to 9000 --count 7 --yes")
+      == CommandResult { exit_code: 1, stderr: "plies: refused: {refusal}\n" }
+    expect blade_text() == blade
+  })
 }
 
 test "a schedule with a fabric that isn't declared is left as it is" with scenarios {
   plies = "ply P1 UD/0 0..9000; ply P2 Carbon/0 0..8000"
   blade = long_blade(plies)
   complaint = "plies: blade: line 8: no `fabric` line declares `Carbon`\n"
-  expect run_on(blade, "set blade --from 2000 --to 4000 --count 3 --yes")
-    == (CommandResult { exit_code: 2, stderr: complaint }, blade)
+  with_blade(blade, () => {
+    expect run_command("set blade --from 2000 --to 4000 --count 3 --yes")
+      == CommandResult { exit_code: 2, stderr: complaint }
+    expect blade_text() == blade
+  })
 }
