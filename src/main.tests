@@ -1,16 +1,13 @@
 // These tests run the real main on a simulated machine.
-import server/scenarios {
-  CommandResult, becomes_true, check_all_or_nothing, check_concurrent, read_file, run_command,
-  start_command, write_file,
-}
-import ./samples { example, light_fabrics, light_ud, sample_text }
+import server/scenarios { CommandResult, read_file, run_command }
+import ./samples { example, light_fabrics, limited, long_blade, sample_text }
 
 // Runs a test's commands on a machine where the file `blade` holds this text.
-fn with_blade(text: Str, scene: fn()) {
+pub fn with_blade(text: Str, scene: fn()) {
   scenarios.run(main, autostart: false, files: [("blade", text)], scene)
 }
 
-fn blade_text() -> Text { read_file("blade") else panic("the file is still there") }
+pub fn blade_text() -> Text { read_file("blade") else panic("the file is still there") }
 
 // Returns the list of changes of a `set` that has to be saved, and to change nothing if repeated.
 fn set_count(from: Int, to: Int, count: Int) -> Text {
@@ -20,6 +17,8 @@ fn set_count(from: Int, to: Int, count: Int) -> Text {
   expect run_command(command).stderr == "Nothing to change.\n"
   ran.stdout
 }
+
+pub const one_ply = "needs 1 at 0 deg over 0..9000; ply P1 UD/0 0..9000; note weight = 9.000 kg"
 
 test "show prints the counts between each two ply ends" with scenarios {
   with_blade(sample_text("ply A UD/0 0..8000; ply B BX/45 2000..5000"), () => {
@@ -75,59 +74,6 @@ test "check passes a schedule that only just keeps its rules" with scenarios {
   })
 }
 
-const one_ply = "needs 1 at 0 deg over 0..9000; ply P1 UD/0 0..9000; note weight = 9.000 kg"
-const two_plies = "needs 1 at 0 deg over 0..9000; ply P1 UD/0 0..9000; ply P2 UD/0 4000..6000; note weight = 11.000 kg"
-const add_ply = "set blade --from 4000 --to 6000 --count 2"
-
-const listing = """
-  Plies
-    insert  P2  UD/0  4000..6000  above P1
-  Ply count
-    4000..6000  1 -> 2
-  Notes
-    weight  9.000 -> 11.000 kg
-  Weight: 9.000 -> 11.000 kg
-
-  """
-
-test "set lists the changes, and saves them once they're approved" with scenarios {
-  with_blade(sample_text(one_ply), () => {
-    expect run_command(add_ply, input: each("y\n", " YES\r\n"))
-      == CommandResult { stdout: listing, stderr: "Save these changes? [y/N] Saved.\n" }
-    expect blade_text() == sample_text(two_plies)
-    expect run_command(add_ply).stderr == "Nothing to change.\n"
-  })
-}
-
-test "any other answer, or none, saves nothing" with scenarios {
-  with_blade(sample_text(one_ply), () => {
-    expect run_command(add_ply, input: each("", "\n", "n\n", "yes, but\n")) == CommandResult {
-      exit_code: 1,
-      stdout: listing,
-      stderr: "Save these changes? [y/N] plies: not approved, so nothing was saved\n",
-    }
-
-    expect blade_text() == sample_text(one_ply)
-  })
-}
-
-test "--yes saves without asking, unless it's a dry run" with scenarios {
-  with_blade(sample_text(one_ply), () => {
-    expect run_command("{add_ply} --yes --dry-run")
-      == CommandResult { stdout: listing, stderr: "Dry run, so nothing was saved.\n" }
-    expect blade_text() == sample_text(one_ply)
-    expect run_command("{add_ply} --yes") == CommandResult { stdout: listing, stderr: "Saved.\n" }
-    expect blade_text() == sample_text(two_plies)
-  })
-}
-
-test "stale notes are refreshed even if no ply changes" with scenarios {
-  with_blade(sample_text(two_plies.replace("11.000", "?")), () => {
-    expect run_command("{add_ply} -y").exit_code == 0
-    expect blade_text() == sample_text(two_plies)
-  })
-}
-
 test "a refusal exits with 1, and a bad request with 2" with scenarios {
   with_blade(sample_text(one_ply), () => {
     expect run_command("set blade --from 0 --to 500 --count 0 -y") == CommandResult {
@@ -155,28 +101,6 @@ test "a requirement isn't lost behind a comment that ends with a carriage return
       stderr: "plies: blade: line 7: it has a line break that isn't LF or CR LF\n",
     }
   })
-}
-
-test "a change made while the question is open isn't overwritten" with scenarios {
-  with_blade(sample_text(one_ply), () => {
-    process = start_command(add_ply, has_terminal: true)
-    expect becomes_true(1s, () => process.terminal_output().contains("[y/N]"))
-    write_file("blade", sample_text("{one_ply}; # mine"))
-    process.type_text("y\r")
-    expect process.wait_for_exit(1m) == 3
-    expect blade_text() == sample_text("{one_ply}; # mine")
-  })
-}
-
-test "two edits at once act as if one ran after the other" with scenarios {
-  other = each("set blade --from 1000 --to 2000 --count 3 -y", "show blade")
-  with_blade(sample_text(one_ply), () => check_concurrent("{add_ply} -y", other, busy: [
-    "changed after it was read",
-  ]))
-}
-
-test "whatever fails, the schedule is the old one or the new one" with scenarios {
-  with_blade(sample_text(one_ply), () => check_all_or_nothing("{add_ply} -y"))
 }
 
 fn biaxial(statements: Str) -> Text {
@@ -332,11 +256,6 @@ test "a direction that's short is made up between the skins" with scenarios {
       """
     expect ply_order() == "S1 P1 P2 P3 S2"
   })
-}
-
-// A schedule whose shortest ply is 500 mm, with one ply from root to tip and then these statements.
-fn limited(statements: Str) -> Text {
-  sample_text("shortest 500 mm; ply P1 UD/0 0..10000; {statements}", "UD/0", fabrics: light_ud)
 }
 
 test "check lists short plies in stack order, between bunched ends and notes" with scenarios {
@@ -495,199 +414,6 @@ test "a short ply is lengthened even if the stretch has its count" with scenario
   })
 }
 
-test "two joins mend the splices that lowering a count and putting it back left" with scenarios {
-  whole = example.utf8_lossy()
-  (p11, p12) = (
-    "ply P11  BX/45    4850..11000  # split from P08\n",
-    "ply P12  BX/-45   5000..6000  # split from P09\n",
-  )
-  spliced = whole
-    .replace("0..11000\n", "0..5300\n{p11}")
-    .replace("0..6000\n", "0..5150\n{p12}")
-    .replace("84.948", "85.344")
-    .replace("155.115", "155.511")
-  with_blade(spliced, () => {
-    first = run_command("join blade P08 P11 --yes")
-    expect (first.exit_code, first.stderr) == (0, "Saved.\n")
-    expect first.stdout == """
-      Plies
-        extend  P08  BX/45  0..11000     was 0..5300
-        remove  P11  BX/45  4850..11000
-      Ply count
-        4850..5000  11 -> 10
-        5000..5150  12 -> 11
-        5150..5300  11 -> 10
-      Notes
-        weight over 0..12000  85.344 -> 85.047 kg
-        weight                155.511 -> 155.214 kg
-      Weight: 155.511 -> 155.214 kg
-
-      """
-
-    second = run_command("join blade P12 P09", input: "y\n")
-    expect (second.exit_code, second.stderr) == (0, "Save these changes? [y/N] Saved.\n")
-    expect second.stdout == """
-      Plies
-        extend  P09  BX/-45  0..6000     was 0..5150
-        remove  P12  BX/-45  5000..6000
-      Ply count
-        5000..5150  11 -> 10
-      Notes
-        weight over 0..12000  85.047 -> 84.948 kg
-        weight                155.214 -> 155.115 kg
-      Weight: 155.214 -> 155.115 kg
-
-      """
-
-    expect blade_text() == whole
-      .replace("0..11000\n", "0..11000\n# removed: {p11}")
-      .replace("0..6000\n", "0..6000\n# removed: {p12}")
-    expect run_command("show blade") == CommandResult {
-      stdout: """
-         from     to  plies     mm  -45 deg  0 deg  45 deg  90 deg
-            0   6000     10  6.360        2      4       2       2
-         6000  11000      9  5.800        1      4       2       2
-        11000  14100      8  5.240        1      4       1       2
-        14100  18000      7  4.360        1      3       1       2
-        18000  24500      6  3.480        1      2       1       2
-        24500  25000      5  2.920        0      2       1       2
-        25000  27000      4  2.360        0      2       0       2
-        27000  29000      3  1.480        0      1       0       2
-        29000  30000      2  0.600        0      0       0       2
-        
-        Weight: 155.115 kg
-
-        """,
-    }
-  })
-}
-
-// A schedule with one ply from root to tip, and then these statements.
-fn above_one_ply(statements: Str) -> Text {
-  sample_text("ply P1 UD/0 0..10000; {statements}", "UD/0 UD/45", fabrics: light_ud)
-}
-
-test "a dry run lists the gap that a join would fill" with scenarios {
-  plies = "ply P2 UD/0 6000..9000; ply P3 UD/45 4000..8000; ply P4 UD/0 1000..3000; "
-    + "note thickness at 3500 = 1.000 mm; note weight = ? kg"
-  blade = above_one_ply(plies)
-  with_blade(blade, () => {
-    expect run_command("join blade {each("P2 P4 --dry-run", "P4 P2 -y -n")}") == CommandResult {
-      stdout: """
-        Plies
-          extend  P2  UD/0  1000..9000  was 6000..9000
-          remove  P4  UD/0  1000..3000
-        Ply count
-          3000..4000  1 -> 2
-          4000..6000  2 -> 3
-        Notes
-          thickness at 3500  1.000 -> 2.000 mm
-          weight             ? -> 11.000 kg
-        Weight: 9.500 -> 11.000 kg
-
-        """,
-      stderr: "Dry run, so nothing was saved.\n",
-    }
-
-    expect blade_text() == blade
-  })
-}
-
-test "a ply that doesn't grow has no row, and a join needs approval" with scenarios {
-  blade = above_one_ply("ply P2 UD/45 1000..6000; ply P3 UD/45 2000..3000")
-  with_blade(blade, () => {
-    expect run_command("join blade P2 P3", input: each("n\n", "")) == CommandResult {
-      exit_code: 1,
-      stdout: """
-        Plies
-          remove  P3  UD/45  2000..3000
-        Ply count
-          2000..3000  3 -> 2
-        Weight: 8.000 -> 7.500 kg
-
-        """,
-      stderr: "Save these changes? [y/N] plies: not approved, so nothing was saved\n",
-    }
-
-    expect blade_text() == blade
-  })
-}
-
-test "a join that changes no count lists none" with scenarios {
-  blade = above_one_ply("ply P2 UD/0 0..4000; ply P3 UD/0 4000..8000")
-  with_blade(blade, () => {
-    expect run_command("join blade P2 P3 -n").stdout == """
-      Plies
-        extend  P2  UD/0  0..8000     was 0..4000
-        remove  P3  UD/0  4000..8000
-      Weight: 9.000 -> 9.000 kg
-
-      """
-    expect blade_text() == blade
-  })
-}
-
-const crossed = "ply P2 UD/0 0..4000; ply P3 UD/45 6000..7000; ply P4 UD/0 3800..8000"
-
-test "a refused join exits with 1, and names the plies at fault" with scenarios {
-  for (plies, pair, refusal) in [
-    ("ply P2 UD/0 0..4000; ply P3 UD/45 3800..8000", "P2 P3", "P2 is UD/0, but P3 is UD/45"),
-    (crossed, "P2 P4", "P3 is listed between them and overlaps P4, so it would end up on top"),
-  ] {
-    blade = above_one_ply(plies)
-    with_blade(blade, () => {
-      expect run_command("join blade {pair} --yes")
-        == CommandResult { exit_code: 1, stderr: "plies: refused: {refusal}\n" }
-      expect blade_text() == blade
-    })
-  }
-}
-
-test "a join with a bad identifier exits with 2, and names it" with scenarios {
-  blade = above_one_ply(crossed)
-  with_blade(blade, () => {
-    expect run_command("join blade {each("P2 P9 --yes", "P9 P2 --yes")}")
-      == CommandResult { exit_code: 2, stderr: "plies: blade: there's no ply `P9`\n" }
-    expect run_command("join blade P2 P2 --yes") == CommandResult {
-      exit_code: 2,
-      stderr: "plies: blade: ply `P2` can't be joined to itself\n",
-    }
-
-    expect run_command("join blade {each("P2 --yes", "P1 P2 P4 --yes")}").exit_code == 2
-    expect blade_text() == blade
-  })
-}
-
-const spliced_ply = "ply P1 UD/0 0..5000; ply P2 UD/0 4800..9000; note weight = 9.200 kg"
-const join_splice = "join blade P1 P2 -y"
-
-test "repeating a join changes nothing more" with scenarios {
-  with_blade(sample_text(spliced_ply), () => {
-    for exit_code in [0, 2] {
-      expect run_command(join_splice).exit_code == exit_code
-      expect blade_text() == sample_text(
-        "ply P1 UD/0 0..9000; # removed: ply P2 UD/0 4800..9000; note weight = 9.000 kg"
-      )
-    }
-  })
-}
-
-test "a join and another edit at once act as if one ran after the other" with scenarios {
-  other = each("set blade --from 1000 --to 2000 --count 3 -y", "join blade P2 P1 -y")
-  with_blade(sample_text(spliced_ply), () => check_concurrent(join_splice, other, busy: [
-    "changed after it was read",
-  ]))
-}
-
-test "whatever fails, a join is saved completely or not at all" with scenarios {
-  with_blade(sample_text(spliced_ply), () => check_all_or_nothing(join_splice))
-}
-
-// A blade of 30 m.
-fn long_blade(statements: Str, pattern: Str = "UD/0") -> Text {
-  sample_text(statements, pattern, length: 30000, fabrics: light_fabrics)
-}
-
 const long_ply = "ply P1 UD/0 1000..29000"
 
 test "a raise past two locked starts neither removes a ply nor cuts it" with scenarios {
@@ -844,35 +570,6 @@ test "a new ply goes above both pieces of a splice, so that they can be joined" 
       Weight: 160.067 -> 159.869 kg
 
       """
-  })
-}
-
-test "README.md's example lists its cuts, and leaves a sound file if it isn't approved"
-    with scenarios {
-  blade = example.utf8_lossy()
-  with_blade(blade, () => {
-    ran = run_command("set blade --from 13000 --to 17000 --count 6", input: "n\n")
-    expect ran == CommandResult {
-      exit_code: 1,
-      stdout: """
-        Plies
-          shorten  P06  UD/0  0..13150      was 0..18000
-          split    P11  UD/0  17000..18000  from P06
-          shorten  P07  UD/0  0..13000      was 0..14100
-        Ply count
-          13000..13150  8 -> 7
-          13150..14100  8 -> 6
-          14100..17000  7 -> 6
-        Notes
-          weight  155.115 -> 149.918 kg
-        Weight: 155.115 -> 149.918 kg
-
-        """,
-      stderr: "Save these changes? [y/N] plies: not approved, so nothing was saved\n",
-    }
-
-    expect blade_text() == blade
-    expect run_command("check blade") == CommandResult { stdout: "No problems.\n" }
   })
 }
 

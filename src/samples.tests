@@ -38,6 +38,16 @@ pub fn sample_text(
   header(pattern, spacing, length, fabrics) + statements.replace("; ", "\n") + "\n"
 }
 
+// A blade of 30 m.
+pub fn long_blade(statements: Str, pattern: Str = "UD/0") -> Text {
+  sample_text(statements, pattern, length: 30000, fabrics: light_fabrics)
+}
+
+// A schedule whose shortest ply is 500 mm, with one ply from root to tip and then these statements.
+pub fn limited(statements: Str) -> Text {
+  sample_text("shortest 500 mm; ply P1 UD/0 0..10000; {statements}", "UD/0", fabrics: light_ud)
+}
+
 pub fn sample(statements: Str, pattern: Str = usual_pattern, spacing: Int = 100) -> Layup {
   schedule.parse(sample_text(statements, pattern, spacing)).layup
 }
