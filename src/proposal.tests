@@ -39,10 +39,13 @@ fn expect_rules_kept(before: Layup, after: Layup, dropped: [Ply], request: Reque
   }
 }
 
-fn is_handover(layup: Layup, stretch: Span, position: Int) -> Bool {
+// Each edge of the stretch, locked end and end of a requirement, from the root outward.
+fn handovers_of(layup: Layup, stretch: Span) -> List<Position> {
   var spans: List<Span> = layup.plies.filter(ply => ply.is_locked).map(ply => ply.span) + [stretch]
   for requirement in layup.requirements { spans.push(requirement.span) }
-  spans.any(span => span.start == position or span.end == position)
+  List
+    .filled_by(length + 1, position => Position(position))
+    .filter(position => spans.any(span => span.start == position or span.end == position))
 }
 
 // Extra plies touch a handover, and never keep one count for long enough to be tapered away.
@@ -54,10 +57,9 @@ fn expect_only_tapers(after: Layup, request: Request) {
     expect spare[step[0]] == 0 or step.size < (2 * spare[step[0]] + 1) * after.spacing
   }
 
+  handovers = handovers_of(after, request.stretch)
   for run in positions.chunks_by(position => spare[position] > 0) {
-    expect spare[run[0]] == 0 or any position in run[0]..=run[0] + run.size {
-      is_handover(after, request.stretch, position)
-    }
+    expect spare[run[0]] == 0 or handovers.any(position => run[0] <= position <= run[0] + run.size)
   }
 }
 
@@ -128,9 +130,7 @@ fn expect_extended_if_all_fit(before: Layup, after: Layup, request: Request) {
 // A new ply lies beneath a later piece of a layer of the pattern only if the edit uses that piece
 // as a layer of its own, by running it over an earlier one from one handover to the next.
 fn expect_no_layer_parted(before: Layup, plan: Plan, stretch: Span) {
-  handovers = List
-    .filled_by(length, position => Position(position))
-    .filter(position => is_handover(before, stretch, position))
+  handovers = handovers_of(before, stretch)
   var layer = List<Span>(), lower: Size = 0, is_parted = false
   for ply in plan.plies {
     id = plan.split_from.get(ply.id) else ply.id
@@ -197,9 +197,7 @@ fn most_cut_at(layup: Layup, request: Request, edge: Int) -> Int {
 // Each handover inside the stretch can add an end for every ply, and each end takes one spacing.
 fn roomy_parts(layup: Layup, request: Request) -> List<Bool> {
   Span { start, end } = request.stretch
-  handovers = List
-    .filled_by(end - start + 1, i => start + i)
-    .filter(position => is_handover(layup, request.stretch, position))
+  handovers = handovers_of(layup, request.stretch).filter(position => start <= position <= end)
   most_ends = most_cut_at(layup, request, start)
     + most_cut_at(layup, request, end)
     + request.count * (handovers.size - 2)
@@ -208,7 +206,7 @@ fn roomy_parts(layup: Layup, request: Request) -> List<Bool> {
   })
 }
 
-fn is_short(layup: Layup, position: Int, direction: Direction) -> Bool {
+fn misses_requirement(layup: Layup, position: Int, direction: Direction) -> Bool {
   layup.requirements.any(requirement => {
     requirement.direction == direction
       and requirement.span.start <= position < requirement.span.end
@@ -241,7 +239,7 @@ fn expect_fair_refusal(before: Schedule, request: Request, refusal: Refusal) {
     }
     :distant_shortfall(shortfall) => {
       expect not (start <= shortfall.position < end)
-      expect is_short(layup, shortfall.position, shortfall.requirement.direction)
+      expect misses_requirement(layup, shortfall.position, shortfall.requirement.direction)
     }
     :distant_short_ply(short) => expect layup.plies.any(ply => {
       (ply.id == short.id and not ply.is_locked and ply.span.size() < layup.shortest)
@@ -249,7 +247,7 @@ fn expect_fair_refusal(before: Schedule, request: Request, refusal: Refusal) {
     })
     :not_in_pattern(missing) => {
       expect layup.pattern.all(kind => kind.direction != missing.direction)
-      expect any position in start..end { is_short(layup, position, missing.direction) }
+      expect any position in start..end { misses_requirement(layup, position, missing.direction) }
     }
   }
 }
@@ -274,6 +272,13 @@ fn checked_edit(text: Str, request: Request) -> Text? {
   }
 
   proposal.text
+}
+
+// The same, and asking again has to change nothing more.
+fn repeated_edit(text: Str, request: Request) -> Text? {
+  edited = try checked_edit(text, request)
+  expect checked_edit(edited, request) == edited
+  edited
 }
 
 test "a run of edits keeps every rule" (
@@ -304,7 +309,7 @@ test "asking twice changes nothing more" (seed: u64, has_skins: Bool, has_limit:
   var text = random_schedule(edit rng, true, has_limit)
   if has_skins { text = with_skins(edit rng, text) }
   request = random_request(edit rng)
-  if checked_edit(text, request) is some(edited) { expect checked_edit(edited, request) == edited }
+  _ = repeated_edit(text, request)
 }
 
 // Taking a taper back cuts a ply at a handover, so the parts between those count as pieces too.
@@ -315,9 +320,7 @@ test "a limit that no ply or piece falls short of changes nothing" (seed: u64) {
   request = random_request(edit rng)
   unlimited = propose(before, request) catch _ { return }
 
-  handovers = List
-    .filled_by(length, position => Position(position))
-    .filter(position => is_handover(before.layup, request.stretch, position))
+  handovers = handovers_of(before.layup, request.stretch)
   spans = (before.layup.plies + unlimited.plan.plies).flat_map(ply => ply.span.split_at(handovers))
     + recount(skins.marked(before.layup), request.stretch, request.count).map(piece => piece.span)
   line = "shortest {spans.map(span => span.size()).min() else length} mm\n"
@@ -327,10 +330,7 @@ test "a limit that no ply or piece falls short of changes nothing" (seed: u64) {
 // Makes an edit on a blade of the generated length, and then asks again.
 fn settled(statements: Str, pattern: Str, spacing: Int, stretch: Span, count: Size) -> Text {
   text = sample_text(statements, pattern, spacing, length)
-  request = Request { stretch, count }
-  edited = checked_edit(text, request) else panic("there's room for the edit")
-  expect checked_edit(edited, request) == edited
-  edited
+  repeated_edit(text, Request { stretch, count }) else panic("there's room for the edit")
 }
 
 test "a staggered end that takes over from an offcut goes on meeting the requirement" {
@@ -407,10 +407,7 @@ test "plies that all fit across the stretch are extended across it, whatever is 
 
   stretch = random_span(edit rng)
   count = count_to_extend_all(schedule.parse(locked).layup, stretch) + rng.below(3)
-  request = Request { stretch, count }
-  if checked_edit(locked, request) is some(edited) {
-    expect checked_edit(edited, request) == edited
-  }
+  _ = repeated_edit(locked, Request { stretch, count })
 }
 
 test "raising a count where plies were cut puts no new ply between their pieces" (
@@ -423,9 +420,7 @@ test "raising a count where plies were cut puts no new ply between their pieces"
   gap = Span { start: 20 + rng.below(30), end: 70 + rng.below(30) }
   cut = checked_edit(text, Request { stretch: gap, count: 3 + rng.below(3) }) else return
   for stretch in [gap, random_span(edit rng)] {
-    request = Request { stretch, count: 6 + rng.below(4) }
-    edited = checked_edit(cut, request) else continue
-    expect checked_edit(edited, request) == edited
+    _ = repeated_edit(cut, Request { stretch, count: 6 + rng.below(4) })
   }
 }
 
