@@ -1,7 +1,7 @@
 // Generates schedules and requests, and measures a layup by counting every millimetre.
 import random
 import ./join { Pair }
-import ./layup { Direction, Layup, Ply, Span }
+import ./layup { Direction, Layup, Ply, Position, Span }
 import ./plan { Request }
 import ./schedule
 
@@ -130,4 +130,13 @@ pub fn possible_offcuts(layup: Layup, stretch: Span) -> List<Ply> {
   }
 
   parts.filter(part => part.span.size() < layup.shortest)
+}
+
+// Each edge of the stretch, locked end and end of a requirement, from the root outward.
+pub fn handovers_of(layup: Layup, stretch: Span) -> List<Position> {
+  var spans: List<Span> = layup.plies.filter(ply => ply.is_locked).map(ply => ply.span) + [stretch]
+  for requirement in layup.requirements { spans.push(requirement.span) }
+  List
+    .filled_by(length + 1, position => Position(position))
+    .filter(position => spans.any(span => span.start == position or span.end == position))
 }

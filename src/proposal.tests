@@ -1,256 +1,15 @@
-// Edits generated schedules, and compares each result with a count of every millimetre.
+// Edits generated schedules, and has each result or refusal judged.
 import random
+import ./edit_judges { count_to_extend_all, expect_fair_edit, expect_notes_right }
 import ./generated {
-  all_pairs, count_along, directions, grams_over, is_sound, length, plies_at, possible_offcuts,
-  random_request, random_schedule, random_span, with_skins,
+  all_pairs, handovers_of, length, plies_at, random_request, random_schedule, random_span,
+  with_skins,
 }
-import ./layup { Direction, Ply, Position, Span }
+import ./layup { Span }
 import ./recount { recount }
-import ./refusals { Refusal }
+import ./refusal_judges { expect_fair_refusal }
 import ./samples { example, sample_text }
 import ./skins
-
-fn expect_rules_kept(before: Layup, after: Layup, dropped: [Ply], request: Request) {
-  expect is_sound(after)
-  expect after.plies.all(ply => ply.is_locked or ply.span.size() >= before.shortest)
-  expect dropped == possible_offcuts(before, request.stretch).filter(part => dropped.has(part))
-  lost = Layup { ..before, plies: dropped }
-  var counts = List<Int>()
-  for position in 0..length {
-    if request.stretch.start <= position < request.stretch.end {
-      counts.push(plies_at(after, position).size)
-    } else {
-      for direction in directions {
-        expect count_along(after, position, direction)
-          >= count_along(before, position, direction) - count_along(lost, position, direction)
-      }
-    }
-  }
-
-  expect counts.min() == request.count
-  if before.spacing == 0 { expect counts.max() == request.count }
-
-  var previous = -1
-  for ply in before.plies {
-    if ply.is_locked { expect after.plies.has(ply) }
-    index = after.plies.find_where(other => other.id == ply.id) else continue
-    expect index > previous and after.plies[index].kind == ply.kind
-    previous = index
-  }
-}
-
-// Each edge of the stretch, locked end and end of a requirement, from the root outward.
-fn handovers_of(layup: Layup, stretch: Span) -> List<Position> {
-  var spans: List<Span> = layup.plies.filter(ply => ply.is_locked).map(ply => ply.span) + [stretch]
-  for requirement in layup.requirements { spans.push(requirement.span) }
-  List
-    .filled_by(length + 1, position => Position(position))
-    .filter(position => spans.any(span => span.start == position or span.end == position))
-}
-
-// Extra plies touch a handover, and never keep one count for long enough to be tapered away.
-fn expect_only_tapers(after: Layup, request: Request) {
-  Span { start, end } = request.stretch
-  spare = List.filled_by(length, position => plies_at(after, position).size - request.count)
-  positions = List.filled_by(end - start, i => start + i)
-  for step in positions.chunks_by(position => spare[position]) {
-    expect spare[step[0]] == 0 or step.size < (2 * spare[step[0]] + 1) * after.spacing
-  }
-
-  handovers = handovers_of(after, request.stretch)
-  for run in positions.chunks_by(position => spare[position] > 0) {
-    expect spare[run[0]] == 0 or handovers.any(position => run[0] <= position <= run[0] + run.size)
-  }
-}
-
-// An end that was moved out past the stretch had no clear place on its way, once it was past
-// where lengthening could have put it.
-fn expect_no_needless_length(before: Layup, plan: Plan, stretch: Span) {
-  var ends = List<Int>()
-  for ply in plan.plies { ends.extend([ply.span.start, ply.span.end]) }
-  ends.retain(end => 0 < end < length)
-  for ply in plan.plies {
-    id = plan.split_from.get(ply.id) else ply.id
-    was = before.plies.first_where(other => other.id == id)?.span else stretch
-    Span { start, end } = ply.span
-    expect ply.span.overlap(stretch) > 0 or ply.span.overlap(was) > 0
-    for place in max(was.end, stretch.end + before.shortest)..end {
-      expect ends.any(other => other != end and (other - place).abs() < before.spacing)
-    }
-
-    for place in start + 1..=min(was.start, stretch.start - before.shortest) {
-      expect ends.any(other => other != start and (other - place).abs() < before.spacing)
-    }
-  }
-}
-
-// Whether the plies at these two levels are one layer, in the words of NOTES.md.
-fn is_one_layer(layup: Layup, lower: Size, upper: Size) -> Bool {
-  (a, b) = (layup.plies[lower], layup.plies[upper])
-  between = layup.plies[lower + 1..upper]
-  if a.kind != b.kind { return false }
-  if between.any(ply => ply.span.overlap(a.span) > 0 and ply.span.overlap(b.span) > 0) {
-    return false
-  }
-
-  overlap = a.span.shared(b.span) else return true
-  steps = overlap.split_at(layup.plies.flat_map(ply => [ply.span.start, ply.span.end]))
-  is_stagger = steps.all(step => step.size() < 3 * layup.spacing)
-  overlap.size() * (if is_stagger { 2 } else { 10 }) < min(a.span.size(), b.span.size())
-}
-
-// The count that it takes to run all the unlocked plies in the stretch right across it.
-fn count_to_extend_all(layup: Layup, stretch: Span) -> Int {
-  var most_locked = 0
-  for position in stretch.start..stretch.end {
-    most_locked = max(most_locked, plies_at(layup, position).count(ply => ply.is_locked))
-  }
-
-  most_locked + layup.plies.count(ply => not ply.is_locked and ply.span.overlap(stretch) > 0)
-}
-
-fn expect_extended_if_all_fit(before: Layup, after: Layup, request: Request) {
-  Request { stretch, count } = request
-  plies = before.plies
-  levels = List
-    .filled_by(plies.size, i => i)
-    .filter(i => not plies[i].is_locked and plies[i].span.overlap(stretch) > 0)
-  all_fit = is_sound(Layup { ..before, spacing: 0 })
-    and count_to_extend_all(before, stretch) <= count
-    and levels.all(i => levels.all(j => j <= i or not is_one_layer(before, i, j)))
-    and any position in 0..length { levels.all(i => plies[i].span.has(position)) }
-  if not all_fit { return }
-
-  for i in levels {
-    extended = plies[i].span.hull(stretch)
-    expect after.plies.any(ply => ply.id == plies[i].id and ply.span.holds(extended))
-  }
-}
-
-// A new ply lies beneath a later piece of a layer of the pattern only if the edit uses that piece
-// as a layer of its own, by running it over an earlier one from one handover to the next.
-fn expect_no_layer_parted(before: Layup, plan: Plan, stretch: Span) {
-  handovers = handovers_of(before, stretch)
-  var layer = List<Span>(), lower: Size = 0, is_parted = false
-  for ply in plan.plies {
-    id = plan.split_from.get(ply.id) else ply.id
-    level = before.plies.find_where(other => other.id == id) else {
-      is_parted = true
-      continue
-    }
-
-    is_piece = level == lower or (level == lower + 1 and is_one_layer(before, lower, level))
-    if not is_piece { layer.clear() }
-    if is_parted and not layer.is_empty() and before.pattern.has(ply.kind) {
-      parts = stretch.split_at(handovers).filter(part => ply.span.holds(part))
-      expect parts.any(part => layer.any(earlier => earlier.holds(part)))
-    }
-
-    layer.push(ply.span)
-    lower = level
-    is_parted = false
-  }
-}
-
-fn expect_notes_right(before: Schedule, after: Schedule) {
-  expect after.notes.size == before.notes.size
-  for i, note in before.notes {
-    thousandths = match note.subject {
-      :thickness(position) => plies_at(after.layup, min(position, length - 1))
-        .sum(ply => if ply.kind.fabric.name == "UD" { 885 } else { 500 })
-      :weight(some(span)) => grams_over(after.layup, span.start, span.end)
-      :weight(none) => grams_over(after.layup, 0, length)
-    }
-
-    value = "{thousandths / 1000}.{(thousandths % 1000).zero_pad(3)}"
-    was_right = note.written.to_float() == value.to_float()
-    expect after.notes[i].subject == note.subject
-    expect after.notes[i].written == if was_right { note.written } else { value }
-  }
-}
-
-// The fewest plies that this position could have.
-fn fewest_at(layup: Layup, position: Int) -> Int {
-  directions.sum(direction => {
-    var fewest =
-      plies_at(layup, position).count(ply => ply.is_locked and ply.kind.direction == direction)
-    for requirement in layup.requirements {
-      if requirement.direction == direction
-          and requirement.span.start <= position < requirement.span.end {
-        fewest = max(fewest, requirement.count)
-      }
-    }
-
-    fewest
-  })
-}
-
-// The most ends that can taper into the stretch from this edge: one for each ply that's cut there.
-fn most_cut_at(layup: Layup, request: Request, edge: Int) -> Int {
-  if not is_sound(layup) { return 2 * layup.plies.size }
-  crossing = layup.plies.count(ply => not ply.is_locked and ply.span.start < edge < ply.span.end)
-  reaching = layup.plies.count(ply => ply.span.overlap(request.stretch) > 0)
-  min(crossing, max(reaching - request.count, 0))
-}
-
-// For each part of the stretch between two handovers, whether it's too long for tapers to fill.
-// Each handover inside the stretch can add an end for every ply, and each end takes one spacing.
-fn roomy_parts(layup: Layup, request: Request) -> List<Bool> {
-  Span { start, end } = request.stretch
-  handovers = handovers_of(layup, request.stretch).filter(position => start <= position <= end)
-  most_ends = most_cut_at(layup, request, start)
-    + most_cut_at(layup, request, end)
-    + request.count * (handovers.size - 2)
-  List.filled_by(handovers.size - 1, i => {
-    handovers[i + 1] - handovers[i] >= (most_ends + 1) * layup.spacing
-  })
-}
-
-fn misses_requirement(layup: Layup, position: Int, direction: Direction) -> Bool {
-  layup.requirements.any(requirement => {
-    requirement.direction == direction
-      and requirement.span.start <= position < requirement.span.end
-      and count_along(layup, position, direction) < requirement.count
-  })
-}
-
-fn without_limit(before: Schedule) -> Schedule {
-  Schedule { ..before, layup: Layup { ..before.layup, shortest: 0 } }
-}
-
-fn expect_fair_refusal(before: Schedule, request: Request, refusal: Refusal) {
-  layup = before.layup
-  Span { start, end } = request.stretch
-  match refusal {
-    :count_too_low(_) => expect any position in start..end {
-      fewest_at(layup, position) > request.count
-    }
-    :no_room => expect not roomy_parts(layup, request).has(true)
-    :long_tapers => expect roomy_parts(layup, request).has(false)
-    :no_room_to_lengthen => expect plan_set(without_limit(before), request) succeeds
-    :locked_bunch(_) => {
-      locked = layup.plies.filter(ply => ply.is_locked)
-      expect not is_sound(Layup { ..layup, plies: locked, requirements: [] })
-    }
-    :distant_bunch(bunch) => {
-      expect not is_sound(Layup { ..layup, requirements: [] })
-      expect bunch.second.position <= start - layup.spacing
-        or bunch.first.position >= end + layup.spacing
-    }
-    :distant_shortfall(shortfall) => {
-      expect not (start <= shortfall.position < end)
-      expect misses_requirement(layup, shortfall.position, shortfall.requirement.direction)
-    }
-    :distant_short_ply(short) => expect layup.plies.any(ply => {
-      (ply.id == short.id and not ply.is_locked and ply.span.size() < layup.shortest)
-        and (ply.span.end <= start or end <= ply.span.start)
-    })
-    :not_in_pattern(missing) => {
-      expect layup.pattern.all(kind => kind.direction != missing.direction)
-      expect any position in start..end { misses_requirement(layup, position, missing.direction) }
-    }
-  }
-}
 
 // Returns the edited text, or none if the edit was refused.
 fn checked_edit(text: Str, request: Request) -> Text? {
@@ -260,13 +19,7 @@ fn checked_edit(text: Str, request: Request) -> Text? {
     return none
   }
 
-  after = schedule.parse(proposal.text)
-  expect_rules_kept(before.layup, after.layup, proposal.plan.dropped, request)
-  expect_only_tapers(after.layup, request)
-  expect_no_needless_length(before.layup, proposal.plan, request.stretch)
-  expect_extended_if_all_fit(before.layup, after.layup, request)
-  expect_no_layer_parted(before.layup, proposal.plan, request.stretch)
-  expect_notes_right(before, after)
+  expect_fair_edit(before, request, proposal)
   for line in text.lines() {
     if line.cut('#').1 is some(comment) { expect proposal.text.contains("#{comment}\n") }
   }
