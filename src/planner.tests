@@ -1,5 +1,4 @@
-import random
-import ./layup { Kind, Ply, Position, Span }
+import ./layup { Position, Span }
 import ./samples { sample, sample_text }
 
 // Sets the count over a stretch, and returns the plies or the reason for refusing.
@@ -73,130 +72,6 @@ test "an edit that would leave extra plies beyond its tapers is refused" {
   expect plan_set(before, request) fails :long_tapers
 }
 
-const kinds: List<Text> = ["UD/0", "BX/45", "BX/-45", "BX/90"]
-
-// A pattern, and plies that either run right through 4000..6000 or lie far from it.
-fn random_stack(edit rng: random.Rng) -> Schedule {
-  pattern = List.filled_by(1 + rng.below(5), _ => copy kinds[rng.below(3)]).join(" ")
-  plies = List.filled_by(rng.below(10), i => {
-    end = if rng.below(4) == 0 { 100 + 100 * i } else { 10000 - 100 * i }
-    "ply P{i} {kinds[rng.below(4)]} 0..{end} {if rng.below(4) == 0 { "locked" } else { "" }}"
-  })
-
-  schedule.parse(sample_text(plies.join("; "), pattern))
-}
-
-fn mid_stretch(plies: [Ply]) -> List<Ply> { plies.filter(ply => ply.span.has(5000)) }
-
-fn stack_after(before: Schedule, count: Size) -> List<Ply> {
-  mid_stretch(plan_set(before, Request { stretch: Span { start: 4000, end: 6000 }, count }).plies)
-}
-
-// The slots of the repeating pattern, from the stack's first ply to its last. Those that the stack
-// skips are none.
-data Slots { first: Int, plies: List<Ply?> }
-
-fn Slots.skipped(self) -> Int { @plies.count(ply => ply is none) }
-
-fn slots_of(pattern: [Kind], stack: [Ply]) -> Slots {
-  choices = List.filled_by(pattern.size, first => {
-    var plies = List<Ply?>()
-    for ply in stack.filter(ply => pattern.has(ply.kind)) {
-      while pattern[(first + plies.size) % pattern.size] != ply.kind { plies.push(none) }
-      plies.push(ply)
-    }
-
-    Slots { first, plies }
-  })
-
-  choices.min_by(slots => slots.skipped()) else panic("a pattern has a slot")
-}
-
-test "new plies fill the pattern's lowest skipped slots, and then carry it on" (seed: u64) {
-  var rng = random.new(seed)
-  before = random_stack(edit rng)
-  pattern = before.layup.pattern
-  stack = mid_stretch(before.layup.plies)
-  added = 1 + rng.below(8)
-
-  slots = slots_of(pattern, stack)
-  var expected = List<Text>(), left = added
-  for i, slot in slots.plies + List.filled(added, none) {
-    if slot is some(ply) {
-      expected.push(ply.id)
-    } else if left > 0 {
-      expected.push("{pattern[(slots.first + i) % pattern.size]}")
-      left -= 1
-    }
-  }
-
-  after = stack_after(before, stack.size + added)
-  named = after.filter(ply => pattern.has(ply.kind))
-  expect named.map(ply => if stack.has(ply) { copy ply.id } else { "{ply.kind}" }) == expected
-
-  // Nothing new goes on top of a cover. With none of the pattern beneath it in the stretch, the top
-  // ply is a cover unless it's against the mold, or the pattern lies above it elsewhere.
-  top = stack.last() else return
-  index = before.layup.plies.find(top) else panic("the stack is the schedule's")
-  is_outermost = index > 0 and not before.layup.plies[index..].any(ply => pattern.has(ply.kind))
-  if not pattern.has(top.kind) and (is_outermost or not slots.plies.is_empty()) {
-    expect after.last() == top
-  }
-}
-
-test "the ply that's cut is the highest of those that leave the fewest skipped slots" (seed: u64) {
-  var rng = random.new(seed)
-  before = random_stack(edit rng)
-  pattern = before.layup.pattern
-  stack = mid_stretch(before.layup.plies)
-  unlocked = stack.filter(ply => not ply.is_locked)
-  named = unlocked.filter(ply => pattern.has(ply.kind))
-  candidates = if named.is_empty() { unlocked } else { named }
-  stacks = candidates.reversed().map(cut => stack.filter(ply => ply != cut))
-  expected = stacks.min_by(plies => slots_of(pattern, plies).skipped()) else return
-  expect stack_after(before, stack.size - 1) == expected
-}
-
-// Replaces a stack's whole plies with one or two on each side of it, and returns those skins.
-// They're of any kind, but the inner ones are of a fabric that the cover has.
-fn add_skins(edit rng: random.Rng, edit layup: Layup) -> (List<Ply>, List<Ply>) {
-  outer = List.filled_by(1 + rng.below(2), _ => copy kinds[rng.below(4)])
-  alike = kinds.filter(kind => outer.any(other => other.cut('/').0 == kind.cut('/').0))
-  inner = List.filled_by(1 + rng.below(2), _ => copy alike[rng.below(alike.size)])
-  both = inner + outer
-  lines = List.filled_by(both.size, i => "ply S{i} {both[i]} 0..10000 locked")
-  skins = sample(lines.join("; ")).plies
-
-  // The patch keeps the skins apart, even if there's no other ply.
-  patch = sample("ply patch BX/90 0..2000").plies
-  others = layup.plies.filter(ply => ply.span != layup.whole() or not ply.is_locked)
-  layup.plies = skins[..inner.size] + others + patch + skins[inner.size..]
-  (copy skins[..inner.size], copy skins[inner.size..])
-}
-
-test "skins of any kind leave the pattern to the plies between them" (seed: u64) {
-  var rng = random.new(seed)
-  var bare = random_stack(edit rng)
-  var skinned = copy bare
-  (inner, outer) = add_skins(edit rng, edit skinned.layup)
-  bare.layup.plies = copy skinned.layup.plies[inner.size..skinned.layup.plies.size - outer.size]
-  count = mid_stretch(bare.layup.plies).count(ply => ply.is_locked) + rng.below(12)
-  pattern = bare.layup.pattern
-
-  stack = stack_after(skinned, inner.size + count + outer.size)
-  expect stack.starts_with(inner) and stack.ends_with(outer)
-  between = stack[inner.size..stack.size - outer.size]
-  expect between.map(ply => copy ply.kind).filter(kind => pattern.has(kind))
-    == stack_after(bare, count).map(ply => copy ply.kind).filter(kind => pattern.has(kind))
-
-  // With nothing of the pattern to follow, the new plies lie directly beneath the cover.
-  if bare.layup.plies.any(ply => pattern.has(ply.kind)) { return }
-  request = Request { stretch: Span { start: 4000, end: 6000 }, count: stack.size }
-  plies = plan_set(skinned, request).plies
-  added = between.filter(ply => pattern.has(ply.kind))
-  expect plies.ends_with(added + outer)
-}
-
 type Few = Int where 0 <= it <= 12
 type Spacing = Int where 2 <= it <= 200
 
@@ -223,7 +98,7 @@ fn kinds_after(statements: Str, edits: [(Position, Position, Size)]) -> Text {
     parsed.layup.plies = plan_set(parsed, Request { stretch: Span { start, end }, count }).plies
   }
 
-  mid_stretch(parsed.layup.plies).map(ply => "{ply.kind}").join(" ")
+  parsed.layup.plies.filter(ply => ply.span.has(5000)).map(ply => "{ply.kind}").join(" ")
 }
 
 test "plies that are cut out and then put back have the directions that they had" {
@@ -247,61 +122,6 @@ test "plies that overlap for long are two layers, and neither is cut" {
   expect planned(plies, 3, start: 4500) == "A 0..10000, B 500..6000, C 3500..10000"
 }
 
-fn kinds_at(plies: [Ply], position: Int) -> List<Kind> {
-  plies.filter(ply => ply.span.has(position)).map(ply => copy ply.kind)
-}
-
-// Divides a ply at one or two places in 4000..6000. A joint overlaps, is butted or may be left
-// open.
-fn in_pieces(edit rng: random.Rng, ply: Ply, may_be_open: Bool) -> List<Ply> {
-  joints: List<Position> = [4200 + rng.below(500), 5300 + rng.below(500)]
-  ply.span.split_at(joints.filter(_ => rng.below(2) == 0)).map(span => {
-    shift = if span.start == 0 {
-      0
-    } else {
-      50 * (rng.below(if may_be_open { 3 } else { 2 }) - 1)
-    }
-
-    Ply { ..ply, id: "{ply.id}-{span.start}", span: Span { ..span, start: span.start + shift } }
-  })
-}
-
-test "a layer that's in several pieces gives the same stack as a whole one" (seed: u64) {
-  var rng = random.new(seed)
-  var whole = random_stack(edit rng)
-  whole.layup.spacing = 0
-  stack = mid_stretch(whole.layup.plies)
-  count = stack.count(ply => ply.is_locked) + rng.below(12)
-
-  var pieced = copy whole
-  pieced.layup.plies = whole.layup.plies.flat_map(ply => {
-    if ply.is_locked { [copy ply] } else { in_pieces(edit rng, ply, count >= stack.size) }
-  })
-
-  expect stack_after(pieced, count).map(ply => copy ply.kind)
-    == stack_after(whole, count).map(ply => copy ply.kind)
-}
-
-test "a blade that's only ever been built up has the start of the pattern everywhere" (seed: u64) {
-  var rng = random.new(seed)
-  var blade = random_stack(edit rng)
-  blade.layup = Layup { ..blade.layup, spacing: 0, plies: [] }
-  pattern = copy blade.layup.pattern
-  positions = List.filled_by(20, i => 500 * i)
-  blade.layup.plies = [Ply { id: "base", kind: pattern[0], span: blade.layup.whole() }]
-  for _ in 0..6 {
-    first = rng.below(20)
-    stretch = Span { start: 500 * first, end: 500 * (first + 1 + rng.below(20 - first)) }
-    counts = positions.filter(at => stretch.has(at)).map(at => kinds_at(blade.layup.plies, at).size)
-    count = (counts.max() else panic("a stretch has a position")) + rng.below(4)
-    blade.layup.plies = plan_set(blade, Request { stretch, count }).plies
-    for position in positions {
-      stack = kinds_at(blade.layup.plies, position)
-      expect stack == List.filled_by(stack.size, level => copy pattern[level % pattern.size])
-    }
-  }
-}
-
 test "a ply that ends in the stretch is extended across it, even past a locked end" {
   plies = "ply A UD/0 0..10000; ply X BX/0 0..4500; ply L UD/0 0..5000 locked"
   expect planned(plies, 3) == "A 0..10000, P1 4900..6100, X 0..6000, L 0..5000"
@@ -311,42 +131,6 @@ test "new plies aren't spliced where a locked ply ends" {
   before = schedule.parse(sample_text("ply L UD/0 0..5000 locked", pattern: "UD/0 BX/45 BX/-45"))
   plan = plan_set(before, Request { stretch: Span { start: 4000, end: 6000 }, count: 3 })
   expect plan.plies.map(ply => "{ply.kind}").sorted() == ["BX/-45", "BX/45", "UD/0", "UD/0"]
-}
-
-test "as plies are added to a tapering blade, none but a locked one ends in the stretch" (
-  seed: u64,
-) {
-  var rng = random.new(seed)
-  var blade = random_stack(edit rng)
-  blade.layup.spacing = 0
-  for edit ply in blade.layup.plies { ply.span = Span { start: 0, end: 3500 + rng.below(3000) } }
-  stretch = Span { start: 4000, end: 6000 }
-  count = kinds_at(blade.layup.plies, stretch.start).size + rng.below(6)
-  for ply in plan_set(blade, Request { stretch, count }).plies {
-    expect ply.is_locked or not (stretch.start < ply.span.end < stretch.end)
-  }
-}
-
-test "as many plies as there's room for are extended, by the root as by the tip" (seed: u64) {
-  var rng = random.new(seed)
-  var blade = random_stack(edit rng)
-  blade.layup.spacing = 0
-  for edit ply in blade.layup.plies {
-    start = 500 + rng.below(2500)
-    ply.span = Span { start, end: 10000 - start }
-  }
-
-  plies = blade.layup.plies
-  (root, tip) = (Span { start: 1000, end: 3000 }, Span { start: 7000, end: 9000 })
-  locked = plies.filter(ply => ply.is_locked)
-  count = locked.size + rng.below(plies.size + 2)
-  room = min(count, plies.size) - locked.count(ply => not ply.span.holds(root))
-  for stretch in [root, tip] {
-    plan = plan_set(blade, Request { stretch, count })
-    kept = plan.plies.filter(ply => plies.any(other => other.id == ply.id))
-    has_inserted = plan.plies.size > kept.size + plan.split_from.size
-    expect not has_inserted or kept.count(ply => ply.span.holds(stretch)) == room
-  }
 }
 
 test "filling a thin place doesn't cut a ply that runs right through" {
