@@ -9,7 +9,7 @@ import ./scraps { drop_offcuts, lengthen }
 import ./sections { CountTooLow }
 import ./stack { NotInPattern }
 import ./stagger { stagger }
-import ./tapers
+import ./tapers { keeps_tapers }
 
 pub fn choose_pieces(layup: Layup, request: Request) -> List<Piece> {
   recount(layup, request.stretch, request.count) catch e {
@@ -43,7 +43,7 @@ fn already_answers(layup: Layup, request: Request) -> Bool {
   Request { stretch, count } = request
   faults.first_thin_position(layup.plies, stretch, count) is none
     and faults.first_thin_position(layup.plies, stretch, count + 1) is not none
-    and tapers.is_exact(layup, request)
+    and keeps_tapers(layup, request)
     and faults.bunches(layup).is_empty()
     and faults.shortfalls(layup).is_empty()
 }
@@ -60,7 +60,7 @@ pub fn reach_count(layup: Layup, request: Request) -> List<Piece>? {
 
   afresh = finish_ends(choose_pieces(layup, request), layup, request)
   in_place = finish_ends(standing, layup, request) else return afresh
-  if not tapers.is_exact(as_layup(in_place, layup), request) { return afresh }
+  if not keeps_tapers(as_layup(in_place, layup), request) { return afresh }
   if afresh is some(again) and is_better(again, in_place, request.stretch) { return again }
   in_place
 }

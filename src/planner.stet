@@ -9,7 +9,7 @@ import ./schedule { Schedule }
 import ./scraps { lost_offcuts }
 import ./skins
 import ./surplus { trim_surplus }
-import ./tapers
+import ./tapers { keeps_tapers }
 
 // Takes the edit through each step. A refusal for lack of room doesn't yet say what used it up.
 fn attempt(schedule: Schedule, request: Request) -> Plan {
@@ -22,7 +22,7 @@ fn attempt(schedule: Schedule, request: Request) -> Plan {
   plan = name_pieces(pieces, Namer(schedule))
 
   // Cuts that staggering closed again can leave more plies than a taper accounts for.
-  if not tapers.is_exact(Layup { ..layup, plies: plan.plies }, request) { fail Refusal.long_tapers }
+  if not keeps_tapers(Layup { ..layup, plies: plan.plies }, request) { fail Refusal.long_tapers }
   Plan { ..plan, dropped: lost_offcuts(pieces, layup, request.stretch) }
 }
 

@@ -1,12 +1,16 @@
 // The rules that an edit has to keep, and a check that's proved to let no breach through. The
 // planner isn't proved, so nothing that it proposes is shown or saved until it has passed this
 // check.
+//
+// The rules come in the order in which they're checked. One that's a plain function is its own
+// check. One that's a spec function has a faster check that's proved to imply it, here or in
+// faults.stet or tapers.stet. `surfaces_hold` has none, and is proved from `skins_hold`.
 import ./faults { first_thin_position }
 import ./layup { Layup, Ply, Span, ends_of }
 import ./plan { Plan, Request }
 import ./skins { cover, inner_skin }
 import ./splices { Splices }
-import ./tapers { exactness_holds, is_near }
+import ./tapers { is_near, keeps_tapers, tapers_hold }
 
 pub spec fn covers(ply: Ply, position: Int) -> Bool { ply.span.start <= position < ply.span.end }
 
@@ -16,6 +20,40 @@ pub spec fn total_at(plies: [Ply], position: Int) -> Int {
 
 pub spec fn along(plies: [Ply], position: Int, direction: Int) -> Int {
   plies.count(ply => covers(ply, position) and ply.kind.direction == direction)
+}
+
+fn has_id(plies: [Ply], id: Str) -> Bool { plies.any(ply => ply.id == id) }
+
+// A ply stands for an old one if it has that one's identifier, or was split from it.
+fn stands_for(plan: Plan, ply: Ply, old_ply: Ply) -> Bool {
+  (plan.split_from.get(ply.id) else ply.id) == old_ply.id and ply.kind == old_ply.kind
+}
+
+fn is_inserted(old_plies: [Ply], plan: Plan, ply: Ply) -> Bool {
+  not has_id(old_plies, ply.id) and not plan.split_from.has(ply.id)
+}
+
+fn is_dropped(plan: Plan, old_ply: Ply, part: Span) -> Bool {
+  plan.dropped.any(offcut => offcut.id == old_ply.id and offcut.span == part)
+}
+
+pub fn locks_hold(old_plies: [Ply], plies: [Ply]) -> Bool {
+  old_plies.all(ply => not ply.is_locked or plies.has(ply))
+}
+
+// An identifier is used once, and only disappears with a ply that lay wholly inside the stretch,
+// apart from its dropped offcuts. The plies that were there before are in the same order, and only
+// their spans may differ.
+pub fn identities_hold(old_plies: [Ply], plan: Plan, stretch: Span) -> Bool {
+  plies = plan.plies
+  survivors = old_plies.filter(ply => has_id(plies, ply.id))
+  successors = plies.filter(ply => has_id(old_plies, ply.id))
+  survivors.size == successors.size
+    and every i, ply in survivors { successors[i] == Ply { ..ply, span: successors[i].span } }
+    and every i, ply in plies { not has_id(plies[..i], ply.id) }
+    and old_plies.all(ply => {
+      has_id(plies, ply.id) or ply.span.without(stretch).all(part => is_dropped(plan, ply, part))
+    })
 }
 
 // Every position has at least its required count in each direction.
@@ -61,33 +99,11 @@ pub spec fn count_holds(plies: [Ply], request: Request) -> Bool {
     and any position in start..end { total_at(plies, position) == request.count }
 }
 
-fn has_count(plies: [Ply], request: Request) -> Bool {
+fn keeps_count(plies: [Ply], request: Request) -> Bool {
   claim result == count_holds(plies, request)
 
   first_thin_position(plies, request.stretch, request.count) is none
     and first_thin_position(plies, request.stretch, request.count + 1) is not none
-}
-
-// A ply stands for an old one if it has that one's identifier, or was split from it.
-fn stands_for(plan: Plan, ply: Ply, old_ply: Ply) -> Bool {
-  (plan.split_from.get(ply.id) else ply.id) == old_ply.id and ply.kind == old_ply.kind
-}
-
-// Each part that's dropped is an offcut: all that lay on one side of the stretch, of an unlocked
-// ply that reached into it, and shorter than the limit.
-pub fn offcuts_hold(before: Layup, plan: Plan, stretch: Span) -> Bool {
-  plan.dropped.all(offcut => {
-    Span { start, end } = offcut.span
-    end - start < before.shortest and before.plies.any(ply => {
-      (ply.id == offcut.id and ply.kind == offcut.kind and not ply.is_locked)
-        and ((start == ply.span.start and end == stretch.start and end < ply.span.end)
-          or (end == ply.span.end and start == stretch.end and ply.span.start < start))
-    })
-  })
-}
-
-fn is_dropped(plan: Plan, old_ply: Ply, part: Span) -> Bool {
-  plan.dropped.any(offcut => offcut.id == old_ply.id and offcut.span == part)
 }
 
 // Outside the stretch, every ply still lies wherever it did, apart from its dropped offcuts.
@@ -112,6 +128,19 @@ fn keeps_outside(old_plies: [Ply], plan: Plan, stretch: Span) -> Bool {
   })
 }
 
+// Each part that's dropped is an offcut: all that lay on one side of the stretch, of an unlocked
+// ply that reached into it, and shorter than the limit.
+pub fn offcuts_hold(before: Layup, plan: Plan, stretch: Span) -> Bool {
+  plan.dropped.all(offcut => {
+    Span { start, end } = offcut.span
+    end - start < before.shortest and before.plies.any(ply => {
+      (ply.id == offcut.id and ply.kind == offcut.kind and not ply.is_locked)
+        and ((start == ply.span.start and end == stretch.start and end < ply.span.end)
+          or (end == ply.span.end and start == stretch.end and ply.span.start < start))
+    })
+  })
+}
+
 // Away from the stretch, no ply lies anywhere that it didn't before.
 pub spec fn distance_holds(before: Layup, plan: Plan, stretch: Span) -> Bool {
   every ply in plan.plies {
@@ -123,7 +152,7 @@ pub spec fn distance_holds(before: Layup, plan: Plan, stretch: Span) -> Bool {
   }
 }
 
-fn stays_near(before: Layup, plan: Plan, stretch: Span) -> Bool {
+fn keeps_distance(before: Layup, plan: Plan, stretch: Span) -> Bool {
   claim if result { distance_holds(before, plan, stretch) }
 
   reach = tapers.reach(before, plan.plies, stretch)
@@ -132,6 +161,31 @@ fn stays_near(before: Layup, plan: Plan, stretch: Span) -> Bool {
       before.plies.any(old_ply => stands_for(plan, ply, old_ply) and old_ply.span.holds(part))
     })
   })
+}
+
+// An inserted ply is unlocked, is of a kind that the pattern names, and reaches into the stretch.
+pub fn insertions_hold(before: Layup, plan: Plan, stretch: Span) -> Bool {
+  plan.plies.filter(ply => is_inserted(before.plies, plan, ply)).all(ply => {
+    not ply.is_locked and before.pattern.has(ply.kind) and ply.span.overlap(stretch) > 0
+  })
+}
+
+// A piece that's split from a ply keeps that ply's place in the stack: apart from inserted plies,
+// the one just beneath it is the same ply's previous piece. The gap between them is in the stretch.
+pub fn splits_hold(old_plies: [Ply], plan: Plan, stretch: Span) -> Bool {
+  stack = plan.plies.filter(ply => not is_inserted(old_plies, plan, ply))
+  every i, ply in stack {
+    not plan.split_from.has(ply.id)
+      or (not has_id(old_plies, ply.id)
+        and not ply.is_locked
+        and i > 0
+        and stretch.start <= stack[i - 1].span.end < ply.span.start <= stretch.end
+        and old_plies.any(old_ply => {
+          stands_for(plan, ply, old_ply)
+            and stands_for(plan, stack[i - 1], old_ply)
+            and not old_ply.is_locked
+        }))
+  }
 }
 
 // A request that only adds plies, to a blade that meets its requirements, cuts no ply that runs
@@ -156,10 +210,23 @@ fn keeps_continuity(before: Layup, plies: [Ply], request: Request) -> Bool {
   })
 }
 
-// The rest are checked just as they're stated.
+// No ply is beneath the inner skin, above the cover, or between two plies of either.
+pub fn skins_hold(before: Layup, plies: [Ply]) -> Bool {
+  plies.starts_with(inner_skin(before)) and plies.ends_with(cover(before))
+}
 
-pub fn locks_hold(old_plies: [Ply], plies: [Ply]) -> Bool {
-  old_plies.all(ply => not ply.is_locked or plies.has(ply))
+spec fn is_locked_from_root_to_tip(ply: Ply, layup: Layup) -> Bool {
+  ply.is_locked and ply.span.start == 0 and ply.span.end == layup.length
+}
+
+// However the skins are found, a locked ply that was the blade's whole outer surface still is. So
+// is one of the same fabric that lay against the mold.
+pub spec fn surfaces_hold(before: Layup, plies: [Ply]) -> Bool {
+  if before.plies.size < 2 { return true }
+  (bottom, top) = (before.plies[0], before.plies[before.plies.size - 1])
+  has_twin = is_locked_from_root_to_tip(bottom, before) and bottom.kind.fabric == top.kind.fabric
+  not is_locked_from_root_to_tip(top, before)
+    or (plies.size > 0 and plies[plies.size - 1] == top and (not has_twin or plies[0] == bottom))
 }
 
 // Whether the requirements are met, the unlocked plies in the stretch are separate layers that all
@@ -193,93 +260,30 @@ pub fn extensions_hold(before: Layup, plies: [Ply], request: Request) -> Bool {
   })
 }
 
-fn has_id(plies: [Ply], id: Str) -> Bool { plies.any(ply => ply.id == id) }
-
-// An identifier is used once, and only disappears with a ply that lay wholly inside the stretch,
-// apart from its dropped offcuts. The plies that were there before are in the same order, and only
-// their spans may differ.
-pub fn identities_hold(old_plies: [Ply], plan: Plan, stretch: Span) -> Bool {
-  plies = plan.plies
-  survivors = old_plies.filter(ply => has_id(plies, ply.id))
-  successors = plies.filter(ply => has_id(old_plies, ply.id))
-  survivors.size == successors.size
-    and every i, ply in survivors { successors[i] == Ply { ..ply, span: successors[i].span } }
-    and every i, ply in plies { not has_id(plies[..i], ply.id) }
-    and old_plies.all(ply => {
-      has_id(plies, ply.id) or ply.span.without(stretch).all(part => is_dropped(plan, ply, part))
-    })
-}
-
-fn is_inserted(old_plies: [Ply], plan: Plan, ply: Ply) -> Bool {
-  not has_id(old_plies, ply.id) and not plan.split_from.has(ply.id)
-}
-
-// An inserted ply is unlocked, is of a kind that the pattern names, and reaches into the stretch.
-pub fn insertions_hold(before: Layup, plan: Plan, stretch: Span) -> Bool {
-  plan.plies.filter(ply => is_inserted(before.plies, plan, ply)).all(ply => {
-    not ply.is_locked and before.pattern.has(ply.kind) and ply.span.overlap(stretch) > 0
-  })
-}
-
-// A piece that's split from a ply keeps that ply's place in the stack: apart from inserted plies,
-// the one just beneath it is the same ply's previous piece. The gap between them is in the stretch.
-pub fn splits_hold(old_plies: [Ply], plan: Plan, stretch: Span) -> Bool {
-  stack = plan.plies.filter(ply => not is_inserted(old_plies, plan, ply))
-  every i, ply in stack {
-    not plan.split_from.has(ply.id)
-      or (not has_id(old_plies, ply.id)
-        and not ply.is_locked
-        and i > 0
-        and stretch.start <= stack[i - 1].span.end < ply.span.start <= stretch.end
-        and old_plies.any(old_ply => {
-          stands_for(plan, ply, old_ply)
-            and stands_for(plan, stack[i - 1], old_ply)
-            and not old_ply.is_locked
-        }))
-  }
-}
-
-// No ply is beneath the inner skin, above the cover, or between two plies of either.
-pub fn skins_hold(before: Layup, plies: [Ply]) -> Bool {
-  plies.starts_with(inner_skin(before)) and plies.ends_with(cover(before))
-}
-
-spec fn is_locked_from_root_to_tip(ply: Ply, layup: Layup) -> Bool {
-  ply.is_locked and ply.span.start == 0 and ply.span.end == layup.length
-}
-
-// However the skins are found, a locked ply that was the blade's whole outer surface still is. So
-// is one of the same fabric that lay against the mold.
-pub spec fn surfaces_hold(before: Layup, plies: [Ply]) -> Bool {
-  if before.plies.size < 2 { return true }
-  (bottom, top) = (before.plies[0], before.plies[before.plies.size - 1])
-  has_twin = is_locked_from_root_to_tip(bottom, before) and bottom.kind.fabric == top.kind.fabric
-  not is_locked_from_root_to_tip(top, before)
-    or (plies.size > 0 and plies[plies.size - 1] == top and (not has_twin or plies[0] == bottom))
-}
-
 // The requirements and the spacing are those from before the edit.
 pub spec fn all_hold(before: Layup, plan: Plan, request: Request) -> Bool {
   after = Layup { ..before, plies: plan.plies }
-  requirements_hold(after)
+  locks_hold(before.plies, plan.plies)
+    and identities_hold(before.plies, plan, request.stretch)
+    and requirements_hold(after)
     and spacing_holds(after)
     and lengths_hold(after)
     and count_holds(plan.plies, request)
-    and exactness_holds(after, request)
     and outside_holds(before.plies, plan, request.stretch)
     and offcuts_hold(before, plan, request.stretch)
     and distance_holds(before, plan, request.stretch)
-    and continuity_holds(before, plan.plies, request)
-    and extensions_hold(before, plan.plies, request)
-    and locks_hold(before.plies, plan.plies)
-    and identities_hold(before.plies, plan, request.stretch)
     and insertions_hold(before, plan, request.stretch)
     and splits_hold(before.plies, plan, request.stretch)
+    and tapers_hold(after, request)
+    and continuity_holds(before, plan.plies, request)
     and skins_hold(before, plan.plies)
     and surfaces_hold(before, plan.plies)
+    and extensions_hold(before, plan.plies, request)
 }
 
 pub type Rule =
+  | locks
+  | identities
   | requirements
   | spacing
   | lengths
@@ -287,8 +291,6 @@ pub type Rule =
   | outside
   | offcuts
   | distance
-  | locks
-  | identities
   | insertions
   | splits
   | tapers
@@ -305,13 +307,13 @@ pub fn broken_rule(before: Layup, plan: Plan, request: Request) -> Rule? {
   if not faults.shortfalls(after).is_empty() { return :requirements }
   if not faults.bunches(after).is_empty() { return :spacing }
   if not faults.short_plies(after).is_empty() { return :lengths }
-  if not has_count(plan.plies, request) { return :count }
+  if not keeps_count(plan.plies, request) { return :count }
   if not keeps_outside(before.plies, plan, request.stretch) { return :outside }
   if not offcuts_hold(before, plan, request.stretch) { return :offcuts }
-  if not stays_near(before, plan, request.stretch) { return :distance }
+  if not keeps_distance(before, plan, request.stretch) { return :distance }
   if not insertions_hold(before, plan, request.stretch) { return :insertions }
   if not splits_hold(before.plies, plan, request.stretch) { return :splits }
-  if not tapers.is_exact(after, request) { return :tapers }
+  if not keeps_tapers(after, request) { return :tapers }
   if not keeps_continuity(before, plan.plies, request) { return :continuity }
   if not skins_hold(before, plan.plies) { return :skins }
   if not extensions_hold(before, plan.plies, request) { return :extensions }

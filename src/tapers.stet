@@ -106,7 +106,7 @@ spec fn is_in_taper(layup: Layup, request: Request, position: Int) -> Bool {
 }
 
 // Each position of the stretch has exactly the count, or else lies in a taper.
-pub spec fn exactness_holds(layup: Layup, request: Request) -> Bool {
+pub spec fn tapers_hold(layup: Layup, request: Request) -> Bool {
   every position in request.stretch.start..request.stretch.end {
     total_at(layup.plies, position) == request.count or is_in_taper(layup, request, position)
   }
@@ -144,8 +144,8 @@ fn short_steps_end(layup: Layup, request: Request, from: Position) -> Position {
   at
 }
 
-pub fn is_exact(layup: Layup, request: Request) -> Bool {
-  claim if result { exactness_holds(layup, request) }
+pub fn keeps_tapers(layup: Layup, request: Request) -> Bool {
+  claim if result { tapers_hold(layup, request) }
 
   Request { stretch, count } = request
   var at = stretch.start
