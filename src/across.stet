@@ -138,7 +138,7 @@ fn misses_any(across: [Original], chosen: [Original], rooms: List<Room>, stretch
 pub fn extend_first(trial: [Piece], layup: Layup, sections: [Section], count: Int) -> List<Piece>? {
   stretch = sections[0].stretch
   if not trial.any(piece => piece.is_added_to(stretch)) { return none }
-  locked = layup.plies.filter(ply => ply.is_locked)
+  locked = layup.locked_plies()
   has_locked_end = locked.any(ply => 0 < ply.span.overlap(stretch) < stretch.size())
   if not has_locked_end and not all_fit_across(layup, stretch, count) { return none }
 

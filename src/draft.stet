@@ -1,5 +1,5 @@
 // The plies while an edit is being worked out, before new ones have identifiers.
-import ./layup { Kind, Layup, Ply, Position, Span }
+import ./layup { Kind, Layup, Ply, Position, Span, ends_of_spans }
 
 // What was settled for a piece over the whole stretch, before its sections were laid.
 pub type Role =
@@ -94,7 +94,5 @@ pub fn length_within(pieces: [Piece], span: Span) -> Int {
 }
 
 pub fn ends_of_pieces(pieces: [Piece]) -> List<Position> {
-  var ends = List<Position>()
-  for piece in pieces { ends.extend([piece.span.start, piece.span.end]) }
-  ends
+  ends_of_spans(pieces.map(piece => piece.span))
 }

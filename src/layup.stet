@@ -77,6 +77,10 @@ pub fn Span.split_at(self, positions: [Position]) -> List<Span> {
   parts
 }
 
+pub fn ends_of_spans(spans: [Span]) -> List<Position> {
+  spans.flat_map(span => [span.start, span.end])
+}
+
 pub data Fabric { name: Text, thickness: PlyThickness, grams_per_square_metre: Amount }
 
 pub type Skin = inner | cover
@@ -112,6 +116,8 @@ pub fn Layup.whole(self) -> Span { Span { start: 0, end: @length } }
 
 // Any number of plies may run out at the root or the tip, so the spacing doesn't apply there.
 pub fn Layup.is_edge(self, position: Int) -> Bool { position == 0 or position == @length }
+
+pub fn Layup.locked_plies(self) -> List<Ply> { @plies.filter(ply => ply.is_locked) }
 
 pub fn Layup.is_short(self, ply: Ply) -> Bool { not ply.is_locked and ply.span.size() < @shortest }
 

@@ -39,7 +39,7 @@ pub fn standing_fault(layup: Layup, stretch: Span) -> Refusal? {
   outside = Layup { ..layup, plies: layup.plies.filter(ply => ply.span.overlap(stretch) == 0) }
   if faults.short_plies(outside).first() is some(short) { return :distant_short_ply(short) }
 
-  locked = Layup { ..layup, plies: layup.plies.filter(ply => ply.is_locked) }
+  locked = Layup { ..layup, plies: layup.locked_plies() }
   if faults.bunches(locked).first() is some(bunch) { return :locked_bunch(bunch) }
 
   for bunch in faults.bunches(layup) {

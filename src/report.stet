@@ -1,4 +1,4 @@
-// Words what the commands print.
+// Words what `show` and `check` print. An edit's list of changes is in changes.stet.
 import unicode
 import ./faults
 import ./layup { Direction, Layup, count_at, ends_of }

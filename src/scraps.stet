@@ -1,6 +1,6 @@
 // Deals with the pieces that are too short to lay.
 import ./draft { Piece }
-import ./layup { Direction, Layup, Ply, Span }
+import ./layup { Direction, Layup, Ply, Span, ends_of_spans }
 import ./stagger { merge_touching }
 
 // How many more pieces there are than a requirement needs, over a span in which none ends.
@@ -14,7 +14,7 @@ fn margins_of(pieces: [Piece], layup: Layup) -> List<Margin> {
   layup.requirements.flat_map(requirement => {
     spans =
       pieces.filter(piece => piece.kind.direction == requirement.direction).map(piece => piece.span)
-    requirement.span.split_at(spans.flat_map(span => [span.start, span.end])).map(part => Margin {
+    requirement.span.split_at(ends_of_spans(spans)).map(part => Margin {
       direction: requirement.direction,
       span: part,
       spare: spans.count(span => span.has(part.start)) - requirement.count,

@@ -1,6 +1,6 @@
 // Divides a stretch into sections, in each of which the same plies can run from end to end.
 import ./faults { is_only_thin }
-import ./layup { Direction, Kind, Layup, Ply, Position, Span, ends_of }
+import ./layup { Direction, Kind, Layup, Ply, Position, Span, ends_of, ends_of_spans }
 
 // `needs` is the fewest plies that each direction can have, given the requirements and the plies
 // that mustn't be cut. `only_adds` is true if no ply of the stretch has to go.
@@ -53,12 +53,8 @@ fn Section.joined(self, next: Section) -> Section {
 // Each boundary may cost a splice, so there's one only where a locked ply ends, or where `count`
 // plies can't meet the needs on both sides at once.
 pub fn divide(layup: Layup, stretch: Span, count: Int) -> List<Section> {
-  locked_ends = ends_of(layup.plies.filter(ply => ply.is_locked))
-  var boundaries = copy locked_ends
-  for requirement in layup.requirements {
-    boundaries.extend([requirement.span.start, requirement.span.end])
-  }
-
+  locked_ends = ends_of(layup.locked_plies())
+  boundaries = locked_ends + ends_of_spans(layup.requirements.map(requirement => requirement.span))
   whole = Section { span: stretch, stretch, only_adds: is_only_thin(layup, stretch, count) }
   parts = stretch.split_at(boundaries).map(span => whole.part(span, layup))
   if parts.max_by(part => part.fewest_plies()) is some(part) and part.fewest_plies() > count {

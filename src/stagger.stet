@@ -1,6 +1,6 @@
 // Spreads ply ends apart. An end only ever lies outward of where it's needed, so no position loses
 // a ply.
-import ./draft { Piece }
+import ./draft { Piece, ends_of_pieces }
 import ./layup { Layup, Position, Span, ends_of }
 
 type Side = root | tip
@@ -44,6 +44,11 @@ fn Order.rank(self, end: End) -> (Bool, Int, Int, Bool, Int) {
   (waits, Int(end.side), outward, not end.is_untouched, -end.piece)
 }
 
+// The ends that others have to keep clear of, from the root outward.
+fn taken_places(ends: [Position], layup: Layup) -> List<Position> {
+  ends.filter(position => not layup.is_edge(position)).sorted()
+}
+
 // The first place outward from the end that's clear of all in `taken`, which is sorted. If there's
 // none, the ply runs out to the root or the tip.
 fn clear_place(end: End, taken: [Position], layup: Layup) -> Position {
@@ -72,8 +77,7 @@ fn place_end(edit pieces: List<Piece>, end: End, edit taken: List<Position>, lay
 }
 
 fn spread(take pieces: List<Piece>, layup: Layup, order: Order) -> List<Piece> {
-  locked_ends = ends_of(layup.plies.filter(ply => ply.is_locked))
-  var taken = locked_ends.filter(position => not layup.is_edge(position)).sorted()
+  var taken = taken_places(ends_of(layup.locked_plies()), layup)
   for end in movable_ends(pieces, layup).sorted_by(end => order.rank(end)) {
     place_end(edit pieces, end, edit taken, layup)
   }
@@ -139,10 +143,7 @@ pub fn stagger(pieces: List<Piece>, layup: Layup, stretch: Span, count: Int) -> 
 pub fn tidy(staggered: [Piece], layup: Layup, stretch: Span) -> List<Piece> {
   var pieces = staggered.filter(piece => piece.core(layup, stretch) is not none)
   cores = pieces.filter_map(piece => piece.core(layup, stretch))
-  var taken = pieces
-    .flat_map(piece => [piece.span.start, piece.span.end])
-    .filter(position => not layup.is_edge(position))
-    .sorted()
+  var taken = taken_places(ends_of_pieces(pieces), layup)
 
   // The ends go from the inside out, which keeps their sequence.
   ends = movable_ends(cores, layup).sorted_by(end => {

@@ -65,7 +65,7 @@ fn has_handover(layup: Layup, stretch: Span, from: Position, to: Position) -> Bo
     any position in from..=to { is_handover(layup, stretch, position) }
   }
 
-  var handovers = ends_of(layup.plies.filter(ply => ply.is_locked)) + [stretch.start, stretch.end]
+  var handovers = ends_of(layup.locked_plies()) + [stretch.start, stretch.end]
   for requirement in layup.requirements {
     invariant every position in handovers { is_handover(layup, stretch, position) }
 
